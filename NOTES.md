@@ -1,0 +1,16 @@
+# Notes
+
+## Open questions about the spec
+- **Does a range have to contain its forecast?** Taken as no. Errors keep their sign, so if a forecast is always ten minutes early, its range is centered ten minutes later.
+- **How are misses shared between the two sides?** Taken as equally, with each side steered by its own misses. So a miss above widens the upper side, and counts as a hit for the lower.
+- **When can't the errors support a limit?** Taken as when there are too few for the chosen level, or when misses have pushed the percentile past the most extreme of them.
+- **May a range be empty, to bring coverage down to its level?** The published method allows that. Taken as no, so coverage can stay above its level, as it does when a forecast is always exactly right.
+
+## Rules that must always hold
+1. An outcome is judged against the intervals that I was given for it, and is counted exactly once.
+2. A higher level's interval contains a lower level's.
+3. A limit is never made up. It comes from the recent errors, and if they can't support one, that side is unbounded.
+4. A miss moves that side's percentile outward, and a hit moves it inward.
+5. Whatever my data does, misses never run more than a fixed number ahead of what my level allows.
+6. What happens in one horizon or group never changes another.
+7. A call that's refused changes nothing.
