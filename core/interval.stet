@@ -1,0 +1,63 @@
+// An interval around a forecast, and how an actual value is judged against it.
+
+type Fraction = Decimal(6)
+
+// The share of outcomes that should fall inside their intervals, such as 0.9.
+pub type Level = Fraction where 0 < it < 1
+
+pub type Finite = F64 where it.is_finite()
+
+// The limits are part of the interval. A limit that's none means that its side is unbounded.
+pub data Interval { level: Level, lower: Finite?, upper: Finite? }
+
+// Where an actual value fell.
+pub type Verdict = below | inside | above
+
+pub fn Interval.contains(self, value: Finite) -> Bool {
+  (@lower is not some(lower) or lower <= value) and (@upper is not some(upper) or value <= upper)
+}
+
+pub fn Interval.judge(self, actual: Finite) -> Verdict {
+  claim (result == :inside) == @contains(actual)
+  claim (result == :below) == (@lower is some(lower) and actual < lower)
+
+  if @lower is some(lower) and actual < lower { return :below }
+  if @upper is some(upper) and actual > upper { return :above }
+  :inside
+}
+
+pub fn Interval.is_bounded(self) -> Bool { @lower is not none and @upper is not none }
+
+// Moves each limit out just far enough to enclose the inner interval.
+pub fn Interval.widened_around(self, inner: Interval) -> Interval {
+  claim result.level == @level and result.encloses(self) and result.encloses(inner)
+  claim result.lower == @lower or result.lower == inner.lower
+  claim result.upper == @upper or result.upper == inner.upper
+
+  Interval {
+    level: @level,
+    lower: if @lower is some(own) and inner.lower is some(other) { min(own, other) } else { none },
+    upper: if @upper is some(own) and inner.upper is some(other) { max(own, other) } else { none },
+  }
+}
+
+pub spec fn Interval.encloses(self, inner: Interval) -> Bool {
+  (@lower is not some(own) or (inner.lower is some(other) and own <= other))
+    and (@upper is not some(own) or (inner.upper is some(other) and other <= own))
+}
+
+pub proof fn enclosing_loses_no_value(outer: Interval, inner: Interval, value: Finite) {
+  require outer.encloses(inner), inner.contains(value)
+  claim outer.contains(value)
+}
+
+Interval is Shown {
+  fn text(self) -> Text {
+    percent = (@level * 100).text().without_trailing_zeros()
+    "{percent}%: {limit_text(@lower)} to {limit_text(@upper)}"
+  }
+}
+
+fn limit_text(limit: Finite?) -> Text {
+  if limit is some(value) { "{value}" } else { "unbounded" }
+}
