@@ -1,0 +1,62 @@
+// The recent errors of a series of forecasts, and the limits that they support.
+import ./interval { Finite }
+
+// How far an actual value was above its forecast. The subtraction may round, so this holds the
+// floats on either side of the difference, which are nearly always the same. With only one, an
+// outcome that repeats exactly could fall outside the limit that was made from it, every time.
+type Error { low: F64, high: F64 } where low <= high
+
+fn Error.new(forecast: Finite, actual: Finite) -> Error {
+  error = actual - forecast
+  restored = forecast + error
+  Error {
+    low: if restored > actual { error.nextafter(-F64.infinity()) } else { error },
+    high: if restored < actual { error.nextafter(F64.infinity()) } else { error },
+  }
+}
+
+fn Error.is_before(self, other: Error) -> Bool {
+  @low < other.low or (@low == other.low and @high < other.high)
+}
+
+// How many errors to keep.
+pub type Window = Int where it >= 1
+
+// Both lists hold the same errors.
+pub type Errors { oldest_first: Deque<Error> = Deque(), ascending: List<Error> = [] }
+
+pub fn Errors.new() -> Errors { Errors {} }
+
+pub fn Errors.size(self) -> Size { @ascending.size }
+
+// Adds the error of one forecast, and forgets the oldest if it no longer fits in the window.
+pub fn Errors.add(edit self, forecast: Finite, actual: Finite, window: Window) {
+  if @oldest_first.size >= window and @oldest_first.pop_front() is some(oldest) {
+    @ascending.remove(@position_of(oldest))
+  }
+
+  error = Error.new(forecast, actual)
+  @oldest_first.push_back(error)
+  @ascending.insert(@position_of(error), error)
+}
+
+fn Errors.position_of(self, error: Error) -> Int {
+  @ascending.partition_point(other => other.is_before(error))
+}
+
+// Returns the forecast plus the error of this rank, where 1 is the lowest. Rank 0 is beyond every
+// error, so it has no limit. Nor does a sum that's too large for a float.
+pub fn Errors.lower_limit(self, forecast: Finite, rank: Size) -> Finite? {
+  require rank <= @size()
+  claim if rank == 0 { result is none }
+
+  if rank == 0 { none } else { Finite.of(forecast + @ascending[rank - 1].low) }
+}
+
+// The same, but rank 1 is the highest error.
+pub fn Errors.upper_limit(self, forecast: Finite, rank: Size) -> Finite? {
+  require rank <= @size()
+  claim if rank == 0 { result is none }
+
+  if rank == 0 { none } else { Finite.of(forecast + @ascending[@size() - rank].high) }
+}
