@@ -1,6 +1,6 @@
 // An interval around a forecast, and how an actual value is judged against it.
 
-type Fraction = Decimal(6)
+pub type Fraction = Decimal(6)
 
 // The share of outcomes that should fall inside their intervals, such as 0.9.
 pub type Level = Fraction where 0 < it < 1

@@ -1,0 +1,75 @@
+// Chooses the percentile of the errors that one side of an interval uses, from that side's misses.
+//
+// At a level of 90%, each side is allowed 0.05 misses for each outcome. Its balance is what it has
+// been allowed, less the misses that it has had, and the share of the errors that it leaves outside
+// its limit is
+//
+//     allowance * (1 + balance / patience)
+//
+// That's the update of Gibbs and Candès (2021), with a step of allowance / patience. A step that
+// didn't shrink with the allowance would leave a 99% interval unbounded after every miss. Balances
+// are integers, so no rounding builds up however long a series runs.
+import ./interval { Level }
+
+// One miss, in the units of a balance. They're small enough that every allowance is a whole number.
+pub const one_miss = 2_000_000
+
+// The misses that one side is allowed for each outcome, in those units.
+pub fn allowance(level: Level) -> Int {
+  claim 0 < result < one_miss / 2
+
+  1_000_000 - level.units
+}
+
+// Whether there are enough errors to say anything at this level. The next error is above all of n
+// others one time in n + 1, and a side has to be allowed to miss that often.
+pub fn can_support(level: Level, error_count: Size) -> Bool {
+  error_count + 1 >= one_miss.ceil_div(allowance(level))
+}
+
+// A side is unbounded once its misses are `patience` ahead of its allowance.
+pub data Steering { level: Level, patience: Int } where patience >= 1
+
+pub type Side { pub readonly balance: Int = 0, pub readonly misses: Size = 0 }
+
+pub fn Side.new() -> Side { Side {} }
+
+// Returns which error makes this side's limit, where 1 is the most extreme, or 0 for no limit.
+pub fn Side.rank(self, steering: Steering, error_count: Size) -> Size {
+  // The two sides never pass each other.
+  claim 2 * result <= error_count + 1
+  claim if result > 0 { @balance > -steering.patience * one_miss }
+  claim if result > 0 { (error_count + 1) * allowance(steering.level) >= one_miss }
+
+  // Only misses or too few errors leave a side without a limit.
+  claim if @balance >= 0 and (error_count + 1) * allowance(steering.level) >= one_miss {
+    result > 0
+  }
+
+  reserve = i128(steering.patience) * one_miss
+  left = reserve + @balance
+  if left <= 0 or not can_support(steering.level, error_count) { return 0 }
+  rank = i128(error_count + 1) * allowance(steering.level) * left / (reserve * one_miss)
+  Int(min(rank, i128(error_count + 1) / 2))
+}
+
+pub fn Side.record(edit self, steering: Steering, is_miss: Bool) {
+  claim @misses == old @misses + if is_miss { 1 } else { 0 }
+  claim if is_miss { @balance < old @balance } else { @balance >= old @balance }
+
+  if is_miss {
+    @misses += 1
+    @balance += allowance(steering.level) - one_miss
+  } else if @balance < steering.balance_at_median() {
+    // Past the median, a hit can't narrow the interval. Saving those hits up would only leave the
+    // side deaf to the next run of misses.
+    @balance += allowance(steering.level)
+  }
+}
+
+// The balance at which a side leaves half of the errors outside its limit.
+fn Steering.balance_at_median(self) -> i128 {
+  claim result >= 0
+
+  i128(@patience) * one_miss * @level.units / allowance(@level)
+}

@@ -1,0 +1,55 @@
+const ninety = Steering { level: 0.9, patience: 10 }
+
+fn side_after(misses: Int, hits: Int) -> Side {
+  var side = Side.new()
+  for _ in 0..hits { side.record(ninety, is_miss: false) }
+  for _ in 0..misses { side.record(ninety, is_miss: true) }
+  side
+}
+
+test can_support {
+  0.5, 2    => false
+  0.5, 3    => true
+  0.9, 18   => false
+  0.9, 19   => true
+  0.97, 65  => false
+  0.97, 66  => true
+  0.99, 198 => false
+  0.99, 199 => true
+}
+
+test "a new side uses the percentile of its level" {
+  expect Side.new().rank(ninety, 18) == 0
+  expect Side.new().rank(ninety, 19) == 1
+  expect Side.new().rank(ninety, 999) == 50
+}
+
+test "misses move the rank outward, until there's no limit" {
+  expect side_after(misses: 1, hits: 0).rank(ninety, 999) == 45
+  expect side_after(misses: 10, hits: 0).rank(ninety, 999) == 2
+  expect side_after(misses: 11, hits: 0).rank(ninety, 999) == 0
+}
+
+test "hits move it inward, as far as the median" {
+  expect side_after(misses: 0, hits: 20).rank(ninety, 999) == 55
+  expect side_after(misses: 0, hits: 5000).rank(ninety, 999) == 500
+}
+
+test "missing at the allowed rate leaves it where it was" {
+  expect side_after(misses: 1, hits: 19).balance == 0
+}
+
+test "hits don't make up for too few errors" {
+  expect side_after(misses: 0, hits: 1000).rank(ninety, 18) == 0
+}
+
+test "a miss is felt at once, however long the run of hits before it" {
+  expect side_after(misses: 1, hits: 5000).rank(ninety, 999) == 495
+}
+
+test "the most extreme levels don't overflow" {
+  steering = Steering { level: each(0.000001, 0.999999), patience: each(1, 1 << 40) }
+  var side = Side.new()
+  side.record(steering, is_miss: false)
+  expect side.rank(steering, 1 << 40) > 0
+}
