@@ -1,0 +1,85 @@
+// What a series keeps for one of its levels: the steering of both sides, and the coverage achieved.
+import ./errors { Errors }
+import ./interval { Finite, Interval, Level, Verdict }
+import ./steering { Side, Steering }
+
+// How the intervals at one level have done.
+pub data Coverage {
+  level: Level,
+  inside: Size,
+  below: Size,
+  above: Size,
+
+  // How many of the judged intervals had an unbounded side. Those are easy to be right with, so
+  // read this beside the coverage.
+  unbounded: Size,
+}
+
+pub fn Coverage.judged(self) -> Int { @inside + @below + @above }
+
+// Returns the share of outcomes that fell inside their intervals, or none before the first outcome.
+pub fn Coverage.achieved(self) -> F64? {
+  if @judged() == 0 { none } else { F64(@inside) / F64(@judged()) }
+}
+
+pub type Track {
+  pub readonly level: Level,
+  pub readonly lower: Side = Side.new(),
+  pub readonly upper: Side = Side.new(),
+  pub readonly hits: Size = 0,
+  pub readonly unbounded: Size = 0,
+}
+
+pub fn Track.new(level: Level) -> Track { Track { level } }
+
+// Returns the interval that this level would choose by itself.
+pub fn Track.propose(self, errors: Errors, forecast: Finite, patience: Int) -> Interval {
+  require patience >= 1
+  claim result.level == @level
+
+  steering = Steering { level: @level, patience }
+  Interval {
+    level: @level,
+    lower: errors.lower_limit(forecast, @lower.rank(steering, errors.size())),
+    upper: errors.upper_limit(forecast, @upper.rank(steering, errors.size())),
+  }
+}
+
+// Judges an outcome against the interval that was issued for it, counts it, and steers by it.
+pub fn Track.record(edit self, issued: Interval, actual: Finite, patience: Int) -> Verdict {
+  require patience >= 1
+  claim result == issued.judge(actual)
+  claim counts_once((old self).coverage(), @coverage(), issued, actual)
+
+  verdict = issued.judge(actual)
+  steering = Steering { level: @level, patience }
+  @lower.record(steering, is_miss: verdict == :below)
+  @upper.record(steering, is_miss: verdict == :above)
+  if verdict == :inside { @hits += 1 }
+  if not issued.is_bounded() { @unbounded += 1 }
+  verdict
+}
+
+pub fn Track.coverage(self) -> Coverage {
+  Coverage {
+    level: @level,
+    inside: @hits,
+    below: @lower.misses,
+    above: @upper.misses,
+    unbounded: @unbounded,
+  }
+}
+
+// The coverage has gained just this one outcome.
+pub spec fn counts_once(was: Coverage, now: Coverage, issued: Interval, actual: Finite) -> Bool {
+  verdict = issued.judge(actual)
+  now.level == was.level
+    and now.inside == was.inside + one_if(verdict == :inside)
+    and now.below == was.below + one_if(verdict == :below)
+    and now.above == was.above + one_if(verdict == :above)
+    and now.unbounded == was.unbounded + one_if(issued.lower is none or issued.upper is none)
+}
+
+spec fn one_if(condition: Bool) -> Int {
+  if condition { 1 } else { 0 }
+}
