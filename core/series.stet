@@ -1,0 +1,86 @@
+// The predictions for one horizon and group, from when they're issued until they're judged.
+import ./errors { Errors, Window }
+import ./interval { Finite, Interval, Level, Verdict }
+import ./track { Coverage, Track }
+
+// Levels from the lowest to the highest, with none repeated.
+pub type Levels = List<Level>
+  where every i in 0..it.size {
+    every j in 0..i { it[j] < it[i] }
+  }
+
+// What was issued for a prediction that's waiting for its outcome.
+pub data Issued { forecast: Finite, intervals: List<Interval> }
+
+pub type Series {
+  window: Window,
+  patience: Int,
+  errors: Errors,
+  pub readonly tracks: List<Track>,
+
+  // Predictions are numbered from 0, and a number is never used again.
+  pub readonly issued: Size = 0,
+  pub readonly open: Map<Int, Issued> = Map(),
+} where patience >= 1
+  claim every number, _ in @open { 0 <= number < @issued }
+  claim every _, prediction in @open { prediction.intervals.size == @tracks.size }
+  claim every i in 0..@tracks.size {
+    every j in 0..i { @tracks[j].level < @tracks[i].level }
+  }
+
+pub fn Series.new(levels: Levels, window: Window, patience: Int) -> Series {
+  require patience >= 1
+
+  Series { window, patience, errors: Errors.new(), tracks: levels.map(level => Track.new(level)) }
+}
+
+// Returns an interval for each level. Levels are steered separately, so a lower one can choose a
+// wider limit than a higher one does. The higher one then gives way, since widening can't add a
+// miss.
+pub fn Series.intervals(self, forecast: Finite) -> List<Interval> {
+  claim result.size == @tracks.size
+  claim every i, interval in result { interval.level == @tracks[i].level }
+  claim are_nested(result)
+
+  var intervals = List<Interval>()
+  for at, track in @tracks {
+    invariant intervals.size == at and are_nested(intervals)
+    invariant every i, interval in intervals { interval.level == @tracks[i].level }
+
+    own = track.propose(@errors, forecast, @patience)
+    intervals.push(if intervals.last() is some(inner) { own.widened_around(inner) } else { own })
+  }
+
+  intervals
+}
+
+pub spec fn are_nested(intervals: [Interval]) -> Bool {
+  every i in 0..intervals.size {
+    every j in 0..i {
+      intervals[j].level < intervals[i].level and intervals[i].encloses(intervals[j])
+    }
+  }
+}
+
+// Opens a prediction, and returns its number and its intervals.
+pub fn Series.issue(edit self, forecast: Finite) -> (Int, List<Interval>) {
+  number = @issued
+  intervals = @intervals(forecast)
+  @open[number] = Issued { forecast, intervals }
+  @issued += 1
+  (number, intervals)
+}
+
+// Closes a prediction, and returns a verdict for each level. Returns none if it isn't open.
+pub fn Series.judge(edit self, number: Int, actual: Finite) -> List<Verdict>? {
+  prediction = try @open.swap_remove(number)
+  var verdicts = List<Verdict>()
+  for at, interval in prediction.intervals {
+    verdicts.push(@tracks[at].record(interval, actual, @patience))
+  }
+
+  @errors.add(prediction.forecast, actual, @window)
+  verdicts
+}
+
+pub fn Series.coverage(self) -> List<Coverage> { @tracks.map(track => track.coverage()) }
