@@ -1,0 +1,65 @@
+// Predicts 0, and reports each of these values in turn.
+fn Tracker.observe(edit self, actuals: [F64], horizon: Int = 1, group: Str = "") {
+  for actual in actuals { @report(@predict(0.0, horizon, group).ticket, actual) }
+}
+
+test "an interval is the forecast plus its recent errors" {
+  var tracker = Tracker.new(Settings { levels: [0.5] })
+  expect tracker.predict(20.0, 1).intervals == [Interval { level: 0.5, lower: none, upper: none }]
+
+  tracker.observe([-1.0, 4.0, 2.0])
+  prediction = tracker.predict(20.0, 1)
+  expect prediction.intervals == [Interval { level: 0.5, lower: 19.0, upper: 24.0 }]
+  expect tracker.report(prediction.ticket, 25.0) == [:above]
+
+  coverage = Coverage { level: 0.5, inside: 3, below: 0, above: 1, unbounded: 3 }
+  record = Record { horizon: 1, group: "", issued: 5, open: 1, coverage: [coverage] }
+  expect tracker.record(1) == record and tracker.records() == [record]
+}
+
+test "levels may be given in any order, and repeated" {
+  var tracker = Tracker.new(Settings { levels: [0.95, 0.5, 0.8, 0.5] })
+  prediction = tracker.predict(0.0, 1)
+  expect prediction.intervals.map(each => each.level) == [0.5, 0.8, 0.95]
+  expect prediction.at(0.8) == prediction.intervals[1] and prediction.at(0.9) is none
+}
+
+test "each horizon and group has its own errors" {
+  var tracker = Tracker.new(Settings { levels: [0.5] })
+  tracker.observe([1.0, 1.0, 1.0], 1, "bus")
+  tracker.observe([2.0, 2.0, 2.0], 2, "bus")
+  tracker.observe([3.0, 3.0, 3.0], 1, "tram")
+  expect tracker.predict(0.0, 1, "bus").intervals[0].upper == 1.0
+  expect tracker.predict(0.0, 2, "bus").intervals[0].upper == 2.0
+  expect tracker.predict(0.0, 1, "tram").intervals[0].upper == 3.0
+  expect tracker.record(2, "tram") is none
+  expect tracker.predict(0.0, 2, "tram").intervals[0].upper is none
+}
+
+test "an outcome can only be reported once" {
+  var tracker = Tracker.new()
+  ticket = tracker.predict(5.0, 1).ticket
+  tracker.report(ticket, 6.0)
+  before = tracker.records()
+  expect tracker.report(ticket, each(6.0, 7.0)) fails :already_closed
+  expect tracker.records() == before
+}
+
+test "a ticket that was never issued is refused" {
+  var tracker = Tracker.new()
+  ticket = tracker.predict(5.0, 1).ticket
+  expect tracker.report(Ticket { ..ticket, number: each(-1, 1) }, 6.0) fails :unknown_ticket
+  expect tracker.report(Ticket { ..ticket, horizon: 2 }, 6.0) fails :unknown_ticket
+  expect tracker.report(Ticket { ..ticket, group: "bus" }, 6.0) fails :unknown_ticket
+}
+
+test "a number that isn't finite is refused, and leaves the ticket open" {
+  bad = each(F64.nan(), F64.infinity(), -F64.infinity())
+  var tracker = Tracker.new()
+  expect tracker.predict(bad, 1) fails :not_finite
+  expect tracker.records().is_empty()
+
+  ticket = tracker.predict(5.0, 1).ticket
+  expect tracker.report(ticket, bad) fails :not_finite
+  expect tracker.report(ticket, 6.0) == [:inside]
+}
