@@ -52,7 +52,7 @@ Refusal is Shown {
     match self {
       :not_finite => "a forecast or an actual value has to be a finite number"
       :unknown_ticket => "this tracker didn't issue that ticket"
-      :already_closed => "that ticket has already been closed"
+      :already_closed => "that ticket has already been reported or withdrawn"
     }
   }
 }
@@ -93,12 +93,39 @@ pub fn Tracker.report(edit self, ticket: Ticket, actual: F64) -> ignorable List<
   found.judge(ticket.number, value) else fail why_not_open(found, ticket.number)
 }
 
+// Closes a prediction whose outcome will never be known, such as a canceled trip's. It counts as
+// neither a hit nor a miss. A prediction stays in memory until it's reported or withdrawn.
+pub fn Tracker.withdraw(edit self, ticket: Ticket) fails Refusal {
+  edit found = @series.get(ticket.key()) else fail :unknown_ticket
+  if not found.withdraw(ticket.number) { fail why_not_open(found, ticket.number) }
+}
+
 fn why_not_open(found: Series, number: Int) -> Refusal {
   if 0 <= number < found.issued { :already_closed } else { :unknown_ticket }
 }
 
+// Returns a prediction as it was issued, or none if it isn't waiting for its outcome.
+pub fn Tracker.open_prediction(self, ticket: Ticket) -> Prediction? {
+  found = try @series.get(ticket.key())
+  issued = try found.open.get(ticket.number)
+  Prediction { ticket, forecast: issued.forecast, intervals: issued.intervals }
+}
+
+// Returns the tickets of a horizon and group that are waiting for their outcomes, oldest first.
+pub fn Tracker.open_tickets(self, horizon: Int, group: Str = "") -> List<Ticket> {
+  found = @series.get(SeriesKey { horizon, group }) else return []
+  found.open.keys().sorted().map(number => Ticket { horizon, group, number })
+}
+
 // The record of one horizon and group. Its coverage goes from the lowest level to the highest.
-pub data Record { horizon: Int, group: Text, issued: Size, open: Size, coverage: List<Coverage> }
+pub data Record {
+  horizon: Int,
+  group: Text,
+  issued: Size,
+  withdrawn: Size,
+  open: Size,
+  coverage: List<Coverage>,
+}
 
 // Returns none if nothing has been predicted for this horizon and group.
 pub fn Tracker.record(self, horizon: Int, group: Str = "") -> Record? {
@@ -114,6 +141,7 @@ fn record_of(key: SeriesKey, found: Series) -> Record {
     horizon: key.horizon,
     group: key.group,
     issued: found.issued,
+    withdrawn: found.withdrawn,
     open: found.open.size,
     coverage: found.coverage(),
   }

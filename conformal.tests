@@ -13,7 +13,7 @@ test "an interval is the forecast plus its recent errors" {
   expect tracker.report(prediction.ticket, 25.0) == [:above]
 
   coverage = Coverage { level: 0.5, inside: 3, below: 0, above: 1, unbounded: 3 }
-  record = Record { horizon: 1, group: "", issued: 5, open: 1, coverage: [coverage] }
+  record = Record { horizon: 1, group: "", issued: 5, withdrawn: 0, open: 1, coverage: [coverage] }
   expect tracker.record(1) == record and tracker.records() == [record]
 }
 
@@ -62,4 +62,30 @@ test "a number that isn't finite is refused, and leaves the ticket open" {
   ticket = tracker.predict(5.0, 1).ticket
   expect tracker.report(ticket, bad) fails :not_finite
   expect tracker.report(ticket, 6.0) == [:inside]
+}
+
+test "a withdrawn prediction is never judged" {
+  var tracker = Tracker.new()
+  ticket = tracker.predict(5.0, 1).ticket
+  tracker.withdraw(ticket)
+  expect tracker.report(ticket, 6.0) fails :already_closed
+  expect tracker.withdraw(ticket) fails :already_closed
+  expect tracker.withdraw(Ticket { ..ticket, horizon: 2 }) fails :unknown_ticket
+
+  record = tracker.record(1) else panic("a prediction was made")
+  expect record.withdrawn == 1 and record.open == 0 and record.coverage[0].judged() == 0
+}
+
+test "open predictions can be found again, as they were issued" {
+  var tracker = Tracker.new(Settings { levels: [0.5] })
+  expect tracker.open_tickets(1).is_empty()
+
+  tracker.observe([1.0, 2.0, 3.0])
+  first = tracker.predict(10.0, 1)
+  second = tracker.predict(20.0, 1)
+  third = tracker.predict(30.0, 1)
+  tracker.report(first.ticket, 99.0)
+  expect tracker.open_tickets(1) == [second.ticket, third.ticket]
+  expect tracker.open_prediction(first.ticket) is none
+  expect tracker.open_prediction(third.ticket) == third
 }

@@ -20,6 +20,7 @@ pub type Series {
 
   // Predictions are numbered from 0, and a number is never used again.
   pub readonly issued: Size = 0,
+  pub readonly withdrawn: Size = 0,
   pub readonly open: Map<Int, Issued> = Map(),
 } where patience >= 1
   claim every number, _ in @open { 0 <= number < @issued }
@@ -81,6 +82,13 @@ pub fn Series.judge(edit self, number: Int, actual: Finite) -> List<Verdict>? {
 
   @errors.add(prediction.forecast, actual, @window)
   verdicts
+}
+
+// Closes a prediction without judging it. Returns false if it isn't open.
+pub fn Series.withdraw(edit self, number: Int) -> Bool {
+  if @open.swap_remove(number) is none { return false }
+  @withdrawn += 1
+  true
 }
 
 pub fn Series.coverage(self) -> List<Coverage> { @tracks.map(track => track.coverage()) }
