@@ -25,6 +25,9 @@ pub data Settings {
   // The long-run coverages to steer toward, in any order. Each prediction has an interval for each.
   levels: ChosenLevels = [0.9],
 
+  // The horizons that have levels of their own, in place of those.
+  levels_by_horizon: Map<Int, ChosenLevels> = Map(),
+
   // How many recent errors each horizon and group keeps. A level needs at least
   // (1 + level) / (1 - level) of them to have any limits, which is 19 for 90% and 199 for 99%.
   window: Window = 500,
@@ -73,13 +76,14 @@ pub fn Tracker.new(take settings: Settings = Settings {}) -> Tracker {
 pub fn Tracker.predict(edit self, forecast: F64, horizon: Int, group: Str = "") -> Prediction
     fails Refusal {
   point = Finite.of(forecast) else fail :not_finite
-  edit found = @series.get_or_insert_by(SeriesKey { horizon, group }, () => @settings.new_series())
+  key = SeriesKey { horizon, group }
+  edit found = @series.get_or_insert_by(key, () => @settings.new_series(horizon))
   (number, intervals) = found.issue(point)
   Prediction { ticket: Ticket { horizon, group, number }, forecast: point, intervals }
 }
 
-fn Settings.new_series(self) -> Series {
-  var levels = @levels.sorted()
+fn Settings.new_series(self, horizon: Int) -> Series {
+  var levels = (@levels_by_horizon.get(horizon) else @levels).sorted()
   levels.dedup()
   Series.new(Levels(levels), @window, @patience)
 }

@@ -89,3 +89,11 @@ test "open predictions can be found again, as they were issued" {
   expect tracker.open_prediction(first.ticket) is none
   expect tracker.open_prediction(third.ticket) == third
 }
+
+test "a horizon can have levels of its own" {
+  var settings = Settings { levels: [0.9] }
+  settings.levels_by_horizon[60] = [0.8, 0.5]
+  var tracker = Tracker.new(settings)
+  expect tracker.predict(0.0, 5).intervals.map(each => each.level) == [0.9]
+  expect tracker.predict(0.0, 60, each("", "bus")).intervals.map(each => each.level) == [0.5, 0.8]
+}
