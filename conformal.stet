@@ -19,7 +19,9 @@ pub type Verdict = interval.Verdict
 pub type Window = errors.Window
 
 pub type ChosenLevels = List<Level> where it.size >= 1, "needs a level"
-pub type Patience = Int where it >= 1
+
+// The upper limit keeps the steering's exact arithmetic from overflowing.
+pub type Patience = Int where 1 <= it <= 1_000_000_000
 
 pub data Settings {
   // The long-run coverages to steer toward, in any order. Each prediction has an interval for each.
@@ -34,6 +36,7 @@ pub data Settings {
 
   // How many misses beyond its allowance make a side unbounded. A small number corrects quickly,
   // and a large one gives steadier intervals.
+  // It's raised by the misses that are expected among the most predictions ever open at once.
   patience: Patience = 10,
 }
 

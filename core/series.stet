@@ -1,6 +1,7 @@
 // The predictions for one horizon and group, from when they're issued until they're judged.
 import ./errors { Errors, Window }
 import ./interval { Finite, Interval, Level, Verdict }
+import ./steering { patience_at }
 import ./track { Coverage, Track }
 
 // Levels from the lowest to the highest, with none repeated.
@@ -22,6 +23,9 @@ pub type Series {
   pub readonly issued: Size = 0,
   pub readonly withdrawn: Size = 0,
   pub readonly open: Map<Int, Issued> = Map(),
+
+  // The most predictions that have been open at once.
+  pub readonly most_open: Size = 0,
 } where patience >= 1
   claim every number, _ in @open { 0 <= number < @issued }
   claim every _, prediction in @open { prediction.intervals.size == @tracks.size }
@@ -48,7 +52,7 @@ pub fn Series.intervals(self, forecast: Finite) -> List<Interval> {
     invariant intervals.size == at and are_nested(intervals)
     invariant every i, interval in intervals { interval.level == @tracks[i].level }
 
-    own = track.propose(@errors, forecast, @patience)
+    own = track.propose(@errors, forecast, patience_at(track.level, @patience, @most_open))
     intervals.push(if intervals.last() is some(inner) { own.widened_around(inner) } else { own })
   }
 
@@ -69,6 +73,7 @@ pub fn Series.issue(edit self, forecast: Finite) -> (Int, List<Interval>) {
   intervals = @intervals(forecast)
   @open[number] = Issued { forecast, intervals }
   @issued += 1
+  @most_open = max(@most_open, @open.size)
   (number, intervals)
 }
 
@@ -77,7 +82,8 @@ pub fn Series.judge(edit self, number: Int, actual: Finite) -> List<Verdict>? {
   prediction = try @open.swap_remove(number)
   var verdicts = List<Verdict>()
   for at, interval in prediction.intervals {
-    verdicts.push(@tracks[at].record(interval, actual, @patience))
+    patience = patience_at(@tracks[at].level, @patience, @most_open)
+    verdicts.push(@tracks[at].record(interval, actual, patience))
   }
 
   @errors.add(prediction.forecast, actual, @window)

@@ -27,6 +27,16 @@ pub fn can_support(level: Level, error_count: Size) -> Bool {
   error_count + 1 >= one_miss.ceil_div(allowance(level))
 }
 
+// Open predictions can't be corrected any more, so their outcomes go on pushing a percentile after
+// it has moved far enough. If there are many, it would swing from the median to unbounded and back.
+// So the patience grows by the misses that are expected among them.
+pub fn patience_at(level: Level, patience: Int, most_open: Size) -> Int {
+  require patience >= 1
+  claim patience <= result <= patience + most_open
+
+  patience + Int(i128(most_open) * 2 * allowance(level) / one_miss)
+}
+
 // A side is unbounded once its misses are `patience` ahead of its allowance.
 pub data Steering { level: Level, patience: Int } where patience >= 1
 

@@ -53,3 +53,9 @@ test "the most extreme levels don't overflow" {
   side.record(steering, is_miss: false)
   expect side.rank(steering, 1 << 40) > 0
 }
+
+test patience_at {
+  0.9, 10, 1     => 10
+  0.9, 10, 1000  => 110
+  0.99, 10, 1000 => 20
+}

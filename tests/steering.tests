@@ -1,0 +1,57 @@
+// Runs long series of forecasts through the package, and checks the coverage that they end up with.
+import conformal { Coverage, Settings, Ticket, Tracker }
+import random
+
+type World = steady | biased | heavy_tailed | storms | growing | drifting | whole_numbers
+
+fn World.error(self, edit rng: random.Rng, time: Int) -> F64 {
+  noise = rng.normal()
+  match self {
+    :steady => noise
+    :biased => 10.0 + noise
+    :heavy_tailed => noise / rng.normal()
+    :storms => if time % 1500 > 1200 { 20.0 * noise.abs() } else { noise }
+    :growing => noise * F64(time)
+    :drifting => noise + F64(time) / 100.0
+    :whole_numbers => (noise * 2.0).round()
+  }
+}
+
+const settings = Settings { levels: [0.5, 0.9, 0.99] }
+
+// Makes 6,000 predictions, and reports their outcomes whenever `batch` of them are open.
+fn coverage_in(world: World, batch: Int) -> List<Coverage> {
+  var tracker = Tracker.new(settings), rng = random.new(1), open = List<Ticket>()
+  for time in 0..6000 {
+    open.push(tracker.predict(100.0, horizon: 1).ticket)
+    if open.size < batch { continue }
+    for ticket in open { tracker.report(ticket, 100.0 + world.error(edit rng, time)) }
+    open.clear()
+  }
+
+  tracker.records()[0].coverage
+}
+
+fn gap(coverage: Coverage) -> F64 {
+  (coverage.achieved() else panic("outcomes were reported")) - F64(coverage.level)
+}
+
+fn unbounded_share(coverage: Coverage) -> F64 { F64(coverage.unbounded) / F64(coverage.judged()) }
+
+test "coverage reaches its level, and nearly all intervals have limits" {
+  world = each(World.steady, :biased, :heavy_tailed, :whole_numbers)
+  for coverage in coverage_in(world, batch: each(1, 20)) {
+    expect gap(coverage).abs() < 0.005 and unbounded_share(coverage) < 0.04
+  }
+}
+
+test "it reaches its level even if the past errors are always too small" {
+  for coverage in coverage_in(:growing, batch: 1) { expect gap(coverage).abs() < 0.002 }
+}
+
+// Only the first batch should be unbounded, since there were no errors when it was issued.
+test "the steering doesn't overshoot when a thousand outcomes arrive at once" {
+  for coverage in coverage_in(:steady, batch: 1000) {
+    expect coverage.unbounded == 1000 and gap(coverage).abs() < 0.02
+  }
+}
