@@ -46,8 +46,7 @@ pub fn Side.new() -> Side { Side {} }
 
 // Returns which error makes this side's limit, where 1 is the most extreme, or 0 for no limit.
 pub fn Side.rank(self, steering: Steering, error_count: Size) -> Size {
-  // The two sides never pass each other.
-  claim 2 * result <= error_count + 1
+  claim result <= error_count
   claim if result > 0 { @balance > -steering.patience * one_miss }
   claim if result > 0 { (error_count + 1) * allowance(steering.level) >= one_miss }
 
@@ -60,26 +59,34 @@ pub fn Side.rank(self, steering: Steering, error_count: Size) -> Size {
   left = reserve + @balance
   if left <= 0 or not can_support(steering.level, error_count) { return 0 }
   rank = i128(error_count + 1) * allowance(steering.level) * left / (reserve * one_miss)
-  Int(min(rank, i128(error_count + 1) / 2))
+  Int(min(rank, i128(error_count)))
 }
 
-pub fn Side.record(edit self, steering: Steering, is_miss: Bool) {
+// A side may pass the median, as it has to when errors keep drifting away from it, but it stops
+// where it meets the opposite side.
+pub fn rank_without_crossing(rank: Size, opposite: Size, error_count: Size) -> Size {
+  min(rank, max((error_count + 1) / 2, error_count + 1 - opposite))
+}
+
+pub fn Side.record(edit self, steering: Steering, is_miss: Bool, opposite: Side) {
   claim @misses == old @misses + if is_miss { 1 } else { 0 }
   claim if is_miss { @balance < old @balance } else { @balance >= old @balance }
 
   if is_miss {
     @misses += 1
     @balance += allowance(steering.level) - one_miss
-  } else if @balance < steering.balance_at_median() {
-    // Past the median, a hit can't narrow the interval. Saving those hits up would only leave the
-    // side deaf to the next run of misses.
+  } else if @balance < steering.highest_balance(opposite) {
+    // Once the sides have met, a hit can't narrow the interval. Saving those hits up would only
+    // leave the side deaf to the next run of misses.
     @balance += allowance(steering.level)
   }
 }
 
-// The balance at which a side leaves half of the errors outside its limit.
-fn Steering.balance_at_median(self) -> i128 {
+// The balance at which `rank_without_crossing` stops a side.
+fn Steering.highest_balance(self, opposite: Side) -> i128 {
   claim result >= 0
 
-  i128(@patience) * one_miss * @level.units / allowance(@level)
+  reserve = i128(@patience) * one_miss
+  at_median = reserve * @level.units / allowance(@level)
+  max(at_median, 2 * at_median - max(i128(opposite.balance), -reserve))
 }

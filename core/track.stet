@@ -1,7 +1,7 @@
 // What a series keeps for one of its levels: the steering of both sides, and the coverage achieved.
 import ./errors { Errors }
 import ./interval { Finite, Interval, Level, Verdict }
-import ./steering { Side, Steering }
+import ./steering { Side, Steering, rank_without_crossing }
 
 // How the intervals at one level have done.
 pub data Coverage {
@@ -38,10 +38,13 @@ pub fn Track.propose(self, errors: Errors, forecast: Finite, patience: Int) -> I
   claim result.level == @level
 
   steering = Steering { level: @level, patience }
+  count = errors.size()
+  lower = @lower.rank(steering, count)
+  upper = @upper.rank(steering, count)
   Interval {
     level: @level,
-    lower: errors.lower_limit(forecast, @lower.rank(steering, errors.size())),
-    upper: errors.upper_limit(forecast, @upper.rank(steering, errors.size())),
+    lower: errors.lower_limit(forecast, rank_without_crossing(lower, upper, count)),
+    upper: errors.upper_limit(forecast, rank_without_crossing(upper, lower, count)),
   }
 }
 
@@ -53,8 +56,9 @@ pub fn Track.record(edit self, issued: Interval, actual: Finite, patience: Int) 
 
   verdict = issued.judge(actual)
   steering = Steering { level: @level, patience }
-  @lower.record(steering, is_miss: verdict == :below)
-  @upper.record(steering, is_miss: verdict == :above)
+  (lower, upper) = (@lower, @upper)
+  @lower.record(steering, is_miss: verdict == :below, opposite: upper)
+  @upper.record(steering, is_miss: verdict == :above, opposite: lower)
   if verdict == :inside { @hits += 1 }
   if not issued.is_bounded() { @unbounded += 1 }
   verdict

@@ -45,8 +45,15 @@ test "coverage reaches its level, and nearly all intervals have limits" {
   }
 }
 
-test "it reaches its level even if the past errors are always too small" {
-  for coverage in coverage_in(:growing, batch: 1) { expect gap(coverage).abs() < 0.002 }
+test "it reaches its level even if the past errors mislead" {
+  for coverage in coverage_in(each(World.growing, :storms), batch: 1) {
+    expect gap(coverage).abs() < 0.01
+  }
+}
+
+// Nearly every error is above the median of those before it, so the lower side has to pass that.
+test "it comes close when the errors drift one way for good" {
+  for coverage in coverage_in(:drifting, batch: 1) { expect 0.0 <= gap(coverage) < 0.02 }
 }
 
 // Only the first batch should be unbounded, since there were no errors when it was issued.
