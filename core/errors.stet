@@ -24,6 +24,10 @@ pub type Window = Int where it >= 1
 
 // Both lists hold the same errors.
 pub type Errors { oldest_first: Deque<Error> = Deque(), ascending: List<Error> = [] }
+  claim @oldest_first.size == @ascending.size
+  claim every i in 0..@ascending.size {
+    every j in 0..i { not @ascending[i].is_before(@ascending[j]) }
+  }
 
 pub fn Errors.new() -> Errors { Errors {} }
 
@@ -31,24 +35,27 @@ pub fn Errors.size(self) -> Size { @ascending.size }
 
 // Adds the error of one forecast, and forgets the oldest if it no longer fits in the window.
 pub fn Errors.add(edit self, forecast: Finite, actual: Finite, window: Window) {
+  claim @size()
+    == if (old self).size() < window { (old self).size() + 1 } else { (old self).size() }
+
   if @oldest_first.size >= window and @oldest_first.pop_front() is some(oldest) {
-    @ascending.remove(@position_of(oldest))
+    @ascending.remove(position_in(@ascending, oldest))
   }
 
   error = Error.new(forecast, actual)
   @oldest_first.push_back(error)
-  @ascending.insert(@position_of(error), error)
+  @ascending.insert(position_in(@ascending, error), error)
 }
 
-fn Errors.position_of(self, error: Error) -> Int {
-  @ascending.partition_point(other => other.is_before(error))
+fn position_in(ascending: [Error], error: Error) -> Int {
+  ascending.partition_point(other => other.is_before(error))
 }
 
 // Returns the forecast plus the error of this rank, where 1 is the lowest. Rank 0 is beyond every
 // error, so it has no limit. Nor does a sum that's too large for a float.
 pub fn Errors.lower_limit(self, forecast: Finite, rank: Size) -> Finite? {
   require rank <= @size()
-  claim if rank == 0 { result is none }
+  claim if result is some(limit) { rank > 0 and @can_make(forecast, limit) }
 
   if rank == 0 { none } else { Finite.of(forecast + @ascending[rank - 1].low) }
 }
@@ -56,7 +63,22 @@ pub fn Errors.lower_limit(self, forecast: Finite, rank: Size) -> Finite? {
 // The same, but rank 1 is the highest error.
 pub fn Errors.upper_limit(self, forecast: Finite, rank: Size) -> Finite? {
   require rank <= @size()
-  claim if rank == 0 { result is none }
+  claim if result is some(limit) { rank > 0 and @can_make(forecast, limit) }
 
   if rank == 0 { none } else { Finite.of(forecast + @ascending[@size() - rank].high) }
+}
+
+// The limit is the forecast plus one of these errors.
+pub spec fn Errors.can_make(self, forecast: Finite, limit: Finite) -> Bool {
+  any error in @ascending {
+    limit == forecast + error.low or limit == forecast + error.high
+  }
+}
+
+pub proof fn limits_are_in_order(errors: Errors, forecast: Finite, lower: Size, upper: Size) {
+  require lower <= errors.size(), upper <= errors.size(), lower + upper <= errors.size() + 1
+  claim if errors.lower_limit(forecast, lower) is some(low)
+      and errors.upper_limit(forecast, upper) is some(high) {
+    low <= high
+  }
 }

@@ -41,6 +41,10 @@ pub fn Interval.widened_around(self, inner: Interval) -> Interval {
   }
 }
 
+pub spec fn Interval.is_empty(self) -> Bool {
+  @lower is some(lower) and @upper is some(upper) and lower > upper
+}
+
 pub spec fn Interval.encloses(self, inner: Interval) -> Bool {
   (@lower is not some(own) or (inner.lower is some(other) and own <= other))
     and (@upper is not some(own) or (inner.upper is some(other) and other <= own))

@@ -2,7 +2,7 @@
 import ./errors { Errors, Window }
 import ./interval { Finite, Interval, Level, Verdict }
 import ./steering { patience_at }
-import ./track { Coverage, Track }
+import ./track { Coverage, Track, is_supported }
 
 // Levels from the lowest to the highest, with none repeated.
 pub type Levels = List<Level>
@@ -46,11 +46,13 @@ pub fn Series.intervals(self, forecast: Finite) -> List<Interval> {
   claim result.size == @tracks.size
   claim every i, interval in result { interval.level == @tracks[i].level }
   claim are_nested(result)
+  claim every interval in result { is_supported(interval, @errors, forecast) }
 
   var intervals = List<Interval>()
   for at, track in @tracks {
     invariant intervals.size == at and are_nested(intervals)
     invariant every i, interval in intervals { interval.level == @tracks[i].level }
+    invariant every interval in intervals { is_supported(interval, @errors, forecast) }
 
     own = track.propose(@errors, forecast, patience_at(track.level, @patience, @most_open))
     intervals.push(if intervals.last() is some(inner) { own.widened_around(inner) } else { own })

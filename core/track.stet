@@ -1,5 +1,5 @@
 // What a series keeps for one of its levels: the steering of both sides, and the coverage achieved.
-import ./errors { Errors }
+import ./errors { Errors, limits_are_in_order }
 import ./interval { Finite, Interval, Level, Verdict }
 import ./steering { Side, Steering, rank_without_crossing }
 
@@ -35,16 +35,19 @@ pub fn Track.new(level: Level) -> Track { Track { level } }
 // Returns the interval that this level would choose by itself.
 pub fn Track.propose(self, errors: Errors, forecast: Finite, patience: Int) -> Interval {
   require patience >= 1
-  claim result.level == @level
+  claim result.level == @level and is_supported(result, errors, forecast)
 
   steering = Steering { level: @level, patience }
   count = errors.size()
   lower = @lower.rank(steering, count)
   upper = @upper.rank(steering, count)
+  lower_rank = rank_without_crossing(lower, upper, count)
+  upper_rank = rank_without_crossing(upper, lower, count)
+  proof limits_are_in_order(errors, forecast, lower_rank, upper_rank)
   Interval {
     level: @level,
-    lower: errors.lower_limit(forecast, rank_without_crossing(lower, upper, count)),
-    upper: errors.upper_limit(forecast, rank_without_crossing(upper, lower, count)),
+    lower: errors.lower_limit(forecast, lower_rank),
+    upper: errors.upper_limit(forecast, upper_rank),
   }
 }
 
@@ -72,6 +75,16 @@ pub fn Track.coverage(self) -> Coverage {
     above: @upper.misses,
     unbounded: @unbounded,
   }
+}
+
+// The interval isn't empty, and any limit that it has is the forecast plus one of the errors, of
+// which there are at least (1 + level) / (1 - level).
+pub spec fn is_supported(interval: Interval, errors: Errors, forecast: Finite) -> Bool {
+  level = interval.level.units
+  has_enough = errors.size() * (1_000_000 - level) >= 1_000_000 + level
+  not interval.is_empty()
+    and (interval.lower is not some(lower) or (has_enough and errors.can_make(forecast, lower)))
+    and (interval.upper is not some(upper) or (has_enough and errors.can_make(forecast, upper)))
 }
 
 // The coverage has gained just this one outcome.
