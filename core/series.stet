@@ -2,7 +2,7 @@
 import ./errors { Errors, Window }
 import ./interval { Finite, Interval, Level, Verdict }
 import ./steering { patience_at }
-import ./track { Coverage, Track, is_supported }
+import ./track { Coverage, Track, counts_once, is_supported }
 
 // Levels from the lowest to the highest, with none repeated.
 pub type Levels = List<Level>
@@ -31,6 +31,11 @@ pub type Series {
   claim every _, prediction in @open { prediction.intervals.size == @tracks.size }
   claim every i in 0..@tracks.size {
     every j in 0..i { @tracks[j].level < @tracks[i].level }
+  }
+
+  // Every prediction is open, or withdrawn, or counted once at each level.
+  claim every track in @tracks {
+    @issued == @open.size + @withdrawn + track.hits + track.lower.misses + track.upper.misses
   }
 
 pub fn Series.new(levels: Levels, window: Window, patience: Int) -> Series {
@@ -71,6 +76,12 @@ pub spec fn are_nested(intervals: [Interval]) -> Bool {
 
 // Opens a prediction, and returns its number and its intervals.
 pub fn Series.issue(edit self, forecast: Finite) -> (Int, List<Interval>) {
+  claim result.0 == old @issued and @issued == old @issued + 1
+  claim @open.get(result.0) is some(kept)
+    and identical(kept, Issued { forecast, intervals: result.1 })
+  claim @keeps_others_open(old self, result.0)
+  claim identical(result.1, (old self).intervals(forecast)) and identical(@tracks, old @tracks)
+
   number = @issued
   intervals = @intervals(forecast)
   @open[number] = Issued { forecast, intervals }
@@ -81,9 +92,32 @@ pub fn Series.issue(edit self, forecast: Finite) -> (Int, List<Interval>) {
 
 // Closes a prediction, and returns a verdict for each level. Returns none if it isn't open.
 pub fn Series.judge(edit self, number: Int, actual: Finite) -> List<Verdict>? {
+  claim (result is not none) == (old @open).has(number)
+  claim if result is none { identical(self, old self) }
+  claim not @open.has(number) and @keeps_others_open(old self, number) and @issued == old @issued
+  claim @tracks.size == old @tracks.size
+  claim if result is some(verdicts) and (old @open).get(number) is some(prediction) {
+    verdicts.size == prediction.intervals.size and every at, interval in prediction.intervals {
+      verdicts[at] == interval.judge(actual)
+        and counts_once((old @tracks)[at].coverage(), @tracks[at].coverage(), interval, actual)
+    }
+  }
+
   prediction = try @open.swap_remove(number)
   var verdicts = List<Verdict>()
   for at, interval in prediction.intervals {
+    invariant verdicts.size == at and @tracks.size == old @tracks.size
+    invariant every i in at..@tracks.size { identical(@tracks[i], (old @tracks)[i]) }
+    invariant every i in 0..at {
+      verdicts[i] == prediction.intervals[i].judge(actual)
+        and counts_once(
+          (old @tracks)[i].coverage(),
+          @tracks[i].coverage(),
+          prediction.intervals[i],
+          actual,
+        )
+    }
+
     patience = patience_at(@tracks[at].level, @patience, @most_open)
     verdicts.push(@tracks[at].record(interval, actual, patience))
   }
@@ -94,9 +128,21 @@ pub fn Series.judge(edit self, number: Int, actual: Finite) -> List<Verdict>? {
 
 // Closes a prediction without judging it. Returns false if it isn't open.
 pub fn Series.withdraw(edit self, number: Int) -> Bool {
+  claim result == (old @open).has(number)
+  claim if not result { identical(self, old self) }
+  claim not @open.has(number) and @keeps_others_open(old self, number) and @issued == old @issued
+  claim identical(@tracks, old @tracks)
+
   if @open.swap_remove(number) is none { return false }
   @withdrawn += 1
   true
 }
 
 pub fn Series.coverage(self) -> List<Coverage> { @tracks.map(track => track.coverage()) }
+
+// Apart from this number, the same predictions are open as before, with the same intervals.
+pub spec fn Series.keeps_others_open(self, before: Series, number: Int) -> Bool {
+  every other: Int {
+    other == number or identical(@open.get(other), before.open.get(other))
+  }
+}
