@@ -78,6 +78,31 @@ pub fn Tracker.new(take settings: Settings = Settings {}) -> Tracker {
 // equal.
 pub fn Tracker.predict(edit self, forecast: F64, horizon: Int, group: Str = "") -> Prediction
     fails Refusal {
+  claim fails == not forecast.is_finite()
+  claim if fails { identical(self, old self) }
+  claim if succeeds {
+    result.ticket.horizon == horizon
+      and result.ticket.group == group
+      and result.forecast == forecast
+  }
+
+  claim if succeeds { series.are_nested(result.intervals) }
+  claim if succeeds {
+    @series.get(result.ticket.key()) is some(found)
+      and every each in result.intervals { track.is_supported(each, found.errors, result.forecast) }
+  }
+
+  // The ticket is new, and the tracker holds just what the caller was given.
+  claim if succeeds {
+    not (old self).has_issued(result.ticket) and @has_issued(result.ticket)
+  }
+
+  claim if succeeds {
+    @issued_for(result.ticket) is some(kept) and identical(kept.intervals, result.intervals)
+  }
+
+  claim if succeeds { @only_changed(old self, result.ticket) }
+
   point = Finite.of(forecast) else fail :not_finite
   key = SeriesKey { horizon, group }
   edit found = @series.get_or_insert_by(key, () => @settings.new_series(horizon))
@@ -95,6 +120,21 @@ fn Settings.new_series(self, horizon: Int) -> Series {
 // it. Returns a verdict for each of them, in the same order. Outcomes may be reported in any order.
 pub fn Tracker.report(edit self, ticket: Ticket, actual: F64) -> ignorable List<Verdict>
     fails Refusal {
+  claim succeeds == (actual.is_finite() and (old self).issued_for(ticket) is not none)
+  claim if fails { identical(self, old self) } else { @issued_for(ticket) is none }
+  claim @only_changed(old self, ticket)
+
+  // Each interval that was issued gets its verdict, and adds just that to its level's coverage.
+  claim if succeeds and (old self).issued_for(ticket) is some(issued) {
+    (old @series).get(ticket.key()) is some(was)
+      and @series.get(ticket.key()) is some(now)
+      and result.size == issued.intervals.size
+      and every at, each in issued.intervals {
+        result[at] == each.judge(actual)
+          and track.counts_once(was.tracks[at].coverage(), now.tracks[at].coverage(), each, actual)
+      }
+  }
+
   value = Finite.of(actual) else fail :not_finite
   edit found = @series.get(ticket.key()) else fail :unknown_ticket
   found.judge(ticket.number, value) else fail why_not_open(found, ticket.number)
@@ -103,6 +143,10 @@ pub fn Tracker.report(edit self, ticket: Ticket, actual: F64) -> ignorable List<
 // Closes a prediction whose outcome will never be known, such as a canceled trip's. It counts as
 // neither a hit nor a miss. A prediction stays in memory until it's reported or withdrawn.
 pub fn Tracker.withdraw(edit self, ticket: Ticket) fails Refusal {
+  claim succeeds == ((old self).issued_for(ticket) is not none)
+  claim if fails { identical(self, old self) } else { @issued_for(ticket) is none }
+  claim @only_changed(old self, ticket)
+
   edit found = @series.get(ticket.key()) else fail :unknown_ticket
   if not found.withdraw(ticket.number) { fail why_not_open(found, ticket.number) }
 }
@@ -152,4 +196,30 @@ fn record_of(key: SeriesKey, found: Series) -> Record {
     open: found.open.size,
     coverage: found.coverage(),
   }
+}
+
+// The claims above are written in terms of these definitions.
+
+internal spec fn Tracker.has_issued(self, ticket: Ticket) -> Bool {
+  @series.get(ticket.key()) is some(found) and 0 <= ticket.number < found.issued
+}
+
+// What was issued with a ticket, while it's open.
+internal spec fn Tracker.issued_for(self, ticket: Ticket) -> series.Issued? {
+  found = @series.get(ticket.key()) else return none
+  found.open.get(ticket.number)
+}
+
+// Other horizons and groups are untouched, other tickets are as they were, and no ticket is
+// forgotten.
+spec fn Tracker.only_changed(self, before: Tracker, ticket: Ticket) -> Bool {
+  (every key: SeriesKey {
+    key == ticket.key() or identical(@series.get(key), before.series.get(key))
+  })
+    and (every other: Ticket {
+      other == ticket or identical(@issued_for(other), before.issued_for(other))
+    })
+    and every other: Ticket {
+      if before.has_issued(other) { @has_issued(other) }
+    }
 }

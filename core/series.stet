@@ -16,7 +16,7 @@ pub data Issued { forecast: Finite, intervals: List<Interval> }
 pub type Series {
   window: Window,
   patience: Int,
-  errors: Errors,
+  pub readonly errors: Errors,
   pub readonly tracks: List<Track>,
 
   // Predictions are numbered from 0, and a number is never used again.
@@ -80,7 +80,8 @@ pub fn Series.issue(edit self, forecast: Finite) -> (Int, List<Interval>) {
   claim @open.get(result.0) is some(kept)
     and identical(kept, Issued { forecast, intervals: result.1 })
   claim @keeps_others_open(old self, result.0)
-  claim identical(result.1, (old self).intervals(forecast)) and identical(@tracks, old @tracks)
+  claim identical(@tracks, old @tracks) and are_nested(result.1)
+  claim every interval in result.1 { is_supported(interval, @errors, forecast) }
 
   number = @issued
   intervals = @intervals(forecast)
