@@ -68,6 +68,7 @@ data SeriesKey { horizon: Int, group: Text }
 fn Ticket.key(self) -> SeriesKey { SeriesKey { horizon: @horizon, group: @group } }
 
 pub type Tracker { settings: Settings, series: Map<SeriesKey, Series> }
+  claim every _, found in @series { found.patience == @settings.patience }
 
 pub fn Tracker.new(take settings: Settings = Settings {}) -> Tracker {
   Tracker { settings, series: Map() }
@@ -175,25 +176,43 @@ pub data Record {
   issued: Size,
   withdrawn: Size,
   open: Size,
+
+  // The most predictions that have been open at once.
+  most_open: Size,
   coverage: List<Coverage>,
 }
 
 // Returns none if nothing has been predicted for this horizon and group.
 pub fn Tracker.record(self, horizon: Int, group: Str = "") -> Record? {
+  claim (result is not none) == @series.has(SeriesKey { horizon, group })
+  claim if result is some(record) {
+    record.adds_up() and record.limits_misses(@settings.patience)
+  }
+
   key = SeriesKey { horizon, group }
   record_of(key, try @series.get(key))
 }
 
 // Returns every record, in the order of their first predictions.
-pub fn Tracker.records(self) -> List<Record> { @series.map((key, found) => record_of(key, found)) }
+pub fn Tracker.records(self) -> List<Record> {
+  claim result.size == @series.size
+  claim every record in result {
+    record.adds_up() and record.limits_misses(@settings.patience)
+  }
+
+  @series.map((key, found) => record_of(key, found))
+}
 
 fn record_of(key: SeriesKey, found: Series) -> Record {
+  claim result.adds_up() and result.limits_misses(found.patience)
+
   Record {
     horizon: key.horizon,
     group: key.group,
     issued: found.issued,
     withdrawn: found.withdrawn,
     open: found.open.size,
+    most_open: found.most_open,
     coverage: found.coverage(),
   }
 }
@@ -222,4 +241,19 @@ spec fn Tracker.only_changed(self, before: Tracker, ticket: Ticket) -> Bool {
     and every other: Ticket {
       if before.has_issued(other) { @has_issued(other) }
     }
+}
+
+// Every prediction is open, or withdrawn, or counted once at each level.
+spec fn Record.adds_up(self) -> Bool {
+  every each in @coverage {
+    @issued == @open + @withdrawn + each.inside + each.below + each.above
+  }
+}
+
+// On each side, misses <= judged * (1 - level) / 2 + patience + 2 * most_open.
+spec fn Record.limits_misses(self, patience: Int) -> Bool {
+  every each in @coverage {
+    2_000_000 * (max(each.below, each.above) - patience - 2 * @most_open)
+      <= (each.inside + each.below + each.above) * (1_000_000 - each.level.units)
+  }
 }

@@ -13,7 +13,16 @@ test "an interval is the forecast plus its recent errors" {
   expect tracker.report(prediction.ticket, 25.0) == [:above]
 
   coverage = Coverage { level: 0.5, inside: 3, below: 0, above: 1, unbounded: 3 }
-  record = Record { horizon: 1, group: "", issued: 5, withdrawn: 0, open: 1, coverage: [coverage] }
+  record = Record {
+    horizon: 1,
+    group: "",
+    issued: 5,
+    withdrawn: 0,
+    open: 1,
+    most_open: 2,
+    coverage: [coverage],
+  }
+
   expect tracker.record(1) == record and tracker.records() == [record]
 }
 

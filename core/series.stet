@@ -1,7 +1,7 @@
 // The predictions for one horizon and group, from when they're issued until they're judged.
 import ./errors { Errors, Window }
 import ./interval { Finite, Interval, Level, Verdict }
-import ./steering { patience_at }
+import ./steering { Side, one_miss, patience_at }
 import ./track { Coverage, Track, counts_once, is_supported }
 
 // Levels from the lowest to the highest, with none repeated.
@@ -15,7 +15,7 @@ pub data Issued { forecast: Finite, intervals: List<Interval> }
 
 pub type Series {
   window: Window,
-  patience: Int,
+  pub readonly patience: Int,
   pub readonly errors: Errors,
   pub readonly tracks: List<Track>,
 
@@ -38,6 +38,13 @@ pub type Series {
     @issued == @open.size + @withdrawn + track.hits + track.lower.misses + track.upper.misses
   }
 
+  // Even if every open prediction that has a limit goes on to miss it, no side gets far into debt.
+  claim @open.size <= @most_open
+  claim every at, track in @tracks {
+    @can_afford(track.lower, @open.values().count(prediction => has_lower(prediction, at)))
+      and @can_afford(track.upper, @open.values().count(prediction => has_upper(prediction, at)))
+  }
+
 pub fn Series.new(levels: Levels, window: Window, patience: Int) -> Series {
   require patience >= 1
 
@@ -52,12 +59,14 @@ pub fn Series.intervals(self, forecast: Finite) -> List<Interval> {
   claim every i, interval in result { interval.level == @tracks[i].level }
   claim are_nested(result)
   claim every interval in result { is_supported(interval, @errors, forecast) }
+  claim every i, interval in result { @may_issue(@tracks[i], interval) }
 
   var intervals = List<Interval>()
   for at, track in @tracks {
     invariant intervals.size == at and are_nested(intervals)
     invariant every i, interval in intervals { interval.level == @tracks[i].level }
     invariant every interval in intervals { is_supported(interval, @errors, forecast) }
+    invariant every i, interval in intervals { @may_issue(@tracks[i], interval) }
 
     own = track.propose(@errors, forecast, patience_at(track.level, @patience, @most_open))
     intervals.push(if intervals.last() is some(inner) { own.widened_around(inner) } else { own })
@@ -146,4 +155,25 @@ pub spec fn Series.keeps_others_open(self, before: Series, number: Int) -> Bool 
   every other: Int {
     other == number or identical(@open.get(other), before.open.get(other))
   }
+}
+
+// How far the misses on one side can run ahead of its allowance.
+pub spec fn Series.leeway(self) -> Int { @patience + 2 * @most_open }
+
+spec fn Series.can_afford(self, side: Side, misses: Int) -> Bool {
+  side.balance - misses * one_miss >= -@leeway() * one_miss
+}
+
+// A side only has a limit if it could afford to miss on every open prediction.
+spec fn Series.may_issue(self, track: Track, interval: Interval) -> Bool {
+  (interval.lower is none or @can_afford(track.lower, @most_open))
+    and (interval.upper is none or @can_afford(track.upper, @most_open))
+}
+
+spec fn has_lower(prediction: Issued, at: Int) -> Bool {
+  prediction.intervals.get(at) is some(interval) and interval.lower is not none
+}
+
+spec fn has_upper(prediction: Issued, at: Int) -> Bool {
+  prediction.intervals.get(at) is some(interval) and interval.upper is not none
 }

@@ -70,7 +70,14 @@ pub fn rank_without_crossing(rank: Size, opposite: Size, error_count: Size) -> S
 
 pub fn Side.record(edit self, steering: Steering, is_miss: Bool, opposite: Side) {
   claim @misses == old @misses + if is_miss { 1 } else { 0 }
-  claim if is_miss { @balance < old @balance } else { @balance >= old @balance }
+
+  // A miss costs one, and every outcome earns the allowance, until a side has reached the median.
+  spec earned = old @balance + allowance(steering.level)
+  claim if is_miss {
+    @balance == earned - one_miss
+  } else {
+    @balance == earned or (@balance == old @balance and steering.is_past_median(@balance))
+  }
 
   if is_miss {
     @misses += 1
@@ -89,4 +96,16 @@ fn Steering.highest_balance(self, opposite: Side) -> i128 {
   reserve = i128(@patience) * one_miss
   at_median = reserve * @level.units / allowance(@level)
   max(at_median, 2 * at_median - max(i128(opposite.balance), -reserve))
+}
+
+// The balance is within a unit of the one that leaves out half of the errors, or above it.
+pub spec fn Steering.is_past_median(self, balance: Int) -> Bool {
+  (balance + 1) * (1_000_000 - @level.units) > @patience * one_miss * @level.units
+}
+
+// With the same errors and patience, a higher balance never chooses a more extreme error. So a miss
+// can only move a side's rank outward, and a hit can only move it inward.
+pub proof fn rank_follows_balance(low: Side, high: Side, steering: Steering, error_count: Size) {
+  require low.balance <= high.balance
+  claim low.rank(steering, error_count) <= high.rank(steering, error_count)
 }

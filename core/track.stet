@@ -1,7 +1,7 @@
 // What a series keeps for one of its levels: the steering of both sides, and the coverage achieved.
 import ./errors { Errors, limits_are_in_order }
 import ./interval { Finite, Interval, Level, Verdict }
-import ./steering { Side, Steering, rank_without_crossing }
+import ./steering { Side, Steering, allowance, one_miss, rank_without_crossing }
 
 // How the intervals at one level have done.
 pub data Coverage {
@@ -29,6 +29,13 @@ pub type Track {
   pub readonly hits: Size = 0,
   pub readonly unbounded: Size = 0,
 }
+  claim @is_accounted_for(@lower) and @is_accounted_for(@upper)
+
+// A side's balance is never more than it has been allowed, less its misses.
+spec fn Track.is_accounted_for(self, side: Side) -> Bool {
+  judged = @hits + @lower.misses + @upper.misses
+  side.balance + side.misses * one_miss <= judged * allowance(@level)
+}
 
 pub fn Track.new(level: Level) -> Track { Track { level } }
 
@@ -36,6 +43,8 @@ pub fn Track.new(level: Level) -> Track { Track { level } }
 pub fn Track.propose(self, errors: Errors, forecast: Finite, patience: Int) -> Interval {
   require patience >= 1
   claim result.level == @level and is_supported(result, errors, forecast)
+  claim if result.lower is not none { @lower.balance > -patience * one_miss }
+  claim if result.upper is not none { @upper.balance > -patience * one_miss }
 
   steering = Steering { level: @level, patience }
   count = errors.size()
@@ -56,6 +65,8 @@ pub fn Track.record(edit self, issued: Interval, actual: Finite, patience: Int) 
   require patience >= 1
   claim result == issued.judge(actual)
   claim counts_once((old self).coverage(), @coverage(), issued, actual)
+  claim @lower.balance >= old @lower.balance - one_miss * one_if(issued.lower is not none)
+  claim @upper.balance >= old @upper.balance - one_miss * one_if(issued.upper is not none)
 
   verdict = issued.judge(actual)
   steering = Steering { level: @level, patience }

@@ -126,6 +126,7 @@ fn Model.record(self) -> Record? {
     issued: @issued.size,
     withdrawn: @withdrawn.size,
     open: @open_count(),
+    most_open: @most_open,
     coverage: List.filled_by(@levels.size, at => @coverage(at)),
   }
 }

@@ -56,6 +56,17 @@ test "it comes close when the errors drift one way for good" {
   for coverage in coverage_in(:drifting, batch: 1) { expect 0.0 <= gap(coverage) < 0.02 }
 }
 
+test "an opponent who misses whenever there's a limit gains only a few misses" {
+  var tracker = Tracker.new(Settings { levels: [0.9], patience: 10 })
+  for _ in 0..2000 {
+    prediction = tracker.predict(0.0, horizon: 1)
+    tracker.report(prediction.ticket, (prediction.intervals[0].upper else 0.0) + 1.0)
+  }
+
+  // The upper side is allowed 100.
+  expect tracker.records()[0].coverage[0].above == 110
+}
+
 // Only the first batch should be unbounded, since there were no errors when it was issued.
 test "the steering doesn't overshoot when a thousand outcomes arrive at once" {
   for coverage in coverage_in(:steady, batch: 1000) {
