@@ -5,6 +5,8 @@
 
 pub module
 
+import bytes { Bytes }
+import json { Json }
 import ./core/errors
 import ./core/interval
 import ./core/series { Levels, Series }
@@ -43,8 +45,12 @@ pub data Settings {
 // Names one prediction. It only has meaning to the Tracker that issued it.
 pub data Ticket { horizon: Int, group: Text, number: Int }
 
+pub Ticket is Json, Bytes
+
 // The intervals go from the lowest level to the highest, and each contains those before it.
 pub data Prediction { ticket: Ticket, forecast: Finite, intervals: List<Interval> }
+
+pub Prediction is Json
 
 // Returns the interval at a level, or none if that isn't one of the chosen levels.
 pub fn Prediction.at(self, level: Level) -> Interval? {
@@ -69,6 +75,10 @@ fn Ticket.key(self) -> SeriesKey { SeriesKey { horizon: @horizon, group: @group 
 
 pub type Tracker { settings: Settings, series: Map<SeriesKey, Series> }
   claim every _, found in @series { found.patience == @settings.patience }
+
+// Saving a tracker keeps its open predictions too, so their tickets still work after a restart.
+pub Tracker is Json { is_saved = true }
+pub Tracker is Bytes
 
 pub fn Tracker.new(take settings: Settings = Settings {}) -> Tracker {
   Tracker { settings, series: Map() }
@@ -181,6 +191,8 @@ pub data Record {
   most_open: Size,
   coverage: List<Coverage>,
 }
+
+pub Record is Json
 
 // Returns none if nothing has been predicted for this horizon and group.
 pub fn Tracker.record(self, horizon: Int, group: Str = "") -> Record? {

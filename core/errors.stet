@@ -29,6 +29,25 @@ pub type Errors { oldest_first: Deque<Error> = Deque(), ascending: List<Error> =
     every j in 0..i { not @ascending[i].is_before(@ascending[j]) }
   }
 
+// Only one list is saved, so a saved copy can't have two that disagree.
+pub Errors is StandIn {
+  fn stand_in(self) -> List<(F64, F64)> { @oldest_first.map(error => (error.low, error.high)) }
+
+  rejection = "must have the low end of each error first"
+
+  fn from_stand_in(take saved: List<(F64, F64)>) -> Errors? {
+    var oldest_first = Deque<Error>(), ascending = List<Error>()
+    for (low, high) in saved {
+      if not low <= high { return none }
+      oldest_first.push_back(Error { low, high })
+      ascending.push(Error { low, high })
+    }
+
+    ascending.sort_with((a, b) => a.is_before(b))
+    Errors { oldest_first, ascending }
+  }
+}
+
 pub fn Errors.new() -> Errors { Errors {} }
 
 pub fn Errors.size(self) -> Size { @ascending.size }

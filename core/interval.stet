@@ -1,4 +1,6 @@
 // An interval around a forecast, and how an actual value is judged against it.
+import bytes { Bytes }
+import json { Json }
 
 pub type Fraction = Decimal(6)
 
@@ -9,6 +11,8 @@ pub type Finite = F64 where it.is_finite()
 
 // The limits are part of the interval. A limit that's none means that its side is unbounded.
 pub data Interval { level: Level, lower: Finite?, upper: Finite? }
+
+pub Interval is Json, Bytes
 
 // Where an actual value fell.
 pub type Verdict = below | inside | above

@@ -1,4 +1,6 @@
 // The predictions for one horizon and group, from when they're issued until they're judged.
+import bytes { Bytes }
+import json { Json }
 import ./errors { Errors, Window }
 import ./interval { Finite, Interval, Level, Verdict }
 import ./steering { Side, one_miss, patience_at }
@@ -29,6 +31,8 @@ pub type Series {
 } where patience >= 1
   claim every number, _ in @open { 0 <= number < @issued }
   claim every _, prediction in @open { prediction.intervals.size == @tracks.size }
+
+  // allow(slow-guard): it only compares the levels, and a caller chooses just a few.
   claim every i in 0..@tracks.size {
     every j in 0..i { @tracks[j].level < @tracks[i].level }
   }
@@ -44,6 +48,8 @@ pub type Series {
     @can_afford(track.lower, @open.values().count(prediction => has_lower(prediction, at)))
       and @can_afford(track.upper, @open.values().count(prediction => has_upper(prediction, at)))
   }
+
+pub Series is Json, Bytes
 
 pub fn Series.new(levels: Levels, window: Window, patience: Int) -> Series {
   require patience >= 1

@@ -9,6 +9,8 @@
 // That's the update of Gibbs and Candès (2021), with a step of allowance / patience. A step that
 // didn't shrink with the allowance would leave a 99% interval unbounded after every miss. Balances
 // are integers, so no rounding builds up however long a series runs.
+import bytes { Bytes }
+import json { Json }
 import ./interval { Level }
 
 // One miss, in the units of a balance. They're small enough that every allowance is a whole number.
@@ -41,6 +43,8 @@ pub fn patience_at(level: Level, patience: Int, most_open: Size) -> Int {
 pub data Steering { level: Level, patience: Int } where patience >= 1
 
 pub type Side { pub readonly balance: Int = 0, pub readonly misses: Size = 0 }
+
+pub Side is Json, Bytes
 
 pub fn Side.new() -> Side { Side {} }
 

@@ -1,4 +1,6 @@
 // What a series keeps for one of its levels: the steering of both sides, and the coverage achieved.
+import bytes { Bytes }
+import json { Json }
 import ./errors { Errors, limits_are_in_order }
 import ./interval { Finite, Interval, Level, Verdict }
 import ./steering { Side, Steering, allowance, one_miss, rank_without_crossing }
@@ -30,6 +32,8 @@ pub type Track {
   pub readonly unbounded: Size = 0,
 }
   claim @is_accounted_for(@lower) and @is_accounted_for(@upper)
+
+pub Track is Json, Bytes
 
 // A side's balance is never more than it has been allowed, less its misses.
 spec fn Track.is_accounted_for(self, side: Side) -> Bool {
