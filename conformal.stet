@@ -37,8 +37,8 @@ pub data Settings {
   window: Window = 500,
 
   // How many misses beyond its allowance make a side unbounded. A small number corrects quickly,
-  // and a large one gives steadier intervals.
-  // It's raised by the misses that are expected among the most predictions ever open at once.
+  // and a large one gives steadier intervals. It's raised by the misses that are expected among the
+  // most predictions that have been open at once.
   patience: Patience = 10,
 }
 
@@ -198,7 +198,7 @@ pub Record is Json
 pub fn Tracker.record(self, horizon: Int, group: Str = "") -> Record? {
   claim (result is not none) == @series.has(SeriesKey { horizon, group })
   claim if result is some(record) {
-    record.adds_up() and record.limits_misses(@settings.patience)
+    @is_true_record(record) and record.horizon == horizon and record.group == group
   }
 
   key = SeriesKey { horizon, group }
@@ -208,9 +208,7 @@ pub fn Tracker.record(self, horizon: Int, group: Str = "") -> Record? {
 // Returns every record, in the order of their first predictions.
 pub fn Tracker.records(self) -> List<Record> {
   claim result.size == @series.size
-  claim every record in result {
-    record.adds_up() and record.limits_misses(@settings.patience)
-  }
+  claim every record in result { @is_true_record(record) }
 
   @series.map((key, found) => record_of(key, found))
 }
@@ -253,6 +251,16 @@ spec fn Tracker.only_changed(self, before: Tracker, ticket: Ticket) -> Bool {
     and every other: Ticket {
       if before.has_issued(other) { @has_issued(other) }
     }
+}
+
+// The record shows just what its series holds, and keeps the two rules below.
+spec fn Tracker.is_true_record(self, record: Record) -> Bool {
+  @series.get(SeriesKey { horizon: record.horizon, group: record.group }) is some(found)
+    and record.most_open == found.most_open
+    and record.open == found.open.size
+    and record.coverage == found.tracks.map(each => each.coverage())
+    and record.adds_up()
+    and record.limits_misses(@settings.patience)
 }
 
 // Every prediction is open, or withdrawn, or counted once at each level.

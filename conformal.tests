@@ -106,3 +106,5 @@ test "a horizon can have levels of its own" {
   expect tracker.predict(0.0, 5).intervals.map(each => each.level) == [0.9]
   expect tracker.predict(0.0, 60, each("", "bus")).intervals.map(each => each.level) == [0.5, 0.8]
 }
+
+expect "{Refusal.already_closed}" == "that ticket has already been reported or withdrawn"

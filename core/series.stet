@@ -41,6 +41,7 @@ pub type Series {
   claim every track in @tracks {
     @issued == @open.size + @withdrawn + track.hits + track.lower.misses + track.upper.misses
   }
+  claim every pub method { @most_open == max(old @most_open, @open.size) }
 
   // Even if every open prediction that has a limit goes on to miss it, no side gets far into debt.
   claim @open.size <= @most_open
@@ -53,6 +54,7 @@ pub Series is Json, Bytes
 
 pub fn Series.new(levels: Levels, window: Window, patience: Int) -> Series {
   require patience >= 1
+  claim result.issued == 0 and result.most_open == 0
 
   Series { window, patience, errors: Errors.new(), tracks: levels.map(level => Track.new(level)) }
 }

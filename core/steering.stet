@@ -74,14 +74,7 @@ pub fn rank_without_crossing(rank: Size, opposite: Size, error_count: Size) -> S
 
 pub fn Side.record(edit self, steering: Steering, is_miss: Bool, opposite: Side) {
   claim @misses == old @misses + if is_miss { 1 } else { 0 }
-
-  // A miss costs one, and every outcome earns the allowance, until a side has reached the median.
-  spec earned = old @balance + allowance(steering.level)
-  claim if is_miss {
-    @balance == earned - one_miss
-  } else {
-    @balance == earned or (@balance == old @balance and steering.is_past_median(@balance))
-  }
+  claim steering.moves(old self, self, is_miss)
 
   if is_miss {
     @misses += 1
@@ -102,8 +95,16 @@ fn Steering.highest_balance(self, opposite: Side) -> i128 {
   max(at_median, 2 * at_median - max(i128(opposite.balance), -reserve))
 }
 
+// A miss costs one, and every outcome earns the allowance, at least until a side reaches the
+// median.
+pub spec fn Steering.moves(self, was: Side, now: Side, is_miss: Bool) -> Bool {
+  earned = was.balance + allowance(@level)
+  if is_miss { return now.balance == earned - one_miss }
+  now.balance == earned or (now.balance == was.balance and @is_past_median(was.balance))
+}
+
 // The balance is within a unit of the one that leaves out half of the errors, or above it.
-pub spec fn Steering.is_past_median(self, balance: Int) -> Bool {
+spec fn Steering.is_past_median(self, balance: Int) -> Bool {
   (balance + 1) * (1_000_000 - @level.units) > @patience * one_miss * @level.units
 }
 

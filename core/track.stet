@@ -69,6 +69,8 @@ pub fn Track.record(edit self, issued: Interval, actual: Finite, patience: Int) 
   require patience >= 1
   claim result == issued.judge(actual)
   claim counts_once((old self).coverage(), @coverage(), issued, actual)
+  claim Steering { level: @level, patience }.moves(old @lower, @lower, result == :below)
+  claim Steering { level: @level, patience }.moves(old @upper, @upper, result == :above)
   claim @lower.balance >= old @lower.balance - one_miss * one_if(issued.lower is not none)
   claim @upper.balance >= old @upper.balance - one_miss * one_if(issued.upper is not none)
 
