@@ -1,0 +1,62 @@
+// Holds the package to the example and the numbers that README.md gives.
+import conformal { Interval, Level, Settings, Tracker }
+
+// Predicts 0 at horizon 1, and reports this value as many times as asked.
+fn observe(edit tracker: Tracker, actual: F64, times: Int) {
+  for _ in 0..times { tracker.report(tracker.predict(0.0, 1).ticket, actual) }
+}
+
+// What a forecast of 0 would be given. The tracker is a copy, so nothing is left open.
+fn next_interval(take tracker: Tracker) -> Interval { tracker.predict(0.0, 1).intervals[0] }
+
+test "the example gives what's printed below it" {
+  var tracker = Tracker.new(Settings { levels: [0.5, 0.9] })
+  for minutes in [21.0, 19.0, 24.0, 22.0, 20.0, 27.0, 21.0, 23.0] {
+    tracker.report(tracker.predict(20.0, horizon: 10, group: "route 7").ticket, minutes)
+  }
+
+  prediction = tracker.predict(30.0, horizon: 10, group: "route 7")
+  expect prediction.intervals.map(each => "{each}")
+    == ["50%: 30 to 34", "90%: unbounded to unbounded"]
+  expect tracker.report(prediction.ticket, 36.0) == [:above, :inside]
+  expect tracker.records()[0].coverage.map(each => (each.inside, each.judged(), each.unbounded))
+    == [(7, 9, 3), (9, 9, 9)]
+}
+
+test "the default is one level of 90%, a window of 500 and a patience of 10" {
+  expect Settings {}
+    == Settings { levels: [0.9], levels_by_horizon: Map(), window: 500, patience: 10 }
+
+  var tracker = Tracker.new()
+  expect tracker.predict(0.0, 1).intervals.map(each => each.level) == [0.9]
+}
+
+test "by default, an error is forgotten once there are 500 newer ones" {
+  // With this much patience the steering stands still, and 500 errors make 99.6% use the highest.
+  var tracker = Tracker.new(Settings { levels: [0.996], patience: 1_000_000_000 })
+  observe(edit tracker, 9.0, times: 1)
+  observe(edit tracker, 1.0, times: 499)
+  expect next_interval(tracker).upper == 9.0
+
+  observe(edit tracker, 1.0, times: 1)
+  expect next_interval(tracker).upper == 1.0
+}
+
+const errors_needed: List<(Level, Int)> = [(0.9, 19), (0.99, 199), (0.999, 1999)]
+
+test "a level has limits as soon as it has the errors that it needs" {
+  for (level, needed) in errors_needed {
+    var tracker = Tracker.new(Settings { levels: [level], window: needed })
+    observe(edit tracker, 1.0, times: needed - 1)
+    expect next_interval(tracker) == Interval { level, lower: none, upper: none }
+
+    observe(edit tracker, 1.0, times: 1)
+    expect next_interval(tracker) == Interval { level, lower: 1.0, upper: 1.0 }
+  }
+}
+
+test "the default window is too small for 99.9%, however many outcomes there are" {
+  var tracker = Tracker.new(Settings { levels: [0.999] })
+  observe(edit tracker, 1.0, times: 3000)
+  expect next_interval(tracker) == Interval { level: 0.999, lower: none, upper: none }
+}
