@@ -1,13 +1,13 @@
 // Compares the package with a plain model, which keeps a log of everything and works out each
-// answer from that. Its levels are in percent, and its values are whole numbers.
+// answer from that. Its levels are in thousandths.
 import conformal { Coverage, Interval, Level, Record, Settings, Ticket, Tracker, Verdict }
 import random
 
-data Limits { lower: Int?, upper: Int? }
-data Entry { ticket: Ticket, forecast: Int, limits: List<Limits> }
+data Limits { lower: F64?, upper: F64? }
+data Entry { ticket: Ticket, forecast: F64, limits: List<Limits> }
 
-// The balances are in two-hundredths of a miss, which makes a side's allowance 100 - percent.
-data ModelLevel { percent: Int, lower_balance: Int = 0, upper_balance: Int = 0 }
+// The balances are in two-thousandths of a miss, which makes a side's allowance 1000 - per_mille.
+data ModelLevel { per_mille: Int, lower_balance: Int = 0, upper_balance: Int = 0 }
 
 // One horizon and group.
 data Model {
@@ -17,35 +17,42 @@ data Model {
   patience: Int,
   levels: List<ModelLevel>,
   issued: List<Entry> = [],
-  outcomes: List<(Entry, Int)> = [],
-  withdrawn: List<Ticket> = [],
+  open: List<Entry> = [],
+  outcomes: List<(Entry, F64)> = [],
+  withdrawn: Int = 0,
   most_open: Int = 0,
 }
 
-fn Model.is_open(self, ticket: Ticket) -> Bool {
-  not @withdrawn.has(ticket) and not @outcomes.any(((entry, _)) => entry.ticket == ticket)
+fn Model.reserve(self, per_mille: Int) -> Int {
+  2000 * (@patience + @most_open * (1000 - per_mille) / 1000)
 }
 
-fn Model.open_count(self) -> Int { @issued.size - @outcomes.size - @withdrawn.size }
-
-fn Model.reserve(self, percent: Int) -> Int {
-  200 * (@patience + @most_open * (100 - percent) / 100)
+// The share of the errors that a side leaves out, as a numerator over 2000 * reserve.
+fn Model.share(self, per_mille: Int, balance: Int) -> Int {
+  (1000 - per_mille) * max(@reserve(per_mille) + balance, 0)
 }
 
-// The share of the errors that a side leaves out, as a numerator over 200 * reserve.
-fn Model.share(self, percent: Int, balance: Int) -> Int {
-  (100 - percent) * max(@reserve(percent) + balance, 0)
+// The error, rounded down until adding it to the forecast doesn't pass the actual value.
+fn rounded_down(forecast: F64, actual: F64) -> F64 {
+  var error = actual - forecast
+  while forecast + error > actual { error = error.nextafter(-F64.infinity()) }
+  error
 }
 
-fn Model.limits(self, forecast: Int) -> List<Limits> {
-  errors = @outcomes.last_items(@window).map(((entry, actual)) => actual - entry.forecast).sorted()
-  slots = errors.size + 1
-  var all = List<Limits>(), lowest = errors.size, highest = errors.size
+fn rounded_up(forecast: F64, actual: F64) -> F64 { -rounded_down(-forecast, -actual) }
+
+fn Model.limits(self, forecast: F64) -> List<Limits> {
+  recent = @outcomes.last_items(@window)
+  lows = recent.map(((entry, actual)) => rounded_down(entry.forecast, actual)).sorted_by(low => low)
+  highs =
+    recent.map(((entry, actual)) => rounded_up(entry.forecast, actual)).sorted_by(high => high)
+  slots = recent.size + 1
+  var all = List<Limits>(), lowest = recent.size, highest = recent.size
   for level in @levels {
-    whole = 200 * @reserve(level.percent)
-    var lower = slots * @share(level.percent, level.lower_balance) / whole
-    var upper = slots * @share(level.percent, level.upper_balance) / whole
-    if slots * (100 - level.percent) < 200 {
+    whole = 2000 * @reserve(level.per_mille)
+    var lower = slots * @share(level.per_mille, level.lower_balance) / whole
+    var upper = slots * @share(level.per_mille, level.upper_balance) / whole
+    if slots * (1000 - level.per_mille) < 2000 {
       lower = 0
       upper = 0
     }
@@ -60,57 +67,64 @@ fn Model.limits(self, forecast: Int) -> List<Limits> {
     lowest = min(lowest, lower)
     highest = min(highest, upper)
     all.push(Limits {
-      lower: if lowest == 0 { none } else { forecast + errors[lowest - 1] },
-      upper: if highest == 0 { none } else { forecast + errors[errors.size - highest] },
+      lower: if lowest == 0 { none } else { forecast + lows[lowest - 1] },
+      upper: if highest == 0 { none } else { forecast + highs[recent.size - highest] },
     })
   }
 
   all
 }
 
-fn Model.predict(edit self, forecast: Int) -> Entry {
+fn Model.predict(edit self, forecast: F64) -> Entry {
   ticket = Ticket { horizon: @horizon, group: @group, number: @issued.size }
   entry = Entry { ticket, forecast, limits: @limits(forecast) }
   @issued.push(entry)
-  @most_open = max(@most_open, @open_count())
+  @open.push(entry)
+  @most_open = max(@most_open, @open.size)
   entry
 }
 
-fn Model.next_balance(self, percent: Int, balance: Int, opposite: Int, is_miss: Bool) -> Int {
-  allowance = 100 - percent
-  if is_miss { return balance + allowance - 200 }
+fn Model.next_balance(self, per_mille: Int, balance: Int, opposite: Int, is_miss: Bool) -> Int {
+  allowance = 1000 - per_mille
+  if is_miss { return balance + allowance - 2000 }
 
-  whole = 200 * @reserve(percent)
-  share = @share(percent, balance)
-  has_met = 2 * share >= whole and share + @share(percent, opposite) >= whole
+  whole = 2000 * @reserve(per_mille)
+  share = @share(per_mille, balance)
+  has_met = 2 * share >= whole and share + @share(per_mille, opposite) >= whole
   if has_met { balance } else { balance + allowance }
 }
 
-fn verdict_of(limits: Limits, actual: Int) -> Verdict {
+fn verdict_of(limits: Limits, actual: F64) -> Verdict {
   if actual < (limits.lower else actual) { return :below }
   if actual > (limits.upper else actual) { :above } else { :inside }
 }
 
-fn Model.report(edit self, entry: Entry, actual: Int) -> List<Verdict> {
+fn Model.report(edit self, entry: Entry, actual: F64) -> List<Verdict> {
   verdicts = entry.limits.map(limits => verdict_of(limits, actual))
   for at, verdict in verdicts {
-    ModelLevel { percent, lower_balance: lower, upper_balance: upper } = @levels[at]
+    ModelLevel { per_mille, lower_balance: lower, upper_balance: upper } = @levels[at]
     @levels[at] = ModelLevel {
-      percent,
-      lower_balance: @next_balance(percent, lower, upper, verdict == :below),
-      upper_balance: @next_balance(percent, upper, lower, verdict == :above),
+      per_mille,
+      lower_balance: @next_balance(per_mille, lower, upper, verdict == :below),
+      upper_balance: @next_balance(per_mille, upper, lower, verdict == :above),
     }
   }
 
+  @open.retain(each => each != entry)
   @outcomes.push((entry, actual))
   verdicts
+}
+
+fn Model.withdraw(edit self, entry: Entry) {
+  @open.retain(each => each != entry)
+  @withdrawn += 1
 }
 
 fn Model.coverage(self, at: Int) -> Coverage {
   verdicts = @outcomes.map(((entry, actual)) => verdict_of(entry.limits[at], actual))
   limits = @outcomes.map(((entry, _)) => entry.limits[at])
   Coverage {
-    level: level_of(@levels[at].percent),
+    level: level_of(@levels[at].per_mille),
     inside: verdicts.count(verdict => verdict == :inside),
     below: verdicts.count(verdict => verdict == :below),
     above: verdicts.count(verdict => verdict == :above),
@@ -124,59 +138,98 @@ fn Model.record(self) -> Record? {
     horizon: @horizon,
     group: @group,
     issued: @issued.size,
-    withdrawn: @withdrawn.size,
-    open: @open_count(),
+    withdrawn: @withdrawn,
+    open: @open.size,
     most_open: @most_open,
     coverage: List.filled_by(@levels.size, at => @coverage(at)),
   }
 }
 
-fn level_of(percent: Int) -> Level { conformal.Fraction.units(percent * 10_000) }
+fn level_of(per_mille: Int) -> Level { conformal.Fraction.units(per_mille * 1000) }
 
 fn limits_of(interval: Interval) -> Limits {
-  Limits { lower: interval.lower?.to_int(), upper: interval.upper?.to_int() }
+  Limits { lower: interval.lower, upper: interval.upper }
 }
 
-const percents = [10, 50, 55, 80]
+// Tenths round when they're subtracted, and give many errors that differ only in their last bit.
+table Grain     | steps_in_one: Int {
+  whole_numbers | 1
+  tenths        | 10
+  millionths    | 1_000_000
+}
 
-type SmallWindow = Int where 1 <= it <= 30
-type SmallPatience = Int where 1 <= it <= 4
+// What a tracker is meant to have been set up with, and the values that it's given.
+data Trial { per_milles: List<Int>, window: Int, patience: Int, grain: Grain, steps: Int }
 
-// The steps come from a seed, since a series needs more of them than a generated list has.
-test "the tracker agrees with the model" (seed: u32, window: SmallWindow, patience: SmallPatience) {
-  var tracker = Tracker.new(Settings { levels: percents.map(level_of), window, patience })
-  levels = percents.map(percent => ModelLevel { percent })
+// The steps come from a seed, since a series needs more of them than a generated list has. Returns
+// the record of the busiest series.
+fn compare(take tracker: Tracker, trial: Trial, seed: u32) -> ignorable Record {
+  Trial { per_milles, window, patience, grain, steps } = trial
+  levels = per_milles.map(per_mille => ModelLevel { per_mille })
   keys = [(1, "bus"), (2, "bus"), (1, "tram")]
   var models = keys.map(((horizon, group)) => Model { horizon, group, window, patience, levels })
   var rng = random.new(seed)
+  one = grain.steps_in_one
   spread = 1 + rng.below(12)
   drift = rng.below(3) - 1
-  for time in 0..400 {
+  for time in 0..steps {
     edit model = models[max(rng.below(6) - 3, 0)]
-    if model.open_count() == 0 or rng.chance(0.2) {
-      entry = model.predict(rng.below(100))
-      prediction = tracker.predict(F64(entry.forecast), model.horizon, model.group)
+    if model.open.is_empty() or rng.chance(0.2) {
+      entry = model.predict(F64(rng.below(100 * one)) / F64(one))
+      prediction = tracker.predict(entry.forecast, model.horizon, model.group)
       expect prediction.ticket == entry.ticket
       expect prediction.intervals.map(limits_of) == entry.limits
       continue
     }
 
     // Most steps pick an open prediction, and the rest may pick one that's closed.
-    is_any = rng.chance(0.1)
-    entry = rng.choice(model.issued.filter(each => is_any or model.is_open(each.ticket)))
-      else panic("one is open")
-    actual = entry.forecast + rng.below(spread) + drift * time / 20
-    if not model.is_open(entry.ticket) {
-      expect tracker.report(entry.ticket, F64(actual)) fails :already_closed
+    entry =
+      rng.choice(if rng.chance(0.1) { model.issued } else { model.open }) else panic("one is open")
+    error = rng.below(spread * one) + drift * (20 * time / steps) * one
+    actual = ((entry.forecast * F64(one)).round() + F64(error)) / F64(one)
+    if not model.open.has(entry) {
+      expect tracker.report(entry.ticket, actual) fails :already_closed
     } else if rng.chance(0.05) {
       tracker.withdraw(entry.ticket)
-      model.withdrawn.push(entry.ticket)
+      model.withdraw(entry)
     } else {
-      expect tracker.report(entry.ticket, F64(actual)) == model.report(entry, actual)
+      expect tracker.report(entry.ticket, actual) == model.report(entry, actual)
     }
   }
 
   for model in models {
     expect tracker.record(model.horizon, model.group) == model.record()
+    expect tracker.open_tickets(model.horizon, model.group) == model.open.map(each => each.ticket)
   }
+
+  models[0].record() else panic("most steps go to this series")
+}
+
+type SmallWindow = Int where 1 <= it <= 30
+type SmallPatience = Int where 1 <= it <= 4
+
+test "the tracker agrees with the model" (seed: u32, window: SmallWindow, patience: SmallPatience) {
+  per_milles: List<Int> = [100, 500, 550, 800]
+  tracker = Tracker.new(Settings { levels: per_milles.map(level_of), window, patience })
+  compare(tracker, Trial { per_milles, window, patience, grain: each(Grain.all), steps: 400 }, seed)
+}
+
+// The busiest series gets about 800 outcomes, so that the default window fills and moves on.
+const long_run = 2800
+
+// The seeds are fixed because a run is long. Between them, errors drift down, up and not at all.
+const long_seeds: List<u32> = [1, 2, 5, 7]
+
+test "it agrees at high levels, with the default window and patience" {
+  per_milles: List<Int> = [900, 950, 975, 990]
+  tracker = Tracker.new(Settings { levels: per_milles.map(level_of) })
+  trial = Trial { per_milles, window: 500, patience: 10, grain: each(Grain.all), steps: long_run }
+  for coverage in compare(tracker, trial, each(long_seeds)).coverage {
+    expect coverage.judged() > 700 and coverage.unbounded < coverage.judged()
+  }
+}
+
+test "it agrees with no settings given" {
+  trial = Trial { per_milles: [900], window: 500, patience: 10, grain: :tenths, steps: long_run }
+  expect compare(Tracker.new(), trial, each(long_seeds)).coverage[0].judged() > 700
 }
