@@ -4,7 +4,7 @@ import json { Json }
 import ./errors { Errors, Window }
 import ./interval { Finite, Interval, Level, Verdict }
 import ./steering { Side, one_miss, patience_at }
-import ./track { Coverage, Track, counts_once, is_supported }
+import ./track { Coverage, Track, counts_once, is_possible, is_supported }
 
 // Levels from the lowest to the highest, with none repeated.
 pub type Levels = List<Level>
@@ -30,7 +30,15 @@ pub type Series {
   pub readonly most_open: Size = 0,
 } where patience >= 1
   claim every number, _ in @open { 0 <= number < @issued }
-  claim every _, prediction in @open { prediction.intervals.size == @tracks.size }
+
+  // A reader tests every claim, so these keep a saved copy from bringing in a bad interval.
+  claim every _, prediction in @open { has_levels_of(prediction.intervals, @tracks) }
+
+  // allow(slow-guard): it only compares each prediction's levels, and a caller chooses just a few.
+  claim every _, prediction in @open { are_nested(prediction.intervals) }
+  claim every _, prediction in @open {
+    every interval in prediction.intervals { is_possible(interval, @errors.size()) }
+  }
 
   // allow(slow-guard): it only compares the levels, and a caller chooses just a few.
   claim every i in 0..@tracks.size {
@@ -88,6 +96,10 @@ pub spec fn are_nested(intervals: [Interval]) -> Bool {
       intervals[j].level < intervals[i].level and intervals[i].encloses(intervals[j])
     }
   }
+}
+
+spec fn has_levels_of(intervals: [Interval], tracks: [Track]) -> Bool {
+  intervals.size == tracks.size and every at, track in tracks { intervals[at].level == track.level }
 }
 
 // Opens a prediction, and returns its number and its intervals.

@@ -94,14 +94,24 @@ pub fn Track.coverage(self) -> Coverage {
   }
 }
 
-// The interval isn't empty, and any limit that it has is the forecast plus one of the errors, of
-// which there are at least (1 + level) / (1 - level).
+// The interval is possible with these errors, and any limit is the forecast plus one of them.
 pub spec fn is_supported(interval: Interval, errors: Errors, forecast: Finite) -> Bool {
-  level = interval.level.units
-  has_enough = errors.size() * (1_000_000 - level) >= 1_000_000 + level
+  is_possible(interval, errors.size())
+    and (interval.lower is not some(lower) or errors.can_make(forecast, lower))
+    and (interval.upper is not some(upper) or errors.can_make(forecast, upper))
+}
+
+// The interval isn't empty, and it only has a limit if there are enough errors. That stays true of
+// an open prediction, even once the errors that made its limits have left the window.
+pub spec fn is_possible(interval: Interval, error_count: Size) -> Bool {
   not interval.is_empty()
-    and (interval.lower is not some(lower) or (has_enough and errors.can_make(forecast, lower)))
-    and (interval.upper is not some(upper) or (has_enough and errors.can_make(forecast, upper)))
+    and (are_enough(error_count, interval.level)
+      or (interval.lower is none and interval.upper is none))
+}
+
+// There are at least (1 + level) / (1 - level) errors.
+pub spec fn are_enough(error_count: Size, level: Level) -> Bool {
+  error_count * (1_000_000 - level.units) >= 1_000_000 + level.units
 }
 
 // The coverage has gained just this one outcome.
