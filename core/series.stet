@@ -4,7 +4,7 @@ import json { Json }
 import ./errors { Errors, Window }
 import ./interval { Finite, Interval, Level, Verdict }
 import ./steering { Side, one_miss, patience_at }
-import ./track { Coverage, Track, counts_once, is_possible, is_supported }
+import ./track { Coverage, Track, are_enough, counts_once, is_possible, is_supported }
 
 // Levels from the lowest to the highest, with none repeated.
 pub type Levels = List<Level>
@@ -32,6 +32,7 @@ pub type Series {
   claim every number, _ in @open { 0 <= number < @issued }
 
   // A reader tests every claim, so these keep a saved copy from bringing in a bad interval.
+  // allow(slow-guard): it looks at each interval once.
   claim every _, prediction in @open { has_levels_of(prediction.intervals, @tracks) }
 
   // allow(slow-guard): it only compares each prediction's levels, and a caller chooses just a few.
@@ -49,10 +50,27 @@ pub type Series {
   claim every track in @tracks {
     @issued == @open.size + @withdrawn + track.hits + track.lower.misses + track.upper.misses
   }
+
+  // There's an error for each outcome, as far as the window has room.
+  claim @errors.size() == min(@issued - @open.size - @withdrawn, @window)
+
+  // A level that has never had enough errors has never had a limit to miss.
+  claim every track in @tracks {
+    are_enough(@errors.size(), track.level)
+      or (track.lower.misses == 0 and track.upper.misses == 0 and track.unbounded == track.hits)
+  }
+
+  // A higher level never has more misses than a lower one, or fewer unbounded intervals.
+  claim every at in 1..@tracks.size {
+    @tracks[at].lower.misses <= @tracks[at - 1].lower.misses
+      and @tracks[at].upper.misses <= @tracks[at - 1].upper.misses
+      and @tracks[at].unbounded >= @tracks[at - 1].unbounded
+  }
+
+  claim @open.size <= @most_open <= @issued
   claim every pub method { @most_open == max(old @most_open, @open.size) }
 
   // Even if every open prediction that has a limit goes on to miss it, no side gets far into debt.
-  claim @open.size <= @most_open
   claim every at, track in @tracks {
     @can_afford(track.lower, @open.values().count(prediction => has_lower(prediction, at)))
       and @can_afford(track.upper, @open.values().count(prediction => has_upper(prediction, at)))

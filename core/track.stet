@@ -32,13 +32,15 @@ pub type Track {
   pub readonly unbounded: Size = 0,
 }
   claim @is_accounted_for(@lower) and @is_accounted_for(@upper)
+  claim @unbounded <= @hits + @lower.misses + @upper.misses
 
 pub Track is Json, Bytes
 
-// A side's balance is never more than it has been allowed, less its misses.
+// A side's balance is never more than it has been allowed, less its misses. Only misses lower it.
 spec fn Track.is_accounted_for(self, side: Side) -> Bool {
   judged = @hits + @lower.misses + @upper.misses
-  side.balance + side.misses * one_miss <= judged * allowance(@level)
+  earned = side.balance + side.misses * one_miss
+  side.misses * allowance(@level) <= earned <= judged * allowance(@level)
 }
 
 pub fn Track.new(level: Level) -> Track { Track { level } }

@@ -58,14 +58,64 @@ test "an open prediction has an interval at each level, and no other" {
   expect not loads_with_intervals(intervals)
 }
 
-test "an open prediction can't have a limit while the errors are too few for its level" {
-  // 99% needs 199 errors.
-  expect not loads_with([
+// Raises the higher level to 99%, which five errors can't support, with these counts and limits.
+fn loads_at_99(counts: Str, limits: Str) -> Bool {
+  sides = `"lower":{"balance":800000,"misses":1},"upper":{"balance":800000,"misses":1}`
+  loads_with([
     (`0.600000]`, `0.99]`),
-    (`{"level":0.600000,"lower":9`, `{"level":0.99,"lower":9`),
-    (
-      `0.600000,"lower":{"balance":800000,"misses":1},"upper":{"balance":800000,"misses":1},"hits":5,"unbounded":4`,
-      `0.99,"lower":{"balance":70000,"misses":0},"upper":{"balance":70000,"misses":0},"hits":7,"unbounded":7`,
-    ),
+    (`0.600000,` + sides + `,"hits":5,"unbounded":4`, `0.99,` + counts),
+    (`0.600000,"lower":9,"upper":15`, `0.99` + limits),
+  ])
+}
+
+test "a level has no limits and no misses while the errors are too few for it" {
+  no_misses = `"lower":{"balance":70000,"misses":0},"upper":{"balance":70000,"misses":0},"hits":7`
+  expect loads_at_99(no_misses + `,"unbounded":7`, "")
+  expect not loads_at_99(no_misses + `,"unbounded":7`, each(`,"lower":9`, `,"upper":15`))
+  expect not loads_at_99(no_misses + `,"unbounded":6`, "")
+
+  one_miss = `"lower":{"balance":70000,"misses":0},"upper":{"balance":-1930000,"misses":1},"hits":6`
+  expect not loads_at_99(one_miss + `,"unbounded":7`, "")
+}
+
+fn loads_with_errors(count: Int) -> Bool {
+  errors = List.filled_by(count, error => "[{error},{error}]").join(",")
+  loads_with([(`[2,2],[1,1],[5,5],[-1,-1],[3,3]`, errors)])
+}
+
+test "a series holds an error for each outcome, as far as its window has room" {
+  expect loads_with_errors(5)
+  expect not loads_with_errors(each(0, 4, 6, 7, 25))
+
+  // Seven outcomes would all have been kept in this window.
+  expect not loads_with([
+    (`"window":5,"patience":10}`, `"window":9,"patience":10}`),
+    (`"window":5,"patience":10,`, `"window":9,"patience":10,`),
+  ])
+}
+
+test "no more intervals were unbounded than were judged" {
+  expect loads_with([(`"unbounded":4`, `"unbounded":7`)])
+  expect not loads_with([(`"unbounded":4`, `"unbounded":` + each("8", "999"))])
+}
+
+test "no more predictions were open at once than were issued" {
+  expect loads_with([(`"most_open":1`, `"most_open":8`)])
+  expect not loads_with([(`"most_open":1`, `"most_open":` + each("0", "9", "1000000"))])
+}
+
+test "a balance is no lower than its misses could have made it" {
+  balance = `"lower":{"balance":1500000`
+  expect loads_with([(balance, `"lower":{"balance":-1500000`)])
+  expect not loads_with([(balance, `"lower":{"balance":-1500001`)])
+}
+
+test "a higher level hasn't missed more than a lower one, or been unbounded less" {
+  expect not loads_with([(`"unbounded":4`, `"unbounded":2`)])
+
+  side = each(`"lower"`, `"upper"`)
+  expect not loads_with([
+    (side + `:{"balance":800000,"misses":1}`, side + `:{"balance":-1200000,"misses":2}`),
+    (`"hits":5,"unbounded":4`, `"hits":4,"unbounded":4`),
   ])
 }
