@@ -74,13 +74,22 @@ data SeriesKey { horizon: Int, group: Text }
 fn Ticket.key(self) -> SeriesKey { SeriesKey { horizon: @horizon, group: @group } }
 
 pub type Tracker { settings: Settings, series: Map<SeriesKey, Series> }
-  claim every _, found in @series { found.patience == @settings.patience }
+  // Each series was started by a prediction, and is set up as the settings say.
+  claim every _, found in @series {
+    found.issued >= 1 and found.patience == @settings.patience and found.window == @settings.window
+  }
+
+  // allow(slow-guard): it only compares each series' levels, and a caller chooses just a few.
+  claim every key, found in @series { @settings.chooses(key.horizon, found.levels()) }
+  claim every pub method { identical(@settings, old @settings) }
 
 // Saving a tracker keeps its open predictions too, so their tickets still work after a restart.
 pub Tracker is Json { is_saved = true }
 pub Tracker is Bytes
 
 pub fn Tracker.new(take settings: Settings = Settings {}) -> Tracker {
+  claim identical(result.settings, old settings) and result.series.is_empty()
+
   Tracker { settings, series: Map() }
 }
 
@@ -95,6 +104,10 @@ pub fn Tracker.predict(edit self, forecast: F64, horizon: Int, group: Str = "") 
     result.ticket.horizon == horizon
       and result.ticket.group == group
       and result.forecast == forecast
+  }
+
+  claim if succeeds {
+    @settings.chooses(horizon, result.intervals.map(each => each.level))
   }
 
   claim if succeeds { series.are_nested(result.intervals) }
@@ -122,6 +135,8 @@ pub fn Tracker.predict(edit self, forecast: F64, horizon: Int, group: Str = "") 
 }
 
 fn Settings.new_series(self, horizon: Int) -> Series {
+  claim @chooses(horizon, result.levels())
+
   var levels = (@levels_by_horizon.get(horizon) else @levels).sorted()
   levels.dedup()
   Series.new(Levels(levels), @window, @patience)
@@ -228,6 +243,13 @@ fn record_of(key: SeriesKey, found: Series) -> Record {
 }
 
 // The claims above are written in terms of these definitions.
+
+// These are all of the levels that the settings give this horizon, and no others.
+spec fn Settings.chooses(self, horizon: Int, levels: [Level]) -> Bool {
+  opaque
+  chosen = @levels_by_horizon.get(horizon) else @levels
+  (every level in levels { chosen.has(level) }) and every level in chosen { levels.has(level) }
+}
 
 internal spec fn Tracker.has_issued(self, ticket: Ticket) -> Bool {
   @series.get(ticket.key()) is some(found) and 0 <= ticket.number < found.issued

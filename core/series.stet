@@ -16,7 +16,7 @@ pub type Levels = List<Level>
 pub data Issued { forecast: Finite, intervals: List<Interval> }
 
 pub type Series {
-  window: Window,
+  pub readonly window: Window,
   pub readonly patience: Int,
   pub readonly errors: Errors,
   pub readonly tracks: List<Track>,
@@ -80,7 +80,7 @@ pub Series is Json, Bytes
 
 pub fn Series.new(levels: Levels, window: Window, patience: Int) -> Series {
   require patience >= 1
-  claim result.issued == 0 and result.most_open == 0
+  claim result.issued == 0 and result.most_open == 0 and result.levels() == levels
 
   Series { window, patience, errors: Errors.new(), tracks: levels.map(level => Track.new(level)) }
 }
@@ -127,6 +127,7 @@ pub fn Series.issue(edit self, forecast: Finite) -> (Int, List<Interval>) {
     and identical(kept, Issued { forecast, intervals: result.1 })
   claim @keeps_others_open(old self, result.0)
   claim identical(@tracks, old @tracks) and are_nested(result.1)
+  claim result.1.map(interval => interval.level) == @levels()
   claim every interval in result.1 { is_supported(interval, @errors, forecast) }
 
   number = @issued
@@ -142,7 +143,7 @@ pub fn Series.judge(edit self, number: Int, actual: Finite) -> List<Verdict>? {
   claim (result is not none) == (old @open).has(number)
   claim if result is none { identical(self, old self) }
   claim not @open.has(number) and @keeps_others_open(old self, number) and @issued == old @issued
-  claim @tracks.size == old @tracks.size
+  claim @levels() == (old self).levels()
   claim if result is some(verdicts) and (old @open).get(number) is some(prediction) {
     verdicts.size == prediction.intervals.size and every at, interval in prediction.intervals {
       verdicts[at] == interval.judge(actual)
@@ -186,6 +187,8 @@ pub fn Series.withdraw(edit self, number: Int) -> Bool {
 }
 
 pub fn Series.coverage(self) -> List<Coverage> { @tracks.map(track => track.coverage()) }
+
+pub spec fn Series.levels(self) -> [Level] { @tracks.map(track => track.level) }
 
 // Apart from this number, the same predictions are open as before, with the same intervals.
 pub spec fn Series.keeps_others_open(self, before: Series, number: Int) -> Bool {

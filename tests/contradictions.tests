@@ -119,3 +119,31 @@ test "a higher level hasn't missed more than a lower one, or been unbounded less
     (`"hits":5,"unbounded":4`, `"hits":4,"unbounded":4`),
   ])
 }
+
+test "a series has the window and the patience of the settings" {
+  other = each(`"window":6,"patience":10}`, `"window":4,"patience":10}`, `"window":5,"patience":9}`)
+  expect not loads_with([(`"window":5,"patience":10}`, other)])
+}
+
+test "a series has the levels that the settings give its horizon" {
+  levels = `[0.500000,0.600000]`
+  expect loads_with([(levels, `[0.6,0.5,0.6]`)])
+  expect not loads_with([(levels, each(`[0.5]`, `[0.5,0.7]`, `[0.5,0.6,0.7]`))])
+
+  expect loads_with([(`_horizon":[]`, `_horizon":[[2,[0.7]]]`)])
+  expect loads_with([(`_horizon":[]`, `_horizon":[[1,[0.5,0.6]]]`), (levels, `[0.7]`)])
+  expect not loads_with([(`_horizon":[]`, `_horizon":[[1,[0.7]]]`)])
+}
+
+// Adds a series for another horizon, with no outcomes.
+fn loads_with_series(tracks: Str, withdrawn: Int) -> Bool {
+  counts = "\"issued\":{withdrawn},\"withdrawn\":{withdrawn},\"most_open\":{withdrawn}"
+  series = `{"window":5,"patience":10,"errors":[],"tracks":` + tracks + "," + counts + "}"
+  loads_with([(`"series":[`, `"series":[[{"horizon":2,"group":""},` + series + "],")])
+}
+
+test "a series has levels, and has issued a prediction" {
+  expect loads_with_series(`[{"level":0.5},{"level":0.6}]`, withdrawn: 1)
+  expect not loads_with_series(`[]`, withdrawn: 1)
+  expect not loads_with_series(`[{"level":0.5},{"level":0.6}]`, withdrawn: 0)
+}
