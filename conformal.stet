@@ -122,10 +122,13 @@ pub fn Tracker.predict(edit self, forecast: F64, horizon: Int, group: Str = "") 
   }
 
   claim if succeeds {
-    @issued_for(result.ticket) is some(kept) and identical(kept.intervals, result.intervals)
+    @issued_for(result.ticket) is some(kept)
+      and identical(kept.forecast, forecast)
+      and identical(kept.intervals, result.intervals)
   }
 
   claim if succeeds { @only_changed(old self, result.ticket) }
+  claim if succeeds { @has_learned_nothing(old self, result.ticket.key()) }
 
   point = Finite.of(forecast) else fail :not_finite
   key = SeriesKey { horizon, group }
@@ -161,6 +164,13 @@ pub fn Tracker.report(edit self, ticket: Ticket, actual: F64) -> ignorable List<
       }
   }
 
+  // Its error is kept, in place of the oldest if the window is full.
+  claim if succeeds and (old self).issued_for(ticket) is some(issued) {
+    (old @series).get(ticket.key()) is some(was)
+      and @series.get(ticket.key()) is some(now)
+      and now.errors.has_added(was.errors, issued.forecast, actual, @settings.window)
+  }
+
   value = Finite.of(actual) else fail :not_finite
   edit found = @series.get(ticket.key()) else fail :unknown_ticket
   found.judge(ticket.number, value) else fail why_not_open(found, ticket.number)
@@ -172,6 +182,7 @@ pub fn Tracker.withdraw(edit self, ticket: Ticket) fails Refusal {
   claim succeeds == ((old self).issued_for(ticket) is not none)
   claim if fails { identical(self, old self) } else { @issued_for(ticket) is none }
   claim @only_changed(old self, ticket)
+  claim if succeeds { @has_learned_nothing(old self, ticket.key()) }
 
   edit found = @series.get(ticket.key()) else fail :unknown_ticket
   if not found.withdraw(ticket.number) { fail why_not_open(found, ticket.number) }
@@ -273,6 +284,13 @@ spec fn Tracker.only_changed(self, before: Tracker, ticket: Ticket) -> Bool {
     and every other: Ticket {
       if before.has_issued(other) { @has_issued(other) }
     }
+}
+
+// This series' errors, steering and coverage are as they were. If it's new, it has none yet.
+spec fn Tracker.has_learned_nothing(self, before: Tracker, key: SeriesKey) -> Bool {
+  now = @series.get(key) else return false
+  if before.series.get(key) is some(was) { return now.has_learned_nothing(was) }
+  now.errors.size() == 0 and every each in now.tracks { each.coverage().judged() == 0 }
 }
 
 // The record shows just what its series holds, and keeps the two rules below.

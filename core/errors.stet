@@ -7,6 +7,8 @@ import ./interval { Finite }
 type Error { low: F64, high: F64 } where low <= high
 
 fn Error.new(forecast: Finite, actual: Finite) -> Error {
+  claim result.is_of(forecast, actual)
+
   error = actual - forecast
   restored = forecast + error
   Error {
@@ -25,8 +27,9 @@ pub type Window = Int where it >= 1
 // Both lists hold the same errors.
 pub type Errors { oldest_first: Deque<Error> = Deque(), ascending: List<Error> = [] }
   claim @oldest_first.size == @ascending.size
+  claim every error: Error { copies(error, @ascending) == copies(error, @recent()) }
   claim every i in 0..@ascending.size {
-    every j in 0..i { not @ascending[i].is_before(@ascending[j]) }
+    every j in 0..i { are_in_order(@ascending[j], @ascending[i]) }
   }
 
 // Only one list is saved, so a saved copy can't have two that disagree.
@@ -56,9 +59,18 @@ pub fn Errors.size(self) -> Size { @ascending.size }
 pub fn Errors.add(edit self, forecast: Finite, actual: Finite, window: Window) {
   claim @size()
     == if (old self).size() < window { (old self).size() + 1 } else { (old self).size() }
+  claim if (old self).size() <= window { @has_added(old self, forecast, actual, window) }
 
   if @oldest_first.size >= window and @oldest_first.pop_front() is some(oldest) {
-    @ascending.remove(position_in(@ascending, oldest))
+    at = position_in(@ascending, oldest)
+    prove copies(oldest, @ascending) > 0
+    prove @ascending.has(oldest)
+    prove at < @ascending.size and @ascending[at] == oldest
+    @ascending.remove(at)
+  }
+
+  prove every each: Error {
+    copies(each, @ascending) == copies(each, @oldest_first.items())
   }
 
   error = Error.new(forecast, actual)
@@ -85,6 +97,39 @@ pub fn Errors.upper_limit(self, forecast: Finite, rank: Size) -> Finite? {
   claim if result is some(limit) { rank > 0 and @can_make(forecast, limit) }
 
   if rank == 0 { none } else { Finite.of(forecast + @ascending[@size() - rank].high) }
+}
+
+// The errors, oldest first.
+spec fn Errors.recent(self) -> [Error] { @oldest_first.items() }
+
+// This counts 0 and -0 as the same, as `is_before` does.
+spec fn copies(error: Error, errors: [Error]) -> Int { errors.count(other => other == error) }
+
+spec fn are_in_order(first: Error, second: Error) -> Bool {
+  first.low <= second.low and (first.low < second.low or first.high <= second.high)
+}
+
+// Each end is the difference, or else the next float outward from it.
+spec fn Error.is_of(self, forecast: Finite, actual: Finite) -> Bool {
+  difference = actual - forecast
+  (@low == difference and @high == difference)
+    or (@low == difference and @high == difference.nextafter(F64.infinity()))
+    or (@high == difference and @low == difference.nextafter(-F64.infinity()))
+}
+
+// The newest error is this outcome's, and the rest are the newest of those that were held before,
+// as many as the window has room for.
+pub spec fn Errors.has_added(
+  self,
+  before: Errors,
+  forecast: Finite,
+  actual: Finite,
+  window: Window,
+) -> Bool {
+  kept = before.recent()[max(before.recent().size + 1 - window, 0)..]
+  @recent().last() is some(newest)
+    and newest.is_of(forecast, actual)
+    and identical(@recent(), kept + [newest])
 }
 
 // The limit is the forecast plus one of these errors.

@@ -126,7 +126,7 @@ pub fn Series.issue(edit self, forecast: Finite) -> (Int, List<Interval>) {
   claim @open.get(result.0) is some(kept)
     and identical(kept, Issued { forecast, intervals: result.1 })
   claim @keeps_others_open(old self, result.0)
-  claim identical(@tracks, old @tracks) and are_nested(result.1)
+  claim @has_learned_nothing(old self) and are_nested(result.1)
   claim result.1.map(interval => interval.level) == @levels()
   claim every interval in result.1 { is_supported(interval, @errors, forecast) }
 
@@ -149,6 +149,10 @@ pub fn Series.judge(edit self, number: Int, actual: Finite) -> List<Verdict>? {
       verdicts[at] == interval.judge(actual)
         and counts_once((old @tracks)[at].coverage(), @tracks[at].coverage(), interval, actual)
     }
+  }
+
+  claim if (old @open).get(number) is some(prediction) {
+    @errors.has_added(old @errors, prediction.forecast, actual, @window)
   }
 
   prediction = try @open.swap_remove(number)
@@ -179,7 +183,7 @@ pub fn Series.withdraw(edit self, number: Int) -> Bool {
   claim result == (old @open).has(number)
   claim if not result { identical(self, old self) }
   claim not @open.has(number) and @keeps_others_open(old self, number) and @issued == old @issued
-  claim identical(@tracks, old @tracks)
+  claim @has_learned_nothing(old self)
 
   if @open.swap_remove(number) is none { return false }
   @withdrawn += 1
@@ -195,6 +199,11 @@ pub spec fn Series.keeps_others_open(self, before: Series, number: Int) -> Bool 
   every other: Int {
     other == number or identical(@open.get(other), before.open.get(other))
   }
+}
+
+// The errors, the steering and the coverage are all as they were.
+pub spec fn Series.has_learned_nothing(self, before: Series) -> Bool {
+  identical(@errors, before.errors) and identical(@tracks, before.tracks)
 }
 
 // How far the misses on one side can run ahead of its allowance.
