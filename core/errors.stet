@@ -59,6 +59,7 @@ pub fn Errors.size(self) -> Size { @ascending.size }
 pub fn Errors.add(edit self, forecast: Finite, actual: Finite, window: Window) {
   claim @size()
     == if (old self).size() < window { (old self).size() + 1 } else { (old self).size() }
+  claim if (old self).are_exact() { @are_exact() }
   claim if (old self).size() <= window { @has_added(old self, forecast, actual, window) }
 
   if @oldest_first.size >= window and @oldest_first.pop_front() is some(oldest) {
@@ -115,6 +116,15 @@ spec fn Error.is_of(self, forecast: Finite, actual: Finite) -> Bool {
   (@low == difference and @high == difference)
     or (@low == difference and @high == difference.nextafter(F64.infinity()))
     or (@high == difference and @low == difference.nextafter(-F64.infinity()))
+}
+
+// No error stands for more than one value. Its ends are the same float, or neighbors.
+pub spec fn Errors.are_exact(self) -> Bool {
+  every error in @oldest_first {
+    error.low == error.high
+      or error.high == error.low.nextafter(F64.infinity())
+      or error.low == error.high.nextafter(-F64.infinity())
+  }
 }
 
 // The newest error is this outcome's, and the rest are the newest of those that were held before,

@@ -53,6 +53,7 @@ pub type Series {
 
   // There's an error for each outcome, as far as the window has room.
   claim @errors.size() == min(@issued - @open.size - @withdrawn, @window)
+  claim @errors.are_exact()
 
   // A level that has never had enough errors has never had a limit to miss.
   claim every track in @tracks {

@@ -35,10 +35,54 @@ test "a tracker that was saved and loaded carries on just as the original does" 
   expect loaded.records() == original.records()
 }
 
+test "errors at the ends of the floats can be saved" {
+  sizes = [0.0, 5e-324, F64.epsilon(), 0.1, 1.0, 1.1, 1e292, 1e308, F64.max_value()]
+  values = sizes.flat_map(size => [size, -size])
+  var tracker = Tracker.new()
+  for forecast in values {
+    for actual in values { tracker.report(tracker.predict(forecast, 1).ticket, actual) }
+  }
+
+  expect bytes.encode(json.decode<Tracker>(json.encode(tracker))) == bytes.encode(tracker)
+}
+
 test "an error that's too large for a float can be saved" {
   var tracker = Tracker.new()
   tracker.report(tracker.predict(-1e308, 1).ticket, 1e308)
   expect load_json(json.encode(tracker))?.records() == tracker.records()
+}
+
+type Series = first | second
+
+// A report or a withdrawal picks among the tickets so far, some of which are closed.
+type Call = predict(F64, Series) | report(u8, F64) | withdraw(u8)
+
+// The reader is strict, so this looks for a tracker that it wrongly refuses, or that comes back
+// changed. The values are any floats at all.
+test "whatever is called, the tracker loads as it was saved" (
+  settings: Settings,
+  keys: [(Int, Text); 2],
+  calls: List<Call>,
+) {
+  var tracker = Tracker.new(settings), tickets = List<Ticket>()
+  for call in calls {
+    match call {
+      :predict(forecast, series) => {
+        (horizon, group) = keys[Int(series)]
+        prediction = tracker.predict(forecast, horizon, group) catch _ { continue }
+        tickets.push(prediction.ticket)
+      }
+      :report(_, _) | :withdraw(_) if tickets.is_empty() => continue
+      :report(pick, actual) => _ = tracker.report(tickets[pick % tickets.size], actual) catch _ {
+        continue
+      }
+      :withdraw(pick) => tracker.withdraw(tickets[pick % tickets.size]) catch _ { continue }
+    }
+
+    expected = bytes.encode(tracker)
+    expect bytes.encode(json.decode<Tracker>(json.encode(tracker))) == expected
+    expect bytes.encode(bytes.try_decode<Tracker>(expected) else panic("it loads")) == expected
+  }
 }
 
 // One outcome has been judged, and one prediction is open. Later versions have to keep reading
@@ -57,4 +101,15 @@ test "a saved tracker that contradicts itself is refused" {
   expect load_json(saved.replace(`"hits":1`, `"hits":2`)) is none
   expect load_json(saved.replace(`"balance":100000`, `"balance":900000`)) is none
   expect load_json(saved.replace(`[[2,2]]`, `[[2,1]]`)) is none
+  expect load_json(saved.replace(`[[2,2]]`, `[[-1000,1000]]`)) is none
+}
+
+test "a saved tracker that has a series or a prediction twice is refused" {
+  prediction = `[1,{"forecast":10,"intervals":[{"level":0.900000}]}]`
+  expect load_json(saved.replace(prediction, prediction + "," + prediction)) is none
+
+  (start, rest) = saved.trim().cut_text(`"series":[`)
+  series = (rest else panic("it has a series")).trim_suffix("]}")
+  expect load_json(start + `"series":[` + series + "]}") is not none
+  expect load_json(start + `"series":[` + series + "," + series + "]}") is none
 }
