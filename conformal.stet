@@ -116,6 +116,13 @@ pub fn Tracker.predict(edit self, forecast: F64, horizon: Int, group: Str = "") 
       and every each in result.intervals { track.is_supported(each, found.errors, result.forecast) }
   }
 
+  // Each limit comes from just the error that the steering asks for.
+  claim if succeeds {
+    most_open = (old @series).get(result.ticket.key())?.most_open else 0
+    @series.get(result.ticket.key()) is some(found)
+      and found.chooses(result.intervals, result.forecast, most_open)
+  }
+
   // The ticket is new, and the tracker holds just what the caller was given.
   claim if succeeds {
     not (old self).has_issued(result.ticket) and @has_issued(result.ticket)

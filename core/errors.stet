@@ -88,6 +88,7 @@ fn position_in(ascending: [Error], error: Error) -> Int {
 pub fn Errors.lower_limit(self, forecast: Finite, rank: Size) -> Finite? {
   require rank <= @size()
   claim if result is some(limit) { rank > 0 and @can_make(forecast, limit) }
+  claim result == @plus_lowest(forecast, rank)
 
   if rank == 0 { none } else { Finite.of(forecast + @ascending[rank - 1].low) }
 }
@@ -96,6 +97,7 @@ pub fn Errors.lower_limit(self, forecast: Finite, rank: Size) -> Finite? {
 pub fn Errors.upper_limit(self, forecast: Finite, rank: Size) -> Finite? {
   require rank <= @size()
   claim if result is some(limit) { rank > 0 and @can_make(forecast, limit) }
+  claim result == @plus_highest(forecast, rank)
 
   if rank == 0 { none } else { Finite.of(forecast + @ascending[@size() - rank].high) }
 }
@@ -140,6 +142,18 @@ pub spec fn Errors.has_added(
   @recent().last() is some(newest)
     and newest.is_of(forecast, actual)
     and identical(@recent(), kept + [newest])
+}
+
+// The forecast plus the error that's this far from the bottom, if there is one and the sum is
+// finite.
+pub spec fn Errors.plus_lowest(self, forecast: Finite, rank: Int) -> Finite? {
+  error = @ascending.get(rank - 1) else return none
+  Finite.of(forecast + error.low)
+}
+
+pub spec fn Errors.plus_highest(self, forecast: Finite, rank: Int) -> Finite? {
+  error = @ascending.get(@ascending.size - rank) else return none
+  Finite.of(forecast + error.high)
 }
 
 // The limit is the forecast plus one of these errors.

@@ -34,9 +34,7 @@ pub fn Interval.is_bounded(self) -> Bool { @lower is not none and @upper is not 
 
 // Moves each limit out just far enough to enclose the inner interval.
 pub fn Interval.widened_around(self, inner: Interval) -> Interval {
-  claim result.level == @level and result.encloses(self) and result.encloses(inner)
-  claim result.lower == @lower or result.lower == inner.lower
-  claim result.upper == @upper or result.upper == inner.upper
+  claim result.level == @level and result.just_encloses(self, inner)
 
   Interval {
     level: @level,
@@ -52,6 +50,14 @@ pub spec fn Interval.is_empty(self) -> Bool {
 pub spec fn Interval.encloses(self, inner: Interval) -> Bool {
   (@lower is not some(own) or (inner.lower is some(other) and own <= other))
     and (@upper is not some(own) or (inner.upper is some(other) and other <= own))
+}
+
+// It encloses both intervals, and is no wider than that takes.
+pub spec fn Interval.just_encloses(self, first: Interval, second: Interval) -> Bool {
+  @encloses(first)
+    and @encloses(second)
+    and (@lower == first.lower or @lower == second.lower)
+    and (@upper == first.upper or @upper == second.upper)
 }
 
 pub proof fn enclosing_loses_no_value(outer: Interval, inner: Interval, value: Finite) {

@@ -3,8 +3,8 @@ import bytes { Bytes }
 import json { Json }
 import ./errors { Errors, Window }
 import ./interval { Finite, Interval, Level, Verdict }
-import ./steering { Side, one_miss, patience_at }
-import ./track { Coverage, Track, are_enough, counts_once, is_possible, is_supported }
+import ./steering { Side, are_enough, one_miss, patience_at, raised_patience }
+import ./track { Coverage, Track, counts_once, is_possible, is_supported }
 
 // Levels from the lowest to the highest, with none repeated.
 pub type Levels = List<Level>
@@ -94,6 +94,7 @@ pub fn Series.intervals(self, forecast: Finite) -> List<Interval> {
   claim every i, interval in result { interval.level == @tracks[i].level }
   claim are_nested(result)
   claim every interval in result { is_supported(interval, @errors, forecast) }
+  claim @chooses(result, forecast, @most_open)
   claim every i, interval in result { @may_issue(@tracks[i], interval) }
 
   var intervals = List<Interval>()
@@ -101,12 +102,22 @@ pub fn Series.intervals(self, forecast: Finite) -> List<Interval> {
     invariant intervals.size == at and are_nested(intervals)
     invariant every i, interval in intervals { interval.level == @tracks[i].level }
     invariant every interval in intervals { is_supported(interval, @errors, forecast) }
+    invariant @chooses(intervals, forecast, @most_open)
 
     own = track.propose(@errors, forecast, patience_at(track.level, @patience, @most_open))
     intervals.push(if intervals.last() is some(inner) { own.widened_around(inner) } else { own })
   }
 
   intervals
+}
+
+// Each interval is its level's own choice, widened just enough to enclose the one before it.
+pub spec fn Series.chooses(self, intervals: [Interval], forecast: Finite, most_open: Size) -> Bool {
+  intervals.size <= @tracks.size and every at, interval in intervals {
+    track = @tracks[at]
+    own = track.choice(@errors, forecast, raised_patience(track.level, @patience, most_open))
+    interval.just_encloses(own, if at == 0 { own } else { intervals[at - 1] })
+  }
 }
 
 pub spec fn are_nested(intervals: [Interval]) -> Bool {
@@ -128,6 +139,7 @@ pub fn Series.issue(edit self, forecast: Finite) -> (Int, List<Interval>) {
     and identical(kept, Issued { forecast, intervals: result.1 })
   claim @keeps_others_open(old self, result.0)
   claim @has_learned_nothing(old self) and are_nested(result.1)
+  claim @chooses(result.1, forecast, old @most_open)
   claim result.1.map(interval => interval.level) == @levels()
   claim every interval in result.1 { is_supported(interval, @errors, forecast) }
 

@@ -20,6 +20,9 @@ pub const one_miss = 2_000_000
 pub fn allowance(level: Level) -> Int {
   claim 0 < result < one_miss / 2
 
+  // Each side gets half of 1 - level.
+  claim 2 * result * 1_000_000 == (1_000_000 - level.units) * one_miss
+
   1_000_000 - level.units
 }
 
@@ -35,6 +38,7 @@ pub fn can_support(level: Level, error_count: Size) -> Bool {
 pub fn patience_at(level: Level, patience: Int, most_open: Size) -> Int {
   require patience >= 1
   claim patience <= result <= patience + most_open
+  claim result == raised_patience(level, patience, most_open)
 
   patience + Int(i128(most_open) * 2 * allowance(level) / one_miss)
 }
@@ -51,6 +55,7 @@ pub fn Side.new() -> Side { Side {} }
 // Returns which error makes this side's limit, where 1 is the most extreme, or 0 for no limit.
 pub fn Side.rank(self, steering: Steering, error_count: Size) -> Size {
   claim result <= error_count
+  claim result == @wanted_rank(steering.level, steering.patience, error_count)
   claim if result > 0 { @balance > -steering.patience * one_miss }
   claim if result > 0 { (error_count + 1) * allowance(steering.level) >= one_miss }
 
@@ -93,6 +98,29 @@ fn Steering.highest_balance(self, opposite: Side) -> i128 {
   reserve = i128(@patience) * one_miss
   at_median = reserve * @level.units / allowance(@level)
   max(at_median, 2 * at_median - max(i128(opposite.balance), -reserve))
+}
+
+// The patience, plus (1 - level) * most_open.
+pub spec fn raised_patience(level: Level, patience: Int, most_open: Int) -> Int {
+  patience + most_open * (1_000_000 - level.units) / 1_000_000
+}
+
+// There are at least (1 + level) / (1 - level) errors.
+pub spec fn are_enough(error_count: Size, level: Level) -> Bool {
+  error_count * (1_000_000 - level.units) >= 1_000_000 + level.units
+}
+
+// The share at the top of this file, of the places that the next error could take among the others.
+pub spec fn Side.wanted_rank(self, level: Level, patience: Int, error_count: Size) -> Int {
+  claim 0 <= result <= error_count
+
+  reserve = patience * one_miss
+  if patience < 1 or @balance <= -reserve or not are_enough(error_count, level) { return 0 }
+  places = error_count + 1
+  min(
+    places * (1_000_000 - level.units) * (reserve + @balance) / (reserve * 2_000_000),
+    error_count,
+  )
 }
 
 // A miss costs one, and every outcome earns the allowance, at least until a side reaches the

@@ -3,7 +3,7 @@ import bytes { Bytes }
 import json { Json }
 import ./errors { Errors, limits_are_in_order }
 import ./interval { Finite, Interval, Level, Verdict }
-import ./steering { Side, Steering, allowance, one_miss, rank_without_crossing }
+import ./steering { Side, Steering, allowance, are_enough, one_miss, rank_without_crossing }
 
 // How the intervals at one level have done.
 pub data Coverage {
@@ -49,6 +49,7 @@ pub fn Track.new(level: Level) -> Track { Track { level } }
 pub fn Track.propose(self, errors: Errors, forecast: Finite, patience: Int) -> Interval {
   require patience >= 1
   claim result.level == @level and is_supported(result, errors, forecast)
+  claim result == @choice(errors, forecast, patience)
   claim if result.lower is not none { @lower.balance > -patience * one_miss }
   claim if result.upper is not none { @upper.balance > -patience * one_miss }
 
@@ -111,9 +112,26 @@ pub spec fn is_possible(interval: Interval, error_count: Size) -> Bool {
       or (interval.lower is none and interval.upper is none))
 }
 
-// There are at least (1 + level) / (1 - level) errors.
-pub spec fn are_enough(error_count: Size, level: Level) -> Bool {
-  error_count * (1_000_000 - level.units) >= 1_000_000 + level.units
+// Which error makes a side's limit. It's the one that the side wants, but past the median it stops
+// at the opposite side's.
+spec fn Track.rank_of(self, side: Side, opposite: Side, patience: Int, error_count: Size) -> Int {
+  claim 0 <= result <= error_count
+
+  wanted = side.wanted_rank(@level, patience, error_count)
+  room = error_count + 1 - opposite.wanted_rank(@level, patience, error_count)
+  median = (error_count + 1) / 2
+  if wanted <= median or wanted <= room { wanted } else { max(median, room) }
+}
+
+// The interval whose limits come from the errors of those ranks.
+pub spec fn Track.choice(self, errors: Errors, forecast: Finite, patience: Int) -> Interval {
+  opaque
+  count = errors.size()
+  Interval {
+    level: @level,
+    lower: errors.plus_lowest(forecast, @rank_of(@lower, @upper, patience, count)),
+    upper: errors.plus_highest(forecast, @rank_of(@upper, @lower, patience, count)),
+  }
 }
 
 // The coverage has gained just this one outcome.
