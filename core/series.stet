@@ -164,6 +164,10 @@ pub fn Series.judge(edit self, number: Int, actual: Finite) -> List<Verdict>? {
     }
   }
 
+  claim if result is some(verdicts) {
+    every at, verdict in verdicts { @has_steered(old self, at, verdict) }
+  }
+
   claim if (old @open).get(number) is some(prediction) {
     @errors.has_added(old @errors, prediction.forecast, actual, @window)
   }
@@ -181,6 +185,12 @@ pub fn Series.judge(edit self, number: Int, actual: Finite) -> List<Verdict>? {
           prediction.intervals[i],
           actual,
         )
+    }
+
+    invariant every i, verdict in verdicts {
+      patience = raised_patience(@tracks[i].level, @patience, @most_open)
+      @tracks[i].has_steered((old @tracks)[i], verdict, patience)
+        and @tracks[i].has_moved_ranks((old @tracks)[i], verdict, patience)
     }
 
     patience = patience_at(@tracks[at].level, @patience, @most_open)
@@ -212,6 +222,16 @@ pub spec fn Series.keeps_others_open(self, before: Series, number: Int) -> Bool 
   every other: Int {
     other == number or identical(@open.get(other), before.open.get(other))
   }
+}
+
+// The level at this position has steered by its verdict, with the patience that it had before.
+pub spec fn Series.has_steered(self, before: Series, at: Int, verdict: Verdict) -> Bool {
+  was = before.tracks.get(at) else return false
+  now = @tracks.get(at) else return false
+  patience = raised_patience(was.level, before.patience, before.most_open)
+  @most_open == before.most_open
+    and now.has_steered(was, verdict, patience)
+    and now.has_moved_ranks(was, verdict, patience)
 }
 
 // The errors, the steering and the coverage are all as they were.

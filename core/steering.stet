@@ -140,5 +140,6 @@ spec fn Steering.is_past_median(self, balance: Int) -> Bool {
 // can only move a side's rank outward, and a hit can only move it inward.
 pub proof fn rank_follows_balance(low: Side, high: Side, steering: Steering, error_count: Size) {
   require low.balance <= high.balance
-  claim low.rank(steering, error_count) <= high.rank(steering, error_count)
+  claim low.wanted_rank(steering.level, steering.patience, error_count)
+    <= high.wanted_rank(steering.level, steering.patience, error_count)
 }

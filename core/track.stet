@@ -3,7 +3,9 @@ import bytes { Bytes }
 import json { Json }
 import ./errors { Errors, limits_are_in_order }
 import ./interval { Finite, Interval, Level, Verdict }
-import ./steering { Side, Steering, allowance, are_enough, one_miss, rank_without_crossing }
+import ./steering {
+  Side, Steering, allowance, are_enough, one_miss, rank_follows_balance, rank_without_crossing,
+}
 
 // How the intervals at one level have done.
 pub data Coverage {
@@ -72,8 +74,11 @@ pub fn Track.record(edit self, issued: Interval, actual: Finite, patience: Int) 
   require patience >= 1
   claim result == issued.judge(actual)
   claim counts_once((old self).coverage(), @coverage(), issued, actual)
-  claim Steering { level: @level, patience }.moves(old @lower, @lower, result == :below)
-  claim Steering { level: @level, patience }.moves(old @upper, @upper, result == :above)
+  claim @has_steered(old self, result, patience)
+  claim @has_moved_ranks(old self, result, patience) by {
+    steering_moves_ranks(old self, self, result, patience)
+  }
+
   claim @lower.balance >= old @lower.balance - one_miss * one_if(issued.lower is not none)
   claim @upper.balance >= old @upper.balance - one_miss * one_if(issued.upper is not none)
 
@@ -131,6 +136,60 @@ pub spec fn Track.choice(self, errors: Errors, forecast: Finite, patience: Int) 
     level: @level,
     lower: errors.plus_lowest(forecast, @rank_of(@lower, @upper, patience, count)),
     upper: errors.plus_highest(forecast, @rank_of(@upper, @lower, patience, count)),
+  }
+}
+
+// The side that was missed has paid for it, and a side that wasn't has earned its allowance.
+pub spec fn Track.has_steered(self, before: Track, verdict: Verdict, patience: Int) -> Bool {
+  if not (1 <= patience <= Int.max_value()) { return false }
+  steering = Steering { level: @level, patience }
+  @level == before.level
+    and steering.moves(before.lower, @lower, verdict == :below)
+    and steering.moves(before.upper, @upper, verdict == :above)
+}
+
+// The same, by its effect. Whatever errors are held, a side that was missed hasn't moved inward.
+// One that wasn't hasn't moved outward, unless the sides have met and the other is pushing it.
+pub spec fn Track.has_moved_ranks(self, before: Track, verdict: Verdict, patience: Int) -> Bool {
+  opaque
+  every count: Size { @has_moved_ranks_among(count, before, verdict, patience) }
+}
+
+spec fn Track.has_moved_ranks_among(
+  self,
+  count: Size,
+  before: Track,
+  verdict: Verdict,
+  patience: Int,
+) -> Bool {
+  lower_was = before.rank_of(before.lower, before.upper, patience, count)
+  upper_was = before.rank_of(before.upper, before.lower, patience, count)
+  lower = @rank_of(@lower, @upper, patience, count)
+  upper = @rank_of(@upper, @lower, patience, count)
+  match verdict {
+    :below => lower <= lower_was and upper >= upper_was
+    :above => upper <= upper_was and lower >= lower_was
+    :inside => (lower >= lower_was and upper >= upper_was) or lower + upper >= count
+  }
+}
+
+proof fn steering_moves_ranks(before: Track, now: Track, verdict: Verdict, patience: Int) {
+  require now.has_steered(before, verdict, patience)
+  claim now.has_moved_ranks(before, verdict, patience)
+
+  steering = Steering { level: now.level, patience }
+  prove every count: Size { now.has_moved_ranks_among(count, before, verdict, patience) } by {
+    if verdict == :below {
+      rank_follows_balance(now.lower, before.lower, steering, count)
+    } else {
+      rank_follows_balance(before.lower, now.lower, steering, count)
+    }
+
+    if verdict == :above {
+      rank_follows_balance(now.upper, before.upper, steering, count)
+    } else {
+      rank_follows_balance(before.upper, now.upper, steering, count)
+    }
   }
 }
 

@@ -73,3 +73,27 @@ test "the steering doesn't overshoot when a thousand outcomes arrive at once" {
     expect coverage.unbounded == 1000 and gap(coverage).abs() < 0.02
   }
 }
+
+// This looks only at the limits, so it doesn't share the rule's arithmetic.
+test "after a miss, that side's next limit is no tighter" (seed: u32) {
+  world = each(World.steady, :heavy_tailed, :drifting)
+  var tracker =
+    Tracker.new(Settings { levels: [0.2, 0.5, 0.9], window: each(20, 500), patience: 2 })
+  var rng = random.new(seed), issued = tracker.predict(0.0, horizon: 1)
+  for time in 0..200 {
+    verdicts = tracker.report(issued.ticket, world.error(edit rng, time))
+    next = tracker.predict(0.0, horizon: 1)
+    for at, verdict in verdicts {
+      (was, now) = (issued.intervals[at], next.intervals[at])
+      if verdict == :below and now.lower is some(lower) {
+        expect was.lower is some(missed) and lower <= missed
+      }
+
+      if verdict == :above and now.upper is some(upper) {
+        expect was.upper is some(missed) and upper >= missed
+      }
+    }
+
+    issued = next
+  }
+}
