@@ -54,6 +54,9 @@ pub Prediction is Json
 
 // Returns the interval at a level, or none if that isn't one of the chosen levels.
 pub fn Prediction.at(self, level: Level) -> Interval? {
+  claim (result is not none) == @intervals.any(each => each.level == level)
+  claim if result is some(found) { found.level == level and @intervals.has(found) }
+
   try @intervals.first_where(each => each.level == level)
 }
 
@@ -159,6 +162,7 @@ pub fn Tracker.report(edit self, ticket: Ticket, actual: F64) -> ignorable List<
   claim succeeds == (actual.is_finite() and (old self).issued_for(ticket) is not none)
   claim if fails { identical(self, old self) } else { @issued_for(ticket) is none }
   claim @only_changed(old self, ticket)
+  claim (fails :already_closed) == (actual.is_finite() and (old self).has_closed(ticket))
 
   // Each interval that was issued gets its verdict, and adds just that to its level's coverage.
   claim if succeeds and (old self).issued_for(ticket) is some(issued) {
@@ -196,6 +200,7 @@ pub fn Tracker.withdraw(edit self, ticket: Ticket) fails Refusal {
   claim succeeds == ((old self).issued_for(ticket) is not none)
   claim if fails { identical(self, old self) } else { @issued_for(ticket) is none }
   claim @only_changed(old self, ticket)
+  claim (fails :already_closed) == (old self).has_closed(ticket)
   claim if succeeds { @has_learned_nothing(old self, ticket.key()) }
 
   edit found = @series.get(ticket.key()) else fail :unknown_ticket
@@ -208,6 +213,11 @@ fn why_not_open(found: Series, number: Int) -> Refusal {
 
 // Returns a prediction as it was issued, or none if it isn't waiting for its outcome.
 pub fn Tracker.open_prediction(self, ticket: Ticket) -> Prediction? {
+  claim (result is not none) == (@issued_for(ticket) is not none)
+  claim if result is some(prediction) and @issued_for(ticket) is some(kept) {
+    prediction == Prediction { ticket, forecast: kept.forecast, intervals: kept.intervals }
+  }
+
   found = try @series.get(ticket.key())
   issued = try found.open.get(ticket.number)
   Prediction { ticket, forecast: issued.forecast, intervals: issued.intervals }
@@ -215,6 +225,13 @@ pub fn Tracker.open_prediction(self, ticket: Ticket) -> Prediction? {
 
 // Returns the tickets of a horizon and group that are waiting for their outcomes, oldest first.
 pub fn Tracker.open_tickets(self, horizon: Int, group: Str = "") -> List<Ticket> {
+  claim every ticket: Ticket {
+    result.has(ticket)
+      == (ticket.horizon == horizon and ticket.group == group and @issued_for(ticket) is not none)
+  }
+
+  claim every at in 1..result.size { result[at - 1].number < result[at].number }
+
   found = @series.get(SeriesKey { horizon, group }) else return []
   found.open.keys().sorted().map(number => Ticket { horizon, group, number })
 }
@@ -249,12 +266,15 @@ pub fn Tracker.record(self, horizon: Int, group: Str = "") -> Record? {
 pub fn Tracker.records(self) -> List<Record> {
   claim result.size == @series.size
   claim every record in result { @is_true_record(record) }
+  claim every at, key in @series.keys() {
+    result[at].horizon == key.horizon and result[at].group == key.group
+  }
 
   @series.map((key, found) => record_of(key, found))
 }
 
 fn record_of(key: SeriesKey, found: Series) -> Record {
-  claim result.adds_up() and result.limits_misses(found.patience)
+  claim result.rises_with_level() and result.adds_up() and result.limits_misses(found.patience)
 
   Record {
     horizon: key.horizon,
@@ -286,6 +306,10 @@ internal spec fn Tracker.issued_for(self, ticket: Ticket) -> series.Issued? {
   found.open.get(ticket.number)
 }
 
+spec fn Tracker.has_closed(self, ticket: Ticket) -> Bool {
+  @has_issued(ticket) and @issued_for(ticket) is none
+}
+
 // Other horizons and groups are untouched, other tickets are as they were, and no ticket is
 // forgotten.
 spec fn Tracker.only_changed(self, before: Tracker, ticket: Ticket) -> Bool {
@@ -307,14 +331,25 @@ spec fn Tracker.has_learned_nothing(self, before: Tracker, key: SeriesKey) -> Bo
   now.errors.size() == 0 and every each in now.tracks { each.coverage().judged() == 0 }
 }
 
-// The record shows just what its series holds, and keeps the two rules below.
+// The record shows just what its series holds, and keeps the three rules below.
 spec fn Tracker.is_true_record(self, record: Record) -> Bool {
   @series.get(SeriesKey { horizon: record.horizon, group: record.group }) is some(found)
+    and record.issued == found.issued
+    and record.withdrawn == found.withdrawn
     and record.most_open == found.most_open
     and record.open == found.open.size
     and record.coverage == found.tracks.map(each => each.coverage())
+    and record.rises_with_level()
     and record.adds_up()
     and record.limits_misses(@settings.patience)
+}
+
+// A higher level has covered at least as many outcomes as the one before it.
+spec fn Record.rises_with_level(self) -> Bool {
+  every at in 1..@coverage.size {
+    @coverage[at].level > @coverage[at - 1].level
+      and @coverage[at].inside >= @coverage[at - 1].inside
+  }
 }
 
 // Every prediction is open, or withdrawn, or counted once at each level.

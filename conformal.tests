@@ -99,6 +99,16 @@ test "open predictions can be found again, as they were issued" {
   expect tracker.open_prediction(third.ticket) == third
 }
 
+test "records come in the order of their first predictions" {
+  var tracker = Tracker.new()
+  for (horizon, group) in [(9, "tram"), (1, "bus"), (9, "tram"), (9, "Tram"), (1, "bus")] {
+    _ = tracker.predict(0.0, horizon, group)
+  }
+
+  expect tracker.records().map(each => "{each.horizon} {each.group}: {each.issued}")
+    == ["9 tram: 2", "1 bus: 2", "9 Tram: 1"]
+}
+
 test "a horizon can have levels of its own" {
   var settings = Settings { levels: [0.9] }
   settings.levels_by_horizon[60] = [0.8, 0.5]
