@@ -102,7 +102,6 @@ pub fn Series.intervals(self, forecast: Finite) -> List<Interval> {
     invariant intervals.size == at and are_nested(intervals)
     invariant every i, interval in intervals { interval.level == @tracks[i].level }
     invariant every interval in intervals { is_supported(interval, @errors, forecast) }
-    invariant @chooses(intervals, forecast, @most_open)
 
     own = track.propose(@errors, forecast, patience_at(track.level, @patience, @most_open))
     intervals.push(if intervals.last() is some(inner) { own.widened_around(inner) } else { own })

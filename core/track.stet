@@ -178,6 +178,8 @@ proof fn steering_moves_ranks(before: Track, now: Track, verdict: Verdict, patie
   claim now.has_moved_ranks(before, verdict, patience)
 
   steering = Steering { level: now.level, patience }
+
+  // The balance of the side that was missed has fallen, and no other has.
   prove every count: Size { now.has_moved_ranks_among(count, before, verdict, patience) } by {
     if verdict == :below {
       rank_follows_balance(now.lower, before.lower, steering, count)
