@@ -1,3 +1,5 @@
+import json
+
 fn Series.observe(edit self, actual: Finite) {
   (number, _) = @issue(0.0)
   _ = @judge(number, actual)
@@ -26,8 +28,12 @@ test "an outcome is judged by the interval that it was issued, and not by today'
 }
 
 test "a higher level gives way when a lower one has steered past it" {
-  var series = Series.new([0.5, 0.6], window: 100, patience: 1)
-  for error in 0..100 { series.errors.add(0.0, F64(error), 100) }
+  var errors = Errors.new()
+  for error in 0..100 { errors.add(0.0, F64(error), 100) }
+
+  // A hundred outcomes that have left every balance at 0.
+  tracks = json.decode<List<Track>>(`[{"level":0.5,"hits":100},{"level":0.6,"hits":100}]`)
+  var series = Series { window: 100, patience: 1, errors, tracks, issued: 100, most_open: 1 }
 
   // This is above the 50% interval, and inside the 60% one.
   series.observe(77.0)
