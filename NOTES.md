@@ -14,10 +14,11 @@
 5. Whatever my data does, misses never run more than a fixed number ahead of what my level allows.
 6. What happens in one horizon or group never changes another.
 7. A call that's refused changes nothing.
+8. A tracker that I saved loads again. One that contradicts itself is refused, so loading is no way around these rules.
 
 ## Other rules
 - Rule 5's number is `patience + 2 × most_open` on each side. `most_open` never falls, so one large backlog leaves a horizon and group steering more gently for good.
-- A side may move past the median, but stops where it meets the other side. Hits beyond that point aren't saved up.
+- A side may move past the median, but stops where it meets the other side. Hits beyond that point aren't saved up. From there, the other side's hits push it back toward the median, so this is the one case in which a hit moves a side outward.
 - Where a lower level has steered wider than a higher one, the higher one is widened to match, even to unbounded, and is judged by the widened interval.
 - "Recent" goes by when outcomes were reported, and not by when they were predicted.
 - A limit that's too large for a float is unbounded.

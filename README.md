@@ -67,17 +67,32 @@ Coverage is a long-run average, and says nothing certain about any one predictio
 A prediction and its report take about 0.3 microseconds with three levels and the default window. A report's time grows with the window, to about 15 microseconds at 100,000.
 
 ## What's proved
+These hold of the Tracker's own calls, for any settings and data.
 - An outcome is judged against the intervals that `predict` returned for it, whatever is called in between. A report of a finite value succeeds exactly when its ticket is open, and closes it for good.
-- A report adds just its own verdict to each level's coverage, and every prediction is open, withdrawn or counted once.
-- In each prediction, a higher level's interval contains every lower level's, and no interval is empty.
-- Every limit is the forecast plus one of the errors that its horizon and group hold, and there are no limits while those are too few for the level.
+- A report adds just its own verdict to each level's coverage, and every prediction is open, withdrawn or counted once. The records and the open predictions that you look up are the ones that the tracker holds.
+- Each prediction has an interval at every level that's chosen for its horizon, and at no other. A higher level's contains every lower level's, and none is empty. So a higher level's record never shows fewer outcomes inside.
+- A report keeps its outcome's error, to within one float, and drops the oldest if the window is full. `predict` and `withdraw` leave the errors, the balances and the coverage alone.
+- Every limit is the forecast plus one of those errors: the one at the percentile that its side has steered to, or else a lower level's limit if that's wider. There are no limits while the errors are too few for the level. Otherwise a side is only unbounded if misses have steered it past the most extreme error, if its limit is too large for a float, or if a lower level is unbounded there.
+- A report lowers the balance of allowed misses on a side that it missed, and raises it on any other, at least until that side reaches the median. So among the same errors, a side that was missed never moves inward, and one that wasn't never moves outward unless the two sides have met.
 - Whatever the data, each side's misses are at most `judged × (1 - level) / 2 + patience + 2 × most_open`, where `most_open` is the most predictions that have been open at once.
-- A miss lowers that side's balance of allowed misses, and a hit raises it, at least until the side reaches the median. With the same errors and patience, a lower balance never asks for a narrower percentile.
-- A call changes no other horizon or group, and a refused call changes nothing.
+- A call changes no other horizon or group, and never the settings. A refused call changes nothing.
 
-The proofs cover calls that return. Indexes and overflow that aren't proved safe are checked at run time.
+The proofs cover calls that return. Indexes and overflow that aren't proved safe are checked at run time. They're about each level's percentile, and not the width of the next interval, which also depends on the error that was just added and the one that was dropped.
+
+## What's checked when a tracker is loaded
+A saved tracker is refused unless all of these are true of it. Every call is proved to keep them true, and the rules above need nothing more, so they hold from then on for any tracker that loads.
+- Each horizon and group has the levels, the window and the patience that the settings give it.
+- It holds one error for each outcome, as far as the window has room.
+- Its open predictions have its levels, and their intervals are nested and not empty. They have no limits while the errors are too few.
+- Its counts add up, and agree from one level to the next. Its balances are within what those counts allow.
+
+This finds contradictions, and not every edit. The outcomes aren't saved, so an error, a balance or an open prediction's limit that's changed to another possible value will load.
 
 ## What's only tested
-- That each prediction has the chosen levels, that the errors held are the newest ones, and that just the right one makes each limit, so that a side isn't unbounded without cause. These are compared with a plain model.
 - That coverage comes close to its level and doesn't just exceed it, on steady, biased, heavy-tailed, growing, stormy and drifting errors.
-- That a tracker which was saved and loaded carries on as the original would. A saved tracker is checked for contradictions each time that it's read.
+- That a balance stops rising just where the sides meet, and that after a miss that side's next limit is no tighter, when one prediction is open at a time.
+- That errors are rounded so that an outcome which repeats exactly is inside the limits made from it.
+- That a tracker which was saved loads again, and carries on as the original would.
+- The defaults, the example above, `achieved()`, and how an interval is printed.
+
+The whole tracker is also compared with a plain model, at levels from 10% to 99%, on whole numbers and fractions, and with small windows and the default one.
