@@ -1,5 +1,5 @@
 // Runs long series of forecasts through the package, and checks the coverage that they end up with.
-import conformal { Coverage, Settings, Ticket, Tracker }
+import conformal { Coverage, Settings, Ticket, Tracker, Verdict }
 import random
 
 type World = steady | biased | heavy_tailed | storms | growing | drifting | whole_numbers
@@ -96,4 +96,31 @@ test "after a miss, that side's next limit is no tighter" (seed: u32) {
 
     issued = next
   }
+}
+
+// Both histories end in a long run of exact forecasts, which leaves both sides at the median. In
+// the second, one side was far past it before that, and has been pushed back by the other's hits.
+test "a side that was pushed back answers misses as soon as one that wasn't" {
+  direction = each(1.0, -1.0)
+  var plain = Tracker.new(), pushed = Tracker.new(), rng = random.new(1)
+  for _ in 0..5000 {
+    _ = observe(edit pushed, if rng.chance(0.1) { direction * (1.0 + rng.float()) } else { 0.0 })
+  }
+
+  for _ in 0..5000 {
+    expect observe(edit plain, 0.0) == :inside and observe(edit pushed, 0.0) == :inside
+  }
+
+  expect misses_in_a_row(pushed, -3.0 * direction) == misses_in_a_row(plain, -3.0 * direction)
+}
+
+fn observe(edit tracker: Tracker, actual: F64) -> Verdict {
+  tracker.report(tracker.predict(0.0, horizon: 1).ticket, actual)[0]
+}
+
+// How many times this outcome is missed before the range takes it in.
+fn misses_in_a_row(take tracker: Tracker, actual: F64) -> Int {
+  var misses = 0
+  while observe(edit tracker, actual) != :inside { misses += 1 }
+  misses
 }
