@@ -190,6 +190,7 @@ pub fn Series.judge(edit self, number: Int, actual: Finite) -> List<Verdict>? {
       patience = raised_patience(@tracks[i].level, @patience, @most_open)
       @tracks[i].has_steered((old @tracks)[i], verdict, patience)
         and @tracks[i].has_moved_ranks((old @tracks)[i], verdict, patience)
+        and @tracks[i].has_saved_up_nothing((old @tracks)[i], verdict, patience)
     }
 
     patience = patience_at(@tracks[at].level, @patience, @most_open)
@@ -231,6 +232,7 @@ pub spec fn Series.has_steered(self, before: Series, at: Int, verdict: Verdict) 
   @most_open == before.most_open
     and now.has_steered(was, verdict, patience)
     and now.has_moved_ranks(was, verdict, patience)
+    and now.has_saved_up_nothing(was, verdict, patience)
 }
 
 // The errors, the steering and the coverage are all as they were.

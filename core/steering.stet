@@ -136,6 +136,23 @@ spec fn Steering.is_past_median(self, balance: Int) -> Bool {
   (balance + 1) * (1_000_000 - @level.units) > @patience * one_miss * @level.units
 }
 
+// The side would have met the opposite one with a hit less. Its next miss would be spent on that
+// hit, and not on moving its limit.
+pub spec fn Steering.has_hit_saved_up(self, side: Side, opposite: Side) -> Bool {
+  @has_met(side.balance - allowance(@level), opposite.balance)
+}
+
+// A side with this balance leaves out half of the errors or more, and the opposite side the rest.
+spec fn Steering.has_met(self, balance: Int, opposite: Int) -> Bool {
+  whole = 2_000_000 * @patience * one_miss
+  2 * @share(balance) >= whole and @share(balance) + @share(opposite) >= whole
+}
+
+// The share at the top of this file, as a numerator over that `whole`.
+spec fn Steering.share(self, balance: Int) -> Int {
+  (1_000_000 - @level.units) * max(@patience * one_miss + balance, 0)
+}
+
 // With the same errors and patience, a higher balance never chooses a more extreme error. So a miss
 // can only move a side's rank outward, and a hit can only move it inward.
 pub proof fn rank_follows_balance(low: Side, high: Side, steering: Steering, error_count: Size) {

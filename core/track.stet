@@ -79,6 +79,7 @@ pub fn Track.record(edit self, issued: Interval, actual: Finite, patience: Int) 
     steering_moves_ranks(old self, self, result, patience)
   }
 
+  claim @has_saved_up_nothing(old self, result, patience)
   claim @lower.balance >= old @lower.balance - one_miss * one_if(issued.lower is not none)
   claim @upper.balance >= old @upper.balance - one_miss * one_if(issued.upper is not none)
 
@@ -171,6 +172,23 @@ spec fn Track.has_moved_ranks_among(
     :above => upper <= upper_was and lower >= lower_was
     :inside => (lower >= lower_was and upper >= upper_was) or lower + upper >= count
   }
+}
+
+// A hit leaves neither side with a hit saved up, and a miss doesn't give either of them one.
+pub spec fn Track.has_saved_up_nothing(
+  self,
+  before: Track,
+  verdict: Verdict,
+  patience: Int,
+) -> Bool {
+  opaque
+  not @has_hit_saved_up(patience) or (verdict != :inside and before.has_hit_saved_up(patience))
+}
+
+spec fn Track.has_hit_saved_up(self, patience: Int) -> Bool {
+  if not (1 <= patience <= Int.max_value()) { return false }
+  steering = Steering { level: @level, patience }
+  steering.has_hit_saved_up(@lower, @upper) or steering.has_hit_saved_up(@upper, @lower)
 }
 
 proof fn steering_moves_ranks(before: Track, now: Track, verdict: Verdict, patience: Int) {
