@@ -18,7 +18,7 @@
 
 ## Other rules
 - Rule 5's number is `patience + 2 × most_open` on each side. `most_open` never falls, so one large backlog leaves a horizon and group steering more gently for good.
-- A side may move past the median, but stops where it meets the other side. Hits beyond that point aren't saved up. From there, the other side's hits push it back toward the median, so this is the one case in which a hit moves a side outward.
+- A side may move past the median, but stops where it meets the other side. Hits beyond that point aren't saved up. From there, the other side's hits push it back toward the median, balance and all, so its next miss still counts in full. This is the one case in which a hit moves a side outward. A tracker that's loaded with hits saved up loses them at its next hit.
 - Where a lower level has steered wider than a higher one, the higher one is widened to match, even to unbounded, and is judged by the widened interval.
 - "Recent" goes by when outcomes were reported, and not by when they were predicted.
 - A limit that's too large for a float is unbounded.

@@ -73,7 +73,8 @@ These hold of the Tracker's own calls, for any settings and data.
 - Each prediction has an interval at every level that's chosen for its horizon, and at no other. A higher level's contains every lower level's, and none is empty. So a higher level's record never shows fewer outcomes inside.
 - A report keeps its outcome's error, to within one float, and drops the oldest if the window is full. `predict` and `withdraw` leave the errors, the balances and the coverage alone.
 - Every limit is the forecast plus one of those errors: the one at the percentile that its side has steered to, or else a lower level's limit if that's wider. There are no limits while the errors are too few for the level. Otherwise a side is only unbounded if misses have steered it past the most extreme error, if its limit is too large for a float, or if a lower level is unbounded there.
-- A report lowers the balance of allowed misses on a side that it missed, and raises it on any other, at least until that side reaches the median. So among the same errors, a side that was missed never moves inward, and one that wasn't never moves outward unless the two sides have met.
+- A report lowers the balance of allowed misses on a side that it missed, and raises it on any other until the two sides meet. So among the same errors, a side that was missed never moves inward, and one that wasn't never moves outward unless the sides have met.
+- An outcome that's inside leaves neither side with a hit saved up beyond where they meet, and a miss never gives it one.
 - Whatever the data, each side's misses are at most `judged × (1 - level) / 2 + patience + 2 × most_open`, where `most_open` is the most predictions that have been open at once.
 - A call changes no other horizon or group, and never the settings. A refused call changes nothing.
 
@@ -90,7 +91,7 @@ This finds contradictions, and not every edit. The outcomes aren't saved, so an 
 
 ## What's only tested
 - That coverage comes close to its level and doesn't just exceed it, on steady, biased, heavy-tailed, growing, stormy and drifting errors.
-- That a balance stops rising just where the sides meet, and that after a miss that side's next limit is no tighter, when one prediction is open at a time.
+- That after a miss, that side's next limit is no tighter, when one prediction is open at a time.
 - That errors are rounded so that an outcome which repeats exactly is inside the limits made from it.
 - That a tracker which was saved loads again, and carries on as the original would.
 - The defaults, the example above, `achieved()`, and how an interval is printed.

@@ -79,7 +79,7 @@ pub fn rank_without_crossing(rank: Size, opposite: Size, error_count: Size) -> S
 
 pub fn Side.record(edit self, steering: Steering, is_miss: Bool, opposite: Side) {
   claim @misses == old @misses + if is_miss { 1 } else { 0 }
-  claim steering.moves(old self, self, is_miss)
+  claim steering.moves(old self, self, is_miss, opposite)
 
   if is_miss {
     @misses += 1
@@ -91,13 +91,26 @@ pub fn Side.record(edit self, steering: Steering, is_miss: Bool, opposite: Side)
   }
 }
 
+// Past the median, a side is pushed back by the opposite side's hits. Its balance has to follow, or
+// its next misses would be spent on the difference.
+pub fn Side.give_way(edit self, steering: Steering, opposite: Side) {
+  claim @misses == old @misses and min(old @balance, 0) <= @balance <= old @balance
+  claim @balance == old @balance or steering.has_met(@balance, opposite.balance)
+  claim not steering.has_hit_saved_up(self, opposite)
+
+  @balance = Int(min(i128(@balance), steering.highest_balance(opposite)))
+}
+
 // The balance at which `rank_without_crossing` stops a side.
 fn Steering.highest_balance(self, opposite: Side) -> i128 {
   claim result >= 0
+  claim every balance: Int { @has_met(balance, opposite.balance) == (balance >= result) }
 
+  // Both divisions round up, so that a side isn't stopped just short.
   reserve = i128(@patience) * one_miss
-  at_median = reserve * @level.units / allowance(@level)
-  max(at_median, 2 * at_median - max(i128(opposite.balance), -reserve))
+  sum_when_met = (2 * reserve * @level.units + allowance(@level) - 1) / allowance(@level)
+  at_median = (sum_when_met + 1) / 2
+  max(at_median, sum_when_met - max(i128(opposite.balance), -reserve))
 }
 
 // The patience, plus (1 - level) * most_open.
@@ -123,17 +136,17 @@ pub spec fn Side.wanted_rank(self, level: Level, patience: Int, error_count: Siz
   )
 }
 
-// A miss costs one, and every outcome earns the allowance, at least until a side reaches the
-// median.
-pub spec fn Steering.moves(self, was: Side, now: Side, is_miss: Bool) -> Bool {
+// A miss costs one, and every outcome earns the allowance, until this side has met the opposite.
+pub spec fn Steering.moves(self, was: Side, now: Side, is_miss: Bool, opposite: Side) -> Bool {
   earned = was.balance + allowance(@level)
   if is_miss { return now.balance == earned - one_miss }
-  now.balance == earned or (now.balance == was.balance and @is_past_median(was.balance))
+  now.balance == if @has_met(was.balance, opposite.balance) { was.balance } else { earned }
 }
 
-// The balance is within a unit of the one that leaves out half of the errors, or above it.
-spec fn Steering.is_past_median(self, balance: Int) -> Bool {
-  (balance + 1) * (1_000_000 - @level.units) > @patience * one_miss * @level.units
+// After a hit on both sides, this one has earned its allowance, or else stands where they meet.
+pub spec fn Steering.earns_or_meets(self, was: Side, now: Side, opposite: Side) -> Bool {
+  earned = was.balance + allowance(@level)
+  now.balance == earned or (now.balance < earned and @has_met(now.balance, opposite.balance))
 }
 
 // The side would have met the opposite one with a hit less. Its next miss would be spent on that
@@ -144,6 +157,7 @@ pub spec fn Steering.has_hit_saved_up(self, side: Side, opposite: Side) -> Bool 
 
 // A side with this balance leaves out half of the errors or more, and the opposite side the rest.
 spec fn Steering.has_met(self, balance: Int, opposite: Int) -> Bool {
+  opaque
   whole = 2_000_000 * @patience * one_miss
   2 * @share(balance) >= whole and @share(balance) + @share(opposite) >= whole
 }
@@ -159,4 +173,47 @@ pub proof fn rank_follows_balance(low: Side, high: Side, steering: Steering, err
   require low.balance <= high.balance
   claim low.wanted_rank(steering.level, steering.patience, error_count)
     <= high.wanted_rank(steering.level, steering.patience, error_count)
+}
+
+// Sides that have met leave no room between their errors.
+pub proof fn met_ranks_touch(side: Side, opposite: Side, steering: Steering, error_count: Size) {
+  claim if steering.has_met(side.balance, opposite.balance)
+      and are_enough(error_count, steering.level) {
+    side.wanted_rank(steering.level, steering.patience, error_count)
+        + opposite.wanted_rank(steering.level, steering.patience, error_count)
+      >= error_count
+  }
+
+  if not (steering.has_met(side.balance, opposite.balance)
+      and are_enough(error_count, steering.level)) {
+    return
+  }
+
+  places = error_count + 1
+  whole = steering.patience * one_miss * 2_000_000
+  own = places * steering.share(side.balance)
+  other = places * steering.share(opposite.balance)
+  prove own + other >= places * whole
+  prove own / whole + other / whole >= error_count
+  rank_is_share(side, steering, error_count)
+  rank_is_share(opposite, steering, error_count)
+}
+
+proof fn rank_is_share(side: Side, steering: Steering, error_count: Size) {
+  require are_enough(error_count, steering.level)
+  claim side.wanted_rank(steering.level, steering.patience, error_count) == min(
+    (error_count + 1) * steering.share(side.balance) / (steering.patience * one_miss * 2_000_000),
+    error_count,
+  )
+}
+
+// If the sides have met, they still have when this one's balance and their sum are no lower.
+pub proof fn meeting_holds_further_in(steering: Steering) {
+  claim every low: Int, low_opposite: Int, high: Int, high_opposite: Int {
+    if low <= high
+        and low + low_opposite <= high + high_opposite
+        and steering.has_met(low, low_opposite) {
+      steering.has_met(high, high_opposite)
+    }
+  }
 }

@@ -4,7 +4,8 @@ import json { Json }
 import ./errors { Errors, limits_are_in_order }
 import ./interval { Finite, Interval, Level, Verdict }
 import ./steering {
-  Side, Steering, allowance, are_enough, one_miss, rank_follows_balance, rank_without_crossing,
+  Side, Steering, allowance, are_enough, meeting_holds_further_in, met_ranks_touch, one_miss,
+  rank_follows_balance, rank_without_crossing,
 }
 
 // How the intervals at one level have done.
@@ -38,7 +39,8 @@ pub type Track {
 
 pub Track is Json, Bytes
 
-// A side's balance is never more than it has been allowed, less its misses. Only misses lower it.
+// A side's balance is never more than it has been allowed, less its misses. Only misses put it in
+// debt.
 spec fn Track.is_accounted_for(self, side: Side) -> Bool {
   judged = @hits + @lower.misses + @upper.misses
   earned = side.balance + side.misses * one_miss
@@ -80,15 +82,21 @@ pub fn Track.record(edit self, issued: Interval, actual: Finite, patience: Int) 
   }
 
   claim @has_saved_up_nothing(old self, result, patience)
-  claim @lower.balance >= old @lower.balance - one_miss * one_if(issued.lower is not none)
-  claim @upper.balance >= old @upper.balance - one_miss * one_if(issued.upper is not none)
+  claim @lower.balance >= min(old @lower.balance, 0) - one_miss * one_if(issued.lower is not none)
+  claim @upper.balance >= min(old @upper.balance, 0) - one_miss * one_if(issued.upper is not none)
 
   verdict = issued.judge(actual)
   steering = Steering { level: @level, patience }
   (lower, upper) = (@lower, @upper)
   @lower.record(steering, is_miss: verdict == :below, opposite: upper)
   @upper.record(steering, is_miss: verdict == :above, opposite: lower)
-  if verdict == :inside { @hits += 1 }
+  if verdict == :inside {
+    @hits += 1
+    @lower.give_way(steering, opposite: @upper)
+    @upper.give_way(steering, opposite: @lower)
+  }
+
+  proof meeting_holds_further_in(steering)
   if not issued.is_bounded() { @unbounded += 1 }
   verdict
 }
@@ -140,13 +148,19 @@ pub spec fn Track.choice(self, errors: Errors, forecast: Finite, patience: Int) 
   }
 }
 
-// The side that was missed has paid for it, and a side that wasn't has earned its allowance.
+// The side that was missed has paid for it, and a side that wasn't has earned its allowance, unless
+// the two have met.
 pub spec fn Track.has_steered(self, before: Track, verdict: Verdict, patience: Int) -> Bool {
   if not (1 <= patience <= Int.max_value()) { return false }
   steering = Steering { level: @level, patience }
   @level == before.level
-    and steering.moves(before.lower, @lower, verdict == :below)
-    and steering.moves(before.upper, @upper, verdict == :above)
+    and if verdict == :inside {
+      steering.earns_or_meets(before.lower, @lower, @upper)
+        and steering.earns_or_meets(before.upper, @upper, @lower)
+    } else {
+      steering.moves(before.lower, @lower, verdict == :below, before.upper)
+        and steering.moves(before.upper, @upper, verdict == :above, before.lower)
+    }
 }
 
 // The same, by its effect. Whatever errors are held, a side that was missed hasn't moved inward.
@@ -197,19 +211,22 @@ proof fn steering_moves_ranks(before: Track, now: Track, verdict: Verdict, patie
 
   steering = Steering { level: now.level, patience }
 
-  // The balance of the side that was missed has fallen, and no other has.
+  // Each side's rank follows its balance, and a hit only lowers a balance once the sides have met.
   prove every count: Size { now.has_moved_ranks_among(count, before, verdict, patience) } by {
-    if verdict == :below {
+    if now.lower.balance < before.lower.balance {
       rank_follows_balance(now.lower, before.lower, steering, count)
     } else {
       rank_follows_balance(before.lower, now.lower, steering, count)
     }
 
-    if verdict == :above {
+    if now.upper.balance < before.upper.balance {
       rank_follows_balance(now.upper, before.upper, steering, count)
     } else {
       rank_follows_balance(before.upper, now.upper, steering, count)
     }
+
+    met_ranks_touch(now.lower, now.upper, steering, count)
+    met_ranks_touch(now.upper, now.lower, steering, count)
   }
 }
 

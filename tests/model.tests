@@ -6,7 +6,7 @@ import random
 data Limits { lower: F64?, upper: F64? }
 data Entry { ticket: Ticket, forecast: F64, limits: List<Limits> }
 
-// The balances are in two-thousandths of a miss, which makes a side's allowance 1000 - per_mille.
+// The balances are in two-millionths of a miss.
 data ModelLevel { per_mille: Int, lower_balance: Int = 0, upper_balance: Int = 0 }
 
 // One horizon and group.
@@ -24,7 +24,7 @@ data Model {
 }
 
 fn Model.reserve(self, per_mille: Int) -> Int {
-  2000 * (@patience + @most_open * (1000 - per_mille) / 1000)
+  2_000_000 * (@patience + @most_open * (1000 - per_mille) / 1000)
 }
 
 // The share of the errors that a side leaves out, as a numerator over 2000 * reserve.
@@ -84,14 +84,26 @@ fn Model.predict(edit self, forecast: F64) -> Entry {
   entry
 }
 
-fn Model.next_balance(self, per_mille: Int, balance: Int, opposite: Int, is_miss: Bool) -> Int {
-  allowance = 1000 - per_mille
-  if is_miss { return balance + allowance - 2000 }
-
+fn Model.has_met(self, per_mille: Int, balance: Int, opposite: Int) -> Bool {
   whole = 2000 * @reserve(per_mille)
   share = @share(per_mille, balance)
-  has_met = 2 * share >= whole and share + @share(per_mille, opposite) >= whole
-  if has_met { balance } else { balance + allowance }
+  2 * share >= whole and share + @share(per_mille, opposite) >= whole
+}
+
+fn Model.next_balance(self, per_mille: Int, balance: Int, opposite: Int, is_miss: Bool) -> Int {
+  allowance = 1000 * (1000 - per_mille)
+  if is_miss { return balance + allowance - 2_000_000 }
+  if @has_met(per_mille, balance, opposite) { balance } else { balance + allowance }
+}
+
+// Lowers a balance as far as it can go with the sides still meeting.
+fn Model.pushed_back(self, per_mille: Int, balance: Int, opposite: Int) -> Int {
+  var lowest = balance
+  for step in [1_000_000, 10_000, 100, 1] {
+    while @has_met(per_mille, lowest - step, opposite) { lowest -= step }
+  }
+
+  lowest
 }
 
 fn verdict_of(limits: Limits, actual: F64) -> Verdict {
@@ -103,11 +115,14 @@ fn Model.report(edit self, entry: Entry, actual: F64) -> List<Verdict> {
   verdicts = entry.limits.map(limits => verdict_of(limits, actual))
   for at, verdict in verdicts {
     ModelLevel { per_mille, lower_balance: lower, upper_balance: upper } = @levels[at]
-    @levels[at] = ModelLevel {
-      per_mille,
-      lower_balance: @next_balance(per_mille, lower, upper, verdict == :below),
-      upper_balance: @next_balance(per_mille, upper, lower, verdict == :above),
+    var lower_balance = @next_balance(per_mille, lower, upper, verdict == :below)
+    var upper_balance = @next_balance(per_mille, upper, lower, verdict == :above)
+    if verdict == :inside {
+      lower_balance = @pushed_back(per_mille, lower_balance, upper_balance)
+      upper_balance = @pushed_back(per_mille, upper_balance, lower_balance)
     }
+
+    @levels[at] = ModelLevel { per_mille, lower_balance, upper_balance }
   }
 
   @open.retain(each => each != entry)

@@ -113,3 +113,14 @@ test "a saved tracker that has a series or a prediction twice is refused" {
   expect load_json(start + `"series":[` + series + "]}") is not none
   expect load_json(start + `"series":[` + series + "," + series + "]}") is none
 }
+
+// Both sides are at the median, which is a balance of 4,000,000, but the lower one holds more.
+const saved_pushed_back: Str = embed "saved_pushed_back.json"
+
+test "a tracker that was saved with hits saved up loads, and loses them at its next hit" {
+  var tracker = load_json(saved_pushed_back) else panic("it's valid")
+  expect json.encode(tracker).contains(`"lower":{"balance":7500000,`)
+
+  expect tracker.report(tracker.predict(0.0, 1).ticket, 0.0) == [:inside]
+  expect json.encode(tracker).contains(`"lower":{"balance":4000000,`)
+}
