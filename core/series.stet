@@ -72,9 +72,10 @@ pub type Series {
   claim every pub method { @most_open == max(old @most_open, @open.size) }
 
   // Even if every open prediction that has a limit goes on to miss it, no side gets far into debt.
+  // allow(slow-guard): it looks at each interval once for each side.
   claim every at, track in @tracks {
-    @can_afford(track.lower, @open.values().count(prediction => has_lower(prediction, at)))
-      and @can_afford(track.upper, @open.values().count(prediction => has_upper(prediction, at)))
+    @can_afford(track.lower, @open.count((_, prediction) => has_lower(prediction, at)))
+      and @can_afford(track.upper, @open.count((_, prediction) => has_upper(prediction, at)))
   }
 
 pub Series is Json, Bytes
