@@ -195,16 +195,6 @@ pub proof fn met_ranks_touch(side: Side, opposite: Side, steering: Steering, err
   other = places * steering.share(opposite.balance)
   prove own + other >= places * whole
   prove own / whole + other / whole >= error_count
-  rank_is_share(side, steering, error_count)
-  rank_is_share(opposite, steering, error_count)
-}
-
-proof fn rank_is_share(side: Side, steering: Steering, error_count: Size) {
-  require are_enough(error_count, steering.level)
-  claim side.wanted_rank(steering.level, steering.patience, error_count) == min(
-    (error_count + 1) * steering.share(side.balance) / (steering.patience * one_miss * 2_000_000),
-    error_count,
-  )
 }
 
 // If the sides have met, they still have when this one's balance and their sum are no lower.
