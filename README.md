@@ -43,13 +43,13 @@ Eight errors can't support a 90% range, so both of its limits are `none`. demo/m
 |-|-|
 | `predict(forecast, horizon, group)` | Returns a ticket, and an interval for each level, lowest level first. `at(0.9)` picks one. Its `lower` and `upper` are part of it, and `none` means unbounded. |
 | `report(ticket, actual)` | Judges the outcome as `:below`, `:inside` or `:above` at each level, and learns from it. Outcomes can come late, and in any order. |
-| `withdraw(ticket)` | Closes a prediction whose outcome will never be known. Until it's closed, a prediction stays in memory. |
+| `withdraw(ticket)` | Closes a prediction whose outcome will never be known. Close every prediction: one that's left open stays in memory, and weakens the steering. |
 | `record(horizon, group)`, `records()` | Return the counts of predictions, and each level's coverage. Its `achieved()` is the share that fell inside. |
 | `open_tickets(horizon, group)`, `open_prediction(ticket)` | Find what's still waiting for its outcome. |
 
 The horizon is any Int that says how far ahead a forecast looks, and the group is optional text. Each pair of them learns by itself, so round a horizon to a few values, such as 5, 15 and 60 minutes. A call fails with `:not_finite`, `:unknown_ticket` or `:already_closed`.
 
-To survive a restart, save the Tracker with `json.encode` or `bytes.encode`. Save it before you hand out a ticket, since an older copy would issue that ticket again. A ticket only has meaning to the tracker that issued it.
+To survive a restart, save the Tracker with `json.encode` or `bytes.encode`. Save it before you hand out a ticket, since an older copy would issue that ticket again. A ticket only has meaning to the tracker that issued it, and nothing checks that. Another tracker, such as one that you start with new settings, takes it for its own prediction of the same number.
 
 ## Settings
 | Setting | Default | What it is |
@@ -60,11 +60,13 @@ To survive a restart, save the Tracker with `json.encode` or `bytes.encode`. Sav
 | `patience` | 10 | From 1 to a billion. A lower number corrects faster, and a higher one gives steadier ranges. |
 
 ## How it steers
-A limit is the forecast plus a percentile of the recent errors. At 90%, each side is allowed to miss 5% of the time, and starts at the 5th or 95th percentile. Its hits move it inward and its misses move it outward, so that it stays put if it misses at just that rate. Once its misses are `patience` ahead of its allowance, it's unbounded until hits bring it back. When many predictions have been open at once, the patience is raised by the misses expected among them, so that late outcomes don't make it overshoot.
+A limit is the forecast plus a percentile of the recent errors. At 90%, each side is allowed to miss 5% of the time, and starts at the 5th or 95th percentile. Its hits move it inward and its misses move it outward, so that it stays put if it misses at just that rate. Once its misses are `patience` ahead of its allowance, it's unbounded until hits bring it back. When many predictions have been open at once, the patience is raised by the misses expected among them, so that late outcomes don't make it overshoot. It never comes down again, so report each outcome as you go when you replay history.
 
-Coverage is a long-run average, and says nothing certain about any one prediction. An unbounded side can't miss, so read `unbounded` beside `achieved()`. If it's high, your errors keep outgrowing the window, and the forecast needs mending.
+Coverage is a long-run average, and says nothing certain about any one prediction. Hits make up for later misses, so after a long run of exact forecasts, ranges can stay too narrow for a long while.
 
-A prediction and its report take about 0.3 microseconds with three levels and the default window. A report's time grows with the window, to about 15 microseconds at 100,000.
+An unbounded side can't miss, so read `unbounded` beside `achieved()`. If it's high, the window may be too small for the level, the patience may be too low, many open predictions may have missed together, or your errors may keep outgrowing the recent ones.
+
+A prediction and its report take under a microsecond with three levels and the default window. A report's time grows in proportion to the errors that are held, so filling a window of a million takes minutes.
 
 ## What's proved
 These hold of the Tracker's own calls, for any settings and data.
@@ -75,7 +77,7 @@ These hold of the Tracker's own calls, for any settings and data.
 - Every limit is the forecast plus one of those errors: the one at the percentile that its side has steered to, or else a lower level's limit if that's wider. There are no limits while the errors are too few for the level. Otherwise a side is only unbounded if misses have steered it past the most extreme error, if its limit is too large for a float, or if a lower level is unbounded there.
 - A report lowers the balance of allowed misses on a side that it missed, and raises it on any other until the two sides meet. So among the same errors, a side that was missed never moves inward, and one that wasn't never moves outward unless the sides have met.
 - An outcome that's inside leaves neither side with a hit saved up beyond where they meet, and a miss never gives it one.
-- Whatever the data, each side's misses are at most `judged × (1 - level) / 2 + patience + 2 × most_open`, where `most_open` is the most predictions that have been open at once.
+- Whatever the data, each side's misses are at most `judged × (1 - level) / 2 + patience + 2 × most_open`, where `most_open` is the most predictions that have been open at once. That's a fixed margin only if you close your predictions.
 - A call changes no other horizon or group, and never the settings. A refused call changes nothing.
 
 The proofs cover calls that return. Indexes and overflow that aren't proved safe are checked at run time. They're about each level's percentile, and not the width of the next interval, which also depends on the error that was just added and the one that was dropped.
@@ -87,13 +89,13 @@ A saved tracker is refused unless all of these are true of it. Every call is pro
 - Its open predictions have its levels, and their intervals are nested and not empty. They have no limits while the errors are too few.
 - Its counts add up, and agree from one level to the next. Its balances are within what those counts allow.
 
-This finds contradictions, and not every edit. The outcomes aren't saved, so an error, a balance or an open prediction's limit that's changed to another possible value will load.
+This finds contradictions, and not every edit. The outcomes aren't saved, so an error, a balance or an open prediction's limit that's changed to another possible value will load, whether by an edit or by damage. There's no checksum.
 
 ## What's only tested
-- That coverage comes close to its level and doesn't just exceed it, on steady, biased, heavy-tailed, growing, stormy and drifting errors.
+- That coverage comes close to its level and doesn't just exceed it, on steady, biased, heavy-tailed, growing, stormy and slowly drifting errors. With many ties or a steep drift, it can stay well above its level.
 - That after a miss, that side's next limit is no tighter, when one prediction is open at a time.
 - That errors are rounded so that an outcome which repeats exactly is inside the limits made from it.
-- That a tracker which was saved loads again, and carries on as the original would.
+- That a tracker which was saved loads again, and carries on as the original would, and that many levels don't make it slow to load.
 - The defaults, the example above, `achieved()`, and how an interval is printed.
 
 The whole tracker is also compared with a plain model, at levels from 10% to 99%, on whole numbers and fractions, and with small windows and the default one.
