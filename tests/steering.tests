@@ -1,6 +1,7 @@
 // Runs long series of forecasts through the package, and checks the coverage that they end up with.
-import conformal { Coverage, Settings, Ticket, Tracker, Verdict }
+import conformal { Coverage, Settings, Ticket, Tracker }
 import random
+import ./helpers { observe }
 
 type World = steady | biased | heavy_tailed | storms | growing | drifting | whole_numbers
 
@@ -104,7 +105,7 @@ test "a side that was pushed back answers misses as soon as one that wasn't" {
   direction = each(1.0, -1.0)
   var plain = Tracker.new(), pushed = Tracker.new(), rng = random.new(1)
   for _ in 0..5000 {
-    _ = observe(edit pushed, if rng.chance(0.1) { direction * (1.0 + rng.float()) } else { 0.0 })
+    observe(edit pushed, if rng.chance(0.1) { direction * (1.0 + rng.float()) } else { 0.0 })
   }
 
   for _ in 0..5000 {
@@ -112,10 +113,6 @@ test "a side that was pushed back answers misses as soon as one that wasn't" {
   }
 
   expect misses_in_a_row(pushed, -3.0 * direction) == misses_in_a_row(plain, -3.0 * direction)
-}
-
-fn observe(edit tracker: Tracker, actual: F64) -> Verdict {
-  tracker.report(tracker.predict(0.0, horizon: 1).ticket, actual)[0]
 }
 
 // How many times this outcome is missed before the range takes it in.
