@@ -169,6 +169,12 @@ pub fn Series.judge(edit self, number: Int, actual: Finite) -> List<Verdict>? {
   }
 
   claim if (old @open).get(number) is some(prediction) {
+    every at, interval in prediction.intervals {
+      @tracks[at].has_saved_no_point_hit((old @tracks)[at], interval, actual)
+    }
+  }
+
+  claim if (old @open).get(number) is some(prediction) {
     @errors.has_added(old @errors, prediction.forecast, actual, @window)
   }
 
@@ -192,6 +198,7 @@ pub fn Series.judge(edit self, number: Int, actual: Finite) -> List<Verdict>? {
       @tracks[i].has_steered((old @tracks)[i], verdict, patience)
         and @tracks[i].has_moved_ranks((old @tracks)[i], verdict, patience)
         and @tracks[i].has_saved_up_nothing((old @tracks)[i], verdict, patience)
+        and @tracks[i].has_saved_no_point_hit((old @tracks)[i], prediction.intervals[i], actual)
     }
 
     patience = patience_at(@tracks[at].level, @patience, @most_open)

@@ -82,6 +82,7 @@ pub fn Track.record(edit self, issued: Interval, actual: Finite, patience: Int) 
   }
 
   claim @has_saved_up_nothing(old self, result, patience)
+  claim @has_saved_no_point_hit(old self, issued, actual)
   claim @lower.balance >= min(old @lower.balance, 0) - one_miss * one_if(issued.lower is not none)
   claim @upper.balance >= min(old @upper.balance, 0) - one_miss * one_if(issued.upper is not none)
 
@@ -197,6 +198,17 @@ pub spec fn Track.has_saved_up_nothing(
 ) -> Bool {
   opaque
   not @has_hit_saved_up(patience) or (verdict != :inside and before.has_hit_saved_up(patience))
+}
+
+// If the interval held this value and no other, neither side has more in hand for later misses.
+pub spec fn Track.has_saved_no_point_hit(
+  self,
+  before: Track,
+  issued: Interval,
+  actual: Finite,
+) -> Bool {
+  if issued.lower != actual or issued.upper != actual { return true }
+  @lower.balance <= max(before.lower.balance, 0) and @upper.balance <= max(before.upper.balance, 0)
 }
 
 spec fn Track.has_hit_saved_up(self, patience: Int) -> Bool {
