@@ -6,7 +6,6 @@
 - **When can't the errors support a limit?** Taken as when there are too few for the chosen level, or when misses have pushed the percentile past the most extreme of them.
 - **May a range be empty, to bring coverage down to its level?** The published method allows that. Taken as no, so coverage can stay above its level, as it does when a forecast is always exactly right.
 - **Should a backlog weaken the steering for good?** Taken as yes, since the patience goes by the most predictions that were ever open. On drifting errors, a 90% range covers 72% of the next 20,000 outcomes after 100,000 predictions were opened and withdrawn. If nine in ten are never closed, it stays at 71%. The alternative is to go by how late recent outcomes were, which needs more saved state.
-- **Should a long run of hits pay for later misses?** Taken as yes, up to where the sides meet, since that's what makes the long-run average right. After 2,000 exact forecasts, a 90% range covers 72% of the next 1,000 noisy outcomes. After 200,000, a 99% range covers 17%. The alternative is a lower cap, which would leave coverage further above its level on ties and drift.
 - **Should misses that were already in flight be paid back in full?** Taken as yes. With 1,000 predictions open, one jump in the errors leaves a side unbounded for 18,000 outcomes at 90%, and 197,000 at 99%. The alternative is to forgive some, which gives up rule 5.
 - **Should a ticket from another tracker, or from after an older save, be refused?** Taken as the caller's job. If the number is open there too, the outcome is judged against the wrong interval with no warning. The alternative is to put an id in each ticket, which changes `Ticket` and needs something unique from the caller.
 - **Does a window of a million have to be fast?** Taken as no. Filling one took seven minutes. The alternative is a tree in place of the sorted list.
@@ -16,7 +15,7 @@
 1. An outcome is judged against the intervals that I was given for it, and is counted exactly once.
 2. A higher level's interval contains a lower level's.
 3. A limit is never made up. It comes from the recent errors, and if they can't support one, that side is unbounded.
-4. A miss moves that side's percentile outward, and a hit moves it inward.
+4. A miss moves that side's percentile outward, and a hit moves it inward. But hits on a range that's a single point only pay off earlier misses, and are never saved up against later ones.
 5. Whatever my data does, misses never run more than a fixed number ahead of what my level allows.
 6. What happens in one horizon or group never changes another.
 7. A call that's refused changes nothing.

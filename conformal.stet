@@ -176,19 +176,11 @@ pub fn Tracker.report(edit self, ticket: Ticket, actual: F64) -> ignorable List<
   }
 
   // At each level, a miss moves that side's percentile outward, and a hit moves it inward.
-  claim if succeeds {
-    (old @series).get(ticket.key()) is some(was)
-      and @series.get(ticket.key()) is some(now)
-      and every at, verdict in result { now.has_steered(was, at, verdict) }
-  }
-
   // A hit on an interval that's a single point is never saved up against later misses.
   claim if succeeds and (old self).issued_for(ticket) is some(issued) {
     (old @series).get(ticket.key()) is some(was)
       and @series.get(ticket.key()) is some(now)
-      and every at, each in issued.intervals {
-        now.tracks[at].has_saved_no_point_hit(was.tracks[at], each, actual)
-      }
+      and every at, each in issued.intervals { now.has_steered(was, at, each, actual) }
   }
 
   // Its error is kept, in place of the oldest if the window is full.

@@ -32,6 +32,8 @@ pub fn Interval.judge(self, actual: Finite) -> Verdict {
 
 pub fn Interval.is_bounded(self) -> Bool { @lower is not none and @upper is not none }
 
+pub fn Interval.is_point(self) -> Bool { @is_bounded() and @lower == @upper }
+
 // Moves each limit out just far enough to enclose the inner interval.
 pub fn Interval.widened_around(self, inner: Interval) -> Interval {
   claim result.level == @level and result.just_encloses(self, inner)

@@ -164,14 +164,8 @@ pub fn Series.judge(edit self, number: Int, actual: Finite) -> List<Verdict>? {
     }
   }
 
-  claim if result is some(verdicts) {
-    every at, verdict in verdicts { @has_steered(old self, at, verdict) }
-  }
-
   claim if (old @open).get(number) is some(prediction) {
-    every at, interval in prediction.intervals {
-      @tracks[at].has_saved_no_point_hit((old @tracks)[at], interval, actual)
-    }
+    every at, interval in prediction.intervals { @has_steered(old self, at, interval, actual) }
   }
 
   claim if (old @open).get(number) is some(prediction) {
@@ -195,7 +189,7 @@ pub fn Series.judge(edit self, number: Int, actual: Finite) -> List<Verdict>? {
 
     invariant every i, verdict in verdicts {
       patience = raised_patience(@tracks[i].level, @patience, @most_open)
-      @tracks[i].has_steered((old @tracks)[i], verdict, patience)
+      @tracks[i].has_steered((old @tracks)[i], prediction.intervals[i], verdict, patience)
         and @tracks[i].has_moved_ranks((old @tracks)[i], verdict, patience)
         and @tracks[i].has_saved_up_nothing((old @tracks)[i], verdict, patience)
         and @tracks[i].has_saved_no_point_hit((old @tracks)[i], prediction.intervals[i], actual)
@@ -233,14 +227,22 @@ pub spec fn Series.keeps_others_open(self, before: Series, number: Int) -> Bool 
 }
 
 // The level at this position has steered by its verdict, with the patience that it had before.
-pub spec fn Series.has_steered(self, before: Series, at: Int, verdict: Verdict) -> Bool {
+pub spec fn Series.has_steered(
+  self,
+  before: Series,
+  at: Int,
+  issued: Interval,
+  actual: Finite,
+) -> Bool {
+  verdict = issued.judge(actual)
   was = before.tracks.get(at) else return false
   now = @tracks.get(at) else return false
   patience = raised_patience(was.level, before.patience, before.most_open)
   @most_open == before.most_open
-    and now.has_steered(was, verdict, patience)
+    and now.has_steered(was, issued, verdict, patience)
     and now.has_moved_ranks(was, verdict, patience)
     and now.has_saved_up_nothing(was, verdict, patience)
+    and now.has_saved_no_point_hit(was, issued, actual)
 }
 
 // The errors, the steering and the coverage are all as they were.

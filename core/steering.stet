@@ -91,6 +91,13 @@ pub fn Side.record(edit self, steering: Steering, is_miss: Bool, opposite: Side)
   }
 }
 
+// Takes a hit on an interval that's a single point. It can't narrow that, so it only pays off debt.
+pub fn Side.pay_off(edit self, level: Level) {
+  claim @misses == old @misses and @balance == paid_off(old @balance, level)
+
+  if @balance < 0 { @balance = min(@balance + allowance(level), 0) }
+}
+
 // Past the median, a side is pushed back by the opposite side's hits. Its balance has to follow, or
 // its next misses would be spent on the difference.
 pub fn Side.give_way(edit self, steering: Steering, opposite: Side) {
@@ -143,9 +150,21 @@ pub spec fn Steering.moves(self, was: Side, now: Side, is_miss: Bool, opposite: 
   now.balance == if @has_met(was.balance, opposite.balance) { was.balance } else { earned }
 }
 
-// After a hit on both sides, this one has earned its allowance, or else stands where they meet.
-pub spec fn Steering.earns_or_meets(self, was: Side, now: Side, opposite: Side) -> Bool {
-  earned = was.balance + allowance(@level)
+// The balance has gained its allowance, or its debt if that's less.
+pub spec fn paid_off(balance: Int, level: Level) -> Int {
+  balance + min(allowance(level), max(-balance, 0))
+}
+
+// After a hit on both sides, this one has earned its allowance, or else stands where they meet. On
+// a single point, it earns no more than it owes.
+pub spec fn Steering.earns_or_meets(
+  self,
+  was: Side,
+  now: Side,
+  opposite: Side,
+  is_point: Bool,
+) -> Bool {
+  earned = if is_point { paid_off(was.balance, @level) } else { was.balance + allowance(@level) }
   now.balance == earned or (now.balance < earned and @has_met(now.balance, opposite.balance))
 }
 

@@ -76,9 +76,9 @@ pub fn Track.record(edit self, issued: Interval, actual: Finite, patience: Int) 
   require patience >= 1
   claim result == issued.judge(actual)
   claim counts_once((old self).coverage(), @coverage(), issued, actual)
-  claim @has_steered(old self, result, patience)
+  claim @has_steered(old self, issued, result, patience)
   claim @has_moved_ranks(old self, result, patience) by {
-    steering_moves_ranks(old self, self, result, patience)
+    steering_moves_ranks(old self, self, issued, result, patience)
   }
 
   claim @has_saved_up_nothing(old self, result, patience)
@@ -88,9 +88,15 @@ pub fn Track.record(edit self, issued: Interval, actual: Finite, patience: Int) 
 
   verdict = issued.judge(actual)
   steering = Steering { level: @level, patience }
-  (lower, upper) = (@lower, @upper)
-  @lower.record(steering, is_miss: verdict == :below, opposite: upper)
-  @upper.record(steering, is_miss: verdict == :above, opposite: lower)
+  if verdict == :inside and issued.is_point() {
+    @lower.pay_off(@level)
+    @upper.pay_off(@level)
+  } else {
+    (lower, upper) = (@lower, @upper)
+    @lower.record(steering, is_miss: verdict == :below, opposite: upper)
+    @upper.record(steering, is_miss: verdict == :above, opposite: lower)
+  }
+
   if verdict == :inside {
     @hits += 1
     @lower.give_way(steering, opposite: @upper)
@@ -150,14 +156,21 @@ pub spec fn Track.choice(self, errors: Errors, forecast: Finite, patience: Int) 
 }
 
 // The side that was missed has paid for it, and a side that wasn't has earned its allowance, unless
-// the two have met.
-pub spec fn Track.has_steered(self, before: Track, verdict: Verdict, patience: Int) -> Bool {
+// the two have met. A hit on a single point has only paid off debt.
+pub spec fn Track.has_steered(
+  self,
+  before: Track,
+  issued: Interval,
+  verdict: Verdict,
+  patience: Int,
+) -> Bool {
   if not (1 <= patience <= Int.max_value()) { return false }
   steering = Steering { level: @level, patience }
+  is_point = issued.lower is some(lower) and issued.upper == lower
   @level == before.level
     and if verdict == :inside {
-      steering.earns_or_meets(before.lower, @lower, @upper)
-        and steering.earns_or_meets(before.upper, @upper, @lower)
+      steering.earns_or_meets(before.lower, @lower, @upper, is_point)
+        and steering.earns_or_meets(before.upper, @upper, @lower, is_point)
     } else {
       steering.moves(before.lower, @lower, verdict == :below, before.upper)
         and steering.moves(before.upper, @upper, verdict == :above, before.lower)
@@ -217,8 +230,14 @@ spec fn Track.has_hit_saved_up(self, patience: Int) -> Bool {
   steering.has_hit_saved_up(@lower, @upper) or steering.has_hit_saved_up(@upper, @lower)
 }
 
-proof fn steering_moves_ranks(before: Track, now: Track, verdict: Verdict, patience: Int) {
-  require now.has_steered(before, verdict, patience)
+proof fn steering_moves_ranks(
+  before: Track,
+  now: Track,
+  issued: Interval,
+  verdict: Verdict,
+  patience: Int,
+) {
+  require now.has_steered(before, issued, verdict, patience)
   claim now.has_moved_ranks(before, verdict, patience)
 
   steering = Steering { level: now.level, patience }

@@ -33,3 +33,16 @@ test "coverage counts each kind of outcome" {
   expect track.coverage() == Coverage { level: 0.8, inside: 2, below: 1, above: 2, unbounded: 1 }
   expect track.coverage().achieved() == 0.4
 }
+
+test "a hit on a single point pays off misses, and saves nothing up" {
+  var track = Track.new(0.7)
+  point = Interval { level: 0.7, lower: 5.0, upper: 5.0 }
+  expect track.record(point, 6.0, 10) == :above
+  expect (track.lower.balance, track.upper.balance) == (300_000, -1_700_000)
+
+  for _ in 0..5 { _ = track.record(point, 5.0, 10) }
+  expect (track.lower.balance, track.upper.balance) == (300_000, -200_000)
+
+  for _ in 0..each(1, 100) { _ = track.record(point, 5.0, 10) }
+  expect (track.lower.balance, track.upper.balance) == (300_000, 0)
+}

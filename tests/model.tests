@@ -117,6 +117,11 @@ fn Model.report(edit self, entry: Entry, actual: F64) -> List<Verdict> {
     ModelLevel { per_mille, lower_balance: lower, upper_balance: upper } = @levels[at]
     var lower_balance = @next_balance(per_mille, lower, upper, verdict == :below)
     var upper_balance = @next_balance(per_mille, upper, lower, verdict == :above)
+    if entry.limits[at] == Limits { lower: actual, upper: actual } {
+      lower_balance = min(lower_balance, max(lower, 0))
+      upper_balance = min(upper_balance, max(upper, 0))
+    }
+
     if verdict == :inside {
       lower_balance = @pushed_back(per_mille, lower_balance, upper_balance)
       upper_balance = @pushed_back(per_mille, upper_balance, lower_balance)

@@ -28,3 +28,10 @@ test "a 99% range covers the noise that follows a very long quiet spell" {
   stay_shut(edit tracker, 200_000)
   expect observe_noise(edit tracker, edit rng, 1000) >= 970
 }
+
+test "after noise, the length of a quiet spell makes no difference either" (seed: u32) {
+  var tracker = Tracker.new(Settings { levels: [each(0.5, 0.9)], window: 50 })
+  var rng = random.new(seed)
+  observe_noise(edit tracker, edit rng, 200)
+  expect misses_on_opening(tracker, shut_for: 1000) == misses_on_opening(tracker, shut_for: 300)
+}

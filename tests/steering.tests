@@ -99,17 +99,23 @@ test "after a miss, that side's next limit is no tighter" (seed: u32) {
   }
 }
 
-// Both histories end in a long run of exact forecasts, which leaves both sides at the median. In
-// the second, one side was far past it before that, and has been pushed back by the other's hits.
+// A forecast of 1 leaves this an error that has to be rounded. So however often it repeats, its
+// range isn't quite a single point, and its hits count in full.
+const nearly_zero = 1e-20
+
+// Both histories end in a long run of one outcome, which leaves both sides at the median. In the
+// second, one side was far past it before that, and has been pushed back by the other's hits.
 test "a side that was pushed back answers misses as soon as one that wasn't" {
   direction = each(1.0, -1.0)
   var plain = Tracker.new(), pushed = Tracker.new(), rng = random.new(1)
   for _ in 0..5000 {
-    observe(edit pushed, if rng.chance(0.1) { direction * (1.0 + rng.float()) } else { 0.0 })
+    actual = if rng.chance(0.1) { direction * (1.0 + rng.float()) } else { nearly_zero }
+    observe(edit pushed, actual, forecast: 1.0)
   }
 
   for _ in 0..5000 {
-    expect observe(edit plain, 0.0) == :inside and observe(edit pushed, 0.0) == :inside
+    expect observe(edit plain, nearly_zero, forecast: 1.0) == :inside
+    expect observe(edit pushed, nearly_zero, forecast: 1.0) == :inside
   }
 
   expect misses_in_a_row(pushed, -3.0 * direction) == misses_in_a_row(plain, -3.0 * direction)
@@ -118,6 +124,6 @@ test "a side that was pushed back answers misses as soon as one that wasn't" {
 // How many times this outcome is missed before the range takes it in.
 fn misses_in_a_row(take tracker: Tracker, actual: F64) -> Int {
   var misses = 0
-  while observe(edit tracker, actual) != :inside { misses += 1 }
+  while observe(edit tracker, actual, forecast: 1.0) != :inside { misses += 1 }
   misses
 }
