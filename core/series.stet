@@ -245,9 +245,15 @@ pub spec fn Series.has_steered(
     and now.has_saved_no_point_hit(was, issued, actual)
 }
 
-// The errors, the steering and the coverage are all as they were.
+// The errors, the steering and the coverage are all as they were, and so is each level's patience.
 pub spec fn Series.has_learned_nothing(self, before: Series) -> Bool {
-  identical(@errors, before.errors) and identical(@tracks, before.tracks)
+  identical(@errors, before.errors)
+    and identical(@tracks, before.tracks)
+    and every track in @tracks { @patience_of(track) == before.patience_of(track) }
+}
+
+spec fn Series.patience_of(self, track: Track) -> Int {
+  raised_patience(track.level, @patience, @most_open)
 }
 
 // How far the misses on one side can run ahead of its allowance.

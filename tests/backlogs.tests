@@ -1,7 +1,7 @@
 // Outcomes that come late, and predictions whose outcomes never come.
-import conformal { Coverage, Ticket, Tracker }
+import conformal { Coverage, Settings, Ticket, Tracker }
 import random
-import ./helpers { noise, observe_noise }
+import ./helpers { noise, observe, observe_noise }
 
 fn open_many(edit tracker: Tracker, count: Int) -> ignorable List<Ticket> {
   var tickets = List<Ticket>()
@@ -64,4 +64,51 @@ test "outcomes that are always late are steered gently" {
 
   expect 31_150 <= coverage(tracker).inside - before.inside <= 31_850
   expect coverage(tracker).unbounded - before.unbounded < 350
+}
+
+// How many misses in a row make the upper side of the lowest level unbounded. That's about its
+// patience, give or take the balance that it starts with.
+fn misses_until_unbounded(take tracker: Tracker) -> Int {
+  var misses = 0
+  while observe(edit tracker, 1000.0 + F64(misses)) == :above { misses += 1 }
+  misses
+}
+
+type Order = oldest_first | newest_first | shuffled
+
+// What the outcomes are like once a backlog has passed.
+type Afterward = on_time | in_pairs | with_stragglers
+
+type BacklogSize = Int where 500 <= it <= 2000
+
+test "whatever the backlog, the steering comes back" (
+  seed: u32,
+  size: BacklogSize,
+  order: Order,
+  afterward: Afterward,
+) {
+  var tracker = Tracker.new(Settings { levels: [0.8] }), rng = random.new(seed)
+  observe_noise(edit tracker, edit rng, 500)
+  var backlog = open_many(edit tracker, size)
+  match order {
+    :oldest_first => {}
+    :newest_first => backlog.reverse()
+    :shuffled => rng.shuffle(edit backlog)
+  }
+
+  stragglers = backlog.split_off(size - if afterward == :with_stragglers { 80 } else { 0 })
+  for ticket in backlog { tracker.report(ticket, noise(edit rng)) }
+  for round in 0..80 {
+    for _ in 0..25 {
+      if afterward == :in_pairs {
+        stall(edit tracker, edit rng, 2)
+      } else {
+        observe_noise(edit tracker, edit rng, 2)
+      }
+    }
+
+    if stragglers.get(round) is some(ticket) { tracker.report(ticket, noise(edit rng)) }
+  }
+
+  expect misses_until_unbounded(tracker) <= 30
 }
