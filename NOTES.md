@@ -5,7 +5,6 @@
 - **How are misses shared between the two sides?** Taken as equally, with each side steered by its own misses. So a miss above widens the upper side, and counts as a hit for the lower.
 - **When can't the errors support a limit?** Taken as when there are too few for the chosen level, or when misses have pushed the percentile past the most extreme of them.
 - **May a range be empty, to bring coverage down to its level?** The published method allows that. Taken as no, so coverage can stay above its level, as it does when a forecast is always exactly right.
-- **Should a backlog weaken the steering for good?** Taken as yes, since the patience goes by the most predictions that were ever open. On drifting errors, a 90% range covers 72% of the next 20,000 outcomes after 100,000 predictions were opened and withdrawn. If nine in ten are never closed, it stays at 71%. The alternative is to go by how late recent outcomes were, which needs more saved state.
 - **Should misses that were already in flight be paid back in full?** Taken as yes. With 1,000 predictions open, one jump in the errors leaves a side unbounded for 18,000 outcomes at 90%, and 197,000 at 99%. The alternative is to forgive some, which gives up rule 5.
 - **Should a ticket from another tracker, or from after an older save, be refused?** Taken as the caller's job. If the number is open there too, the outcome is judged against the wrong interval with no warning. The alternative is to put an id in each ticket, which changes `Ticket` and needs something unique from the caller.
 - **Does a window of a million have to be fast?** Taken as no. Filling one took seven minutes. The alternative is a tree in place of the sorted list.
@@ -20,9 +19,12 @@
 6. What happens in one horizon or group never changes another.
 7. A call that's refused changes nothing.
 8. A tracker that I saved loads again. One that contradicts itself is refused, so loading is no way around these rules.
+9. While all my outcomes are on time, predictions that I withdraw or leave open change no other prediction's intervals.
 
 ## Other rules
-- Rule 5's number is `patience + 2 × most_open` on each side. `most_open` never falls, so one large backlog leaves a horizon and group steering more gently for good. Raising the patience also draws a side back toward its starting percentile, so predictions alone can give an unbounded side a limit again.
+- Rule 5's number is `patience + 2 × most_open` on each side. `most_open` never falls.
+- Rule 4 is about one patience. Raising the patience draws a side back toward its starting percentile, and lowering it moves a side that's in debt outward.
+- A tracker that the first version saved starts with a lag of its `most_open`, so its next intervals are what they would have been. It didn't record when its open predictions were made, so their outcomes leave the lag as it is.
 - A side may move past the median, but stops where it meets the other side. Hits beyond that point aren't saved up. From there, the other side's hits push it back toward the median, balance and all, so its next miss still counts in full. This is the one case in which a hit moves a side outward. A tracker that's loaded with hits saved up loses them at its next hit.
 - Where a lower level has steered wider than a higher one, the higher one is widened to match, even to unbounded, and is judged by the widened interval.
 - "Recent" goes by when outcomes were reported, and not by when they were predicted.

@@ -37,8 +37,7 @@ pub data Settings {
   window: Window = 500,
 
   // How many misses beyond its allowance make a side unbounded. A small number corrects quickly,
-  // and a large one gives steadier intervals. It's raised by the misses that are expected among the
-  // most predictions that have been open at once.
+  // and a large one gives steadier intervals. It's raised for as long as outcomes come late.
   patience: Patience = 10,
 }
 
@@ -121,9 +120,8 @@ pub fn Tracker.predict(edit self, forecast: F64, horizon: Int, group: Str = "") 
 
   // Each limit comes from just the error that the steering asks for.
   claim if succeeds {
-    most_open = (old @series).get(result.ticket.key())?.most_open else 0
     @series.get(result.ticket.key()) is some(found)
-      and found.chooses(result.intervals, result.forecast, most_open)
+      and found.chooses(result.intervals, result.forecast)
   }
 
   // The ticket is new, and the tracker holds just what the caller was given.
@@ -181,6 +179,13 @@ pub fn Tracker.report(edit self, ticket: Ticket, actual: F64) -> ignorable List<
     (old @series).get(ticket.key()) is some(was)
       and @series.get(ticket.key()) is some(now)
       and every at, each in issued.intervals { now.has_steered(was, at, each, actual) }
+  }
+
+  // An outcome that's on time never makes the steering gentler.
+  claim if succeeds and (old self).issued_for(ticket) is some(issued) {
+    (old @series).get(ticket.key()) is some(was)
+      and @series.get(ticket.key()) is some(now)
+      and if was.is_on_time(issued) { now.is_no_gentler(was) }
   }
 
   // Its error is kept, in place of the oldest if the window is full.

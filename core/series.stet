@@ -3,7 +3,8 @@ import bytes { Bytes }
 import json { Json }
 import ./errors { Errors, Window }
 import ./interval { Finite, Interval, Level, Verdict }
-import ./steering { Side, are_enough, one_miss, patience_at, raised_patience }
+import ./lateness { Lateness }
+import ./steering { Side, are_enough, one_miss, raised_patience }
 import ./track { Coverage, Track, counts_once, is_possible, is_supported }
 
 // Levels from the lowest to the highest, with none repeated.
@@ -13,7 +14,13 @@ pub type Levels = List<Level>
   }
 
 // What was issued for a prediction that's waiting for its outcome.
-pub data Issued { forecast: Finite, intervals: List<Interval> }
+pub data Issued {
+  forecast: Finite,
+  intervals: List<Interval>,
+
+  // How many outcomes had been judged by then. The first version didn't save this.
+  judged_before: Size? = none,
+}
 
 pub type Series {
   pub readonly window: Window,
@@ -28,6 +35,9 @@ pub type Series {
 
   // The most predictions that have been open at once.
   pub readonly most_open: Size = 0,
+
+  // The first version didn't save this, so read it with `recent_lateness`.
+  lateness: Lateness? = none,
 } where patience >= 1
   claim every number, _ in @open { 0 <= number < @issued }
 
@@ -71,6 +81,17 @@ pub type Series {
   claim @open.size <= @most_open <= @issued
   claim every pub method { @most_open == max(old @most_open, @open.size) }
 
+  // Nothing has been later than the counts allow, or has raised a patience by more than they do.
+  claim every _, prediction in @open {
+    (prediction.judged_before else 0) <= @issued - @open.size - @withdrawn
+  }
+
+  claim if @lateness is some(lateness) {
+    lateness.peak <= @most_open and lateness.round_start <= @issued - @open.size - @withdrawn
+  }
+
+  claim every track in @tracks { track.last_patience <= @patience + @most_open }
+
   // Even if every open prediction that has a limit goes on to miss it, no side gets far into debt.
   // allow(slow-guard): it looks at each interval once for each side.
   claim every at, track in @tracks {
@@ -87,6 +108,14 @@ pub fn Series.new(levels: Levels, window: Window, patience: Int) -> Series {
   Series { window, patience, errors: Errors.new(), tracks: levels.map(level => Track.new(level)) }
 }
 
+pub fn Series.judged(self) -> Size { @issued - @open.size - @withdrawn }
+
+// A series that the first version saved carries on from the lag that it was steering by. One that's
+// new has had nothing open, so it starts with none.
+pub fn Series.recent_lateness(self) -> Lateness {
+  @lateness else Lateness.new(lag: @most_open, judged: @judged())
+}
+
 // Returns an interval for each level. Levels are steered separately, so a lower one can choose a
 // wider limit than a higher one does. The higher one then gives way, since widening can't add a
 // miss.
@@ -95,16 +124,17 @@ pub fn Series.intervals(self, forecast: Finite) -> List<Interval> {
   claim every i, interval in result { interval.level == @tracks[i].level }
   claim are_nested(result)
   claim every interval in result { is_supported(interval, @errors, forecast) }
-  claim @chooses(result, forecast, @most_open)
+  claim @chooses(result, forecast)
   claim every i, interval in result { @may_issue(@tracks[i], interval) }
 
+  lag = @recent_lateness().lag
   var intervals = List<Interval>()
   for at, track in @tracks {
     invariant intervals.size == at and are_nested(intervals)
     invariant every i, interval in intervals { interval.level == @tracks[i].level }
     invariant every interval in intervals { is_supported(interval, @errors, forecast) }
 
-    own = track.propose(@errors, forecast, patience_at(track.level, @patience, @most_open))
+    own = track.propose(@errors, forecast, track.patience(@patience, lag))
     intervals.push(if intervals.last() is some(inner) { own.widened_around(inner) } else { own })
   }
 
@@ -112,10 +142,10 @@ pub fn Series.intervals(self, forecast: Finite) -> List<Interval> {
 }
 
 // Each interval is its level's own choice, widened just enough to enclose the one before it.
-pub spec fn Series.chooses(self, intervals: [Interval], forecast: Finite, most_open: Size) -> Bool {
+pub spec fn Series.chooses(self, intervals: [Interval], forecast: Finite) -> Bool {
   intervals.size <= @tracks.size and every at, interval in intervals {
     track = @tracks[at]
-    own = track.choice(@errors, forecast, raised_patience(track.level, @patience, most_open))
+    own = track.choice(@errors, forecast, @patience_of(track))
     interval.just_encloses(own, if at == 0 { own } else { intervals[at - 1] })
   }
 }
@@ -136,16 +166,17 @@ spec fn has_levels_of(intervals: [Interval], tracks: [Track]) -> Bool {
 pub fn Series.issue(edit self, forecast: Finite) -> (Int, List<Interval>) {
   claim result.0 == old @issued and @issued == old @issued + 1
   claim @open.get(result.0) is some(kept)
-    and identical(kept, Issued { forecast, intervals: result.1 })
+    and identical(kept, Issued { forecast, intervals: result.1, judged_before: @judged() })
   claim @keeps_others_open(old self, result.0)
   claim @has_learned_nothing(old self) and are_nested(result.1)
-  claim @chooses(result.1, forecast, old @most_open)
+  claim @chooses(result.1, forecast)
   claim result.1.map(interval => interval.level) == @levels()
   claim every interval in result.1 { is_supported(interval, @errors, forecast) }
 
   number = @issued
   intervals = @intervals(forecast)
-  @open[number] = Issued { forecast, intervals }
+  @lateness = @recent_lateness()  // This has to be settled before most_open rises.
+  @open[number] = Issued { forecast, intervals, judged_before: @judged() }
   @issued += 1
   @most_open = max(@most_open, @open.size)
   (number, intervals)
@@ -172,7 +203,20 @@ pub fn Series.judge(edit self, number: Int, actual: Finite) -> List<Verdict>? {
     @errors.has_added(old @errors, prediction.forecast, actual, @window)
   }
 
+  claim if (old @open).get(number) is some(prediction) and (old self).is_on_time(prediction) {
+    @is_no_gentler(old self)
+  }
+
+  judged = @judged()
+  before = @recent_lateness()
   prediction = try @open.swap_remove(number)
+
+  // If it isn't known how late this outcome is, it's taken to be like the others.
+  late_by = if prediction.judged_before is some(then) { judged - then } else { before.lag }
+  var lateness = before
+  round_peak = lateness.add(late_by, judged, @most_open)
+  @lateness = lateness
+
   var verdicts = List<Verdict>()
   for at, interval in prediction.intervals {
     invariant verdicts.size == at and @tracks.size == old @tracks.size
@@ -187,16 +231,24 @@ pub fn Series.judge(edit self, number: Int, actual: Finite) -> List<Verdict>? {
         )
     }
 
-    invariant every i, verdict in verdicts {
-      patience = raised_patience(@tracks[i].level, @patience, @most_open)
-      @tracks[i].has_steered((old @tracks)[i], prediction.intervals[i], verdict, patience)
-        and @tracks[i].has_moved_ranks((old @tracks)[i], verdict, patience)
-        and @tracks[i].has_saved_up_nothing((old @tracks)[i], verdict, patience)
-        and @tracks[i].has_saved_no_point_hit((old @tracks)[i], prediction.intervals[i], actual)
+    invariant every i in 0..at {
+      was = (old @tracks)[i]
+      from = (old self).patience_of(was)
+      least = raised_patience(was.level, @patience, lateness.lag)
+      least <= @tracks[i].last_patience <= max(from, least)
+        and @tracks[i].has_learned(was, from, prediction.intervals[i], actual, @errors.size())
     }
 
-    patience = patience_at(@tracks[at].level, @patience, @most_open)
-    verdicts.push(@tracks[at].record(interval, actual, patience))
+    edit track = @tracks[at]
+    raised = track.patience(@patience, max(before.lag, lateness.lag))
+    patience = if round_peak is some(peak) {
+      track.eased_patience(raised, @patience, peak, @errors.size())
+    } else {
+      raised
+    }
+
+    track = track.with_patience(from: raised, to: patience)
+    verdicts.push(track.record(interval, actual, patience))
   }
 
   @errors.add(prediction.forecast, actual, @window)
@@ -226,7 +278,7 @@ pub spec fn Series.keeps_others_open(self, before: Series, number: Int) -> Bool 
   }
 }
 
-// The level at this position has steered by its verdict, with the patience that it had before.
+// The level at this position has settled its patience, and then steered by its verdict.
 pub spec fn Series.has_steered(
   self,
   before: Series,
@@ -234,26 +286,35 @@ pub spec fn Series.has_steered(
   issued: Interval,
   actual: Finite,
 ) -> Bool {
-  verdict = issued.judge(actual)
   was = before.tracks.get(at) else return false
   now = @tracks.get(at) else return false
-  patience = raised_patience(was.level, before.patience, before.most_open)
   @most_open == before.most_open
-    and now.has_steered(was, issued, verdict, patience)
-    and now.has_moved_ranks(was, verdict, patience)
-    and now.has_saved_up_nothing(was, verdict, patience)
-    and now.has_saved_no_point_hit(was, issued, actual)
+    and now.last_patience == @patience_of(now)
+    and now.has_learned(was, before.patience_of(was), issued, actual, before.errors.size())
+}
+
+// No other outcome has been reported while this prediction was open.
+pub spec fn Series.is_on_time(self, prediction: Issued) -> Bool {
+  prediction.judged_before == @judged()
+}
+
+// No level's patience is higher than it was.
+pub spec fn Series.is_no_gentler(self, before: Series) -> Bool {
+  @tracks.size == before.tracks.size
+    and every at, track in @tracks { @patience_of(track) <= before.patience_of(before.tracks[at]) }
 }
 
 // The errors, the steering and the coverage are all as they were, and so is each level's patience.
 pub spec fn Series.has_learned_nothing(self, before: Series) -> Bool {
   identical(@errors, before.errors)
     and identical(@tracks, before.tracks)
+    and @recent_lateness() == before.recent_lateness()
+    and @judged() == before.judged()
     and every track in @tracks { @patience_of(track) == before.patience_of(track) }
 }
 
 spec fn Series.patience_of(self, track: Track) -> Int {
-  raised_patience(track.level, @patience, @most_open)
+  max(track.last_patience, raised_patience(track.level, @patience, @recent_lateness().lag))
 }
 
 // How far the misses on one side can run ahead of its allowance.

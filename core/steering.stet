@@ -32,15 +32,15 @@ pub fn can_support(level: Level, error_count: Size) -> Bool {
   error_count + 1 >= one_miss.ceil_div(allowance(level))
 }
 
-// Open predictions can't be corrected any more, so their outcomes go on pushing a percentile after
-// it has moved far enough. If there are many, it would swing from the median to unbounded and back.
-// So the patience grows by the misses that are expected among them.
-pub fn patience_at(level: Level, patience: Int, most_open: Size) -> Int {
+// Late outcomes go on pushing a percentile after it has moved far enough. If they're very late, it
+// would swing from the median to unbounded and back. So the patience grows by the misses that are
+// expected among `lag` outcomes.
+pub fn patience_at(level: Level, patience: Int, lag: Size) -> Int {
   require patience >= 1
-  claim patience <= result <= patience + most_open
-  claim result == raised_patience(level, patience, most_open)
+  claim patience <= result <= patience + lag
+  claim result == raised_patience(level, patience, lag)
 
-  patience + Int(i128(most_open) * 2 * allowance(level) / one_miss)
+  patience + Int(i128(lag) * 2 * allowance(level) / one_miss)
 }
 
 // A side is unbounded once its misses are `patience` ahead of its allowance.
@@ -108,6 +108,49 @@ pub fn Side.give_way(edit self, steering: Steering, opposite: Side) {
   @balance = Int(min(i128(@balance), steering.highest_balance(opposite)))
 }
 
+// Returns how far the patience can come down toward `wanted`. Debt counts for more as it does, so a
+// side that has any has to be left able to take `spare` more misses, and still have a limit.
+pub fn Side.eased_patience(
+  self,
+  steering: Steering,
+  wanted: Int,
+  spare: Size,
+  error_count: Size,
+) -> Int {
+  require 1 <= wanted <= steering.patience
+  claim wanted <= result <= steering.patience
+  claim if @balance >= 0 { result == wanted }
+  claim every patience in result..steering.patience {
+    @balance >= 0 or @wanted_rank(steering.level, patience, error_count) > 0
+  }
+
+  if @balance >= 0 { return wanted }
+
+  // This is a new side's rank, in the units of a balance. At a rank of 1, any debt is too much.
+  start = i128(error_count + 1) * allowance(steering.level)
+  if start <= one_miss { return steering.patience }
+
+  debt = i128(spare) * one_miss - @balance
+  divisor = (start - one_miss) * one_miss
+  needed = (debt * start + divisor - 1) / divisor
+  prove -@balance * start <= debt * start <= needed * divisor
+  proof keeps_limit(self, steering.level, error_count, start, needed)
+  Int(needed.clamp(wanted, steering.patience))
+}
+
+// Hits that were saved up shrink along with the patience, or they'd pull the limit far inward. Debt
+// stays, since misses are paid back in full.
+pub fn Side.eased(self, from: Int, to: Int) -> Side {
+  require 1 <= to <= from
+  claim result.misses == @misses and min(@balance, 0) <= result.balance <= @balance
+  claim result.balance == eased_balance(@balance, from, to)
+
+  // Neither hits nor misses take the side further inward than it was.
+  claim result.balance * from <= @balance * to
+
+  if @balance <= 0 { self } else { Side { ..self, balance: Int(i128(@balance) * to / from) } }
+}
+
 // The balance at which `rank_without_crossing` stops a side.
 fn Steering.highest_balance(self, opposite: Side) -> i128 {
   claim result >= 0
@@ -120,9 +163,9 @@ fn Steering.highest_balance(self, opposite: Side) -> i128 {
   max(at_median, sum_when_met - max(i128(opposite.balance), -reserve))
 }
 
-// The patience, plus (1 - level) * most_open.
-pub spec fn raised_patience(level: Level, patience: Int, most_open: Int) -> Int {
-  patience + most_open * (1_000_000 - level.units) / 1_000_000
+// The patience, plus (1 - level) * lag.
+pub spec fn raised_patience(level: Level, patience: Int, lag: Int) -> Int {
+  patience + lag * (1_000_000 - level.units) / 1_000_000
 }
 
 // There are at least (1 + level) / (1 - level) errors.
@@ -141,6 +184,11 @@ pub spec fn Side.wanted_rank(self, level: Level, patience: Int, error_count: Siz
     places * (1_000_000 - level.units) * (reserve + @balance) / (reserve * 2_000_000),
     error_count,
   )
+}
+
+// Hits that are saved up fall in proportion to the patience. Nothing else changes with it.
+pub spec fn eased_balance(balance: Int, from: Int, to: Int) -> Int {
+  if balance > 0 and 0 < to < from { balance * to / from } else { balance }
 }
 
 // A miss costs one, and every outcome earns the allowance, until this side has met the opposite.
@@ -223,6 +271,21 @@ pub proof fn meeting_holds_further_in(steering: Steering) {
         and low + low_opposite <= high + high_opposite
         and steering.has_met(low, low_opposite) {
       steering.has_met(high, high_opposite)
+    }
+  }
+}
+
+// A side has a limit with any patience that's large enough beside its debt.
+proof fn keeps_limit(side: Side, level: Level, error_count: Size, start: Int, needed: Int) {
+  require start == (error_count + 1) * allowance(level), start > one_miss, side.balance < 0
+  require -side.balance * start <= needed * ((start - one_miss) * one_miss)
+  claim every patience: Int {
+    patience < needed or side.wanted_rank(level, patience, error_count) > 0
+  } by {
+    if patience >= needed {
+      prove needed * (start - one_miss) <= patience * (start - one_miss)
+      reserve = patience * one_miss
+      prove start * (reserve + side.balance) >= reserve * one_miss
     }
   }
 }

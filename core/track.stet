@@ -4,8 +4,8 @@ import json { Json }
 import ./errors { Errors, limits_are_in_order }
 import ./interval { Finite, Interval, Level, Verdict }
 import ./steering {
-  Side, Steering, allowance, are_enough, meeting_holds_further_in, met_ranks_touch, one_miss,
-  rank_follows_balance, rank_without_crossing,
+  Side, Steering, allowance, are_enough, eased_balance, meeting_holds_further_in, met_ranks_touch,
+  one_miss, patience_at, raised_patience, rank_follows_balance, rank_without_crossing,
 }
 
 // How the intervals at one level have done.
@@ -33,6 +33,9 @@ pub type Track {
   pub readonly upper: Side = Side.new(),
   pub readonly hits: Size = 0,
   pub readonly unbounded: Size = 0,
+
+  // The patience that its last outcome left it with, or 0 if that isn't known.
+  pub readonly last_patience: Size = 0,
 }
   claim @is_accounted_for(@lower) and @is_accounted_for(@upper)
   claim @unbounded <= @hits + @lower.misses + @upper.misses
@@ -48,6 +51,45 @@ spec fn Track.is_accounted_for(self, side: Side) -> Bool {
 }
 
 pub fn Track.new(level: Level) -> Track { Track { level } }
+
+// The patience that this level steers with. It rises with the lag, and stays up until it's eased.
+pub fn Track.patience(self, chosen: Int, lag: Size) -> Int {
+  require chosen >= 1
+  claim result == max(@last_patience, raised_patience(@level, chosen, lag))
+
+  max(@last_patience, patience_at(@level, chosen, lag))
+}
+
+// Returns how far a patience can come down toward what this lag calls for. A side that's in debt
+// keeps half of the chosen patience between it and losing its limit.
+pub fn Track.eased_patience(self, from: Int, chosen: Int, lag: Size, error_count: Size) -> Int {
+  require 1 <= chosen <= from
+  claim min(from, raised_patience(@level, chosen, lag)) <= result <= from
+  claim if @lower.balance >= 0 and @upper.balance >= 0 {
+    result == min(from, raised_patience(@level, chosen, lag))
+  }
+
+  claim if result < from { @can_bear_debts(result, error_count) }
+
+  steering = Steering { level: @level, patience: from }
+  wanted = min(patience_at(@level, chosen, lag), from)
+  spare = chosen.ceil_div(2)
+  max(
+    @lower.eased_patience(steering, wanted, spare, error_count),
+    @upper.eased_patience(steering, wanted, spare, error_count),
+  )
+}
+
+// Returns this track as it stands once its patience has changed.
+pub fn Track.with_patience(self, from: Int, to: Size) -> Track {
+  require from >= 1, to >= 1
+  claim result.last_patience == to and result.coverage() == @coverage()
+  claim result.lower.balance == eased_balance(@lower.balance, from, to)
+  claim result.upper.balance == eased_balance(@upper.balance, from, to)
+
+  if to >= from { return Track { ..self, last_patience: to } }
+  Track { ..self, lower: @lower.eased(from, to), upper: @upper.eased(from, to), last_patience: to }
+}
 
 // Returns the interval that this level would choose by itself.
 pub fn Track.propose(self, errors: Errors, forecast: Finite, patience: Int) -> Interval {
@@ -82,7 +124,7 @@ pub fn Track.record(edit self, issued: Interval, actual: Finite, patience: Int) 
   }
 
   claim @has_saved_up_nothing(old self, result, patience)
-  claim @has_saved_no_point_hit(old self, issued, actual)
+  claim @has_saved_no_point_hit(old self, issued, actual) and @last_patience == old @last_patience
   claim @lower.balance >= min(old @lower.balance, 0) - one_miss * one_if(issued.lower is not none)
   claim @upper.balance >= min(old @upper.balance, 0) - one_miss * one_if(issued.upper is not none)
 
@@ -153,6 +195,32 @@ pub spec fn Track.choice(self, errors: Errors, forecast: Finite, patience: Int) 
     lower: errors.plus_lowest(forecast, @rank_of(@lower, @upper, patience, count)),
     upper: errors.plus_highest(forecast, @rank_of(@upper, @lower, patience, count)),
   }
+}
+
+// With this patience, each side that's in debt has a limit.
+pub spec fn Track.can_bear_debts(self, patience: Int, error_count: Size) -> Bool {
+  (@lower.balance >= 0 or @lower.wanted_rank(@level, patience, error_count) > 0)
+    and (@upper.balance >= 0 or @upper.wanted_rank(@level, patience, error_count) > 0)
+}
+
+// Its patience has gone from `from` to `last_patience`, which took no limit away from a side in
+// debt. Then it has steered by the outcome.
+pub spec fn Track.has_learned(
+  self,
+  before: Track,
+  from: Int,
+  issued: Interval,
+  actual: Finite,
+  error_count: Size,
+) -> Bool {
+  if not (1 <= from <= Int.max_value()) or @last_patience < 1 { return false }
+  start = before.with_patience(from, to: @last_patience)
+  verdict = issued.judge(actual)
+  (@last_patience >= from or before.can_bear_debts(@last_patience, error_count))
+    and @has_steered(start, issued, verdict, @last_patience)
+    and @has_moved_ranks(start, verdict, @last_patience)
+    and @has_saved_up_nothing(start, verdict, @last_patience)
+    and @has_saved_no_point_hit(before, issued, actual)
 }
 
 // The side that was missed has paid for it, and a side that wasn't has earned its allowance, unless

@@ -1,5 +1,6 @@
 // Outcomes that come late, and predictions whose outcomes never come.
 import conformal { Coverage, Settings, Ticket, Tracker }
+import json
 import random
 import ./helpers { noise, observe, observe_noise }
 
@@ -72,6 +73,69 @@ fn misses_until_unbounded(take tracker: Tracker) -> Int {
   var misses = 0
   while observe(edit tracker, 1000.0 + F64(misses)) == :above { misses += 1 }
   misses
+}
+
+test "outcomes that are always a thousand late keep a patience of about 110" {
+  var tracker = Tracker.new(), rng = random.new(1), open = open_many(edit tracker, 999)
+  is_in_order = each(true, false)
+  for _ in 0..10_000 {
+    open.push(tracker.predict(0.0, horizon: 1).ticket)
+    tracker.report(open.remove(if is_in_order { 0 } else { rng.below(1000) }), noise(edit rng))
+  }
+
+  expect 70 <= misses_until_unbounded(tracker) <= 150
+}
+
+test "one very late outcome doesn't make withdrawn predictions count" {
+  var plain = Tracker.new(), withdrawing = Tracker.new(), rng = random.new(1)
+  for ticket in open_many(edit withdrawing, 5000) { withdrawing.withdraw(ticket) }
+
+  (first, second) = (plain.predict(0.0, 1), withdrawing.predict(0.0, 1))
+  for _ in 0..5000 {
+    actual = noise(edit rng)
+    observe(edit plain, actual)
+    observe(edit withdrawing, actual)
+  }
+
+  plain.report(first.ticket, 0.0)
+  withdrawing.report(second.ticket, 0.0)
+  expect misses_until_unbounded(withdrawing) == misses_until_unbounded(plain)
+}
+
+// About 12% of this backlog misses above, which leaves that side some 200 misses in debt.
+test "a backlog's misses are paid back without the side going unbounded" {
+  var tracker = Tracker.new(), rng = random.new(each(1..=3))
+  observe_noise(edit tracker, edit rng, 1000)
+  for ticket in open_many(edit tracker, 3000) { tracker.report(ticket, noise(edit rng) + 0.9) }
+
+  before = coverage(tracker)
+  for _ in 0..8000 { observe(edit tracker, noise(edit rng) + 0.9) }
+  expect coverage(tracker).unbounded - before.unbounded < 80
+  expect (coverage(tracker).above - 600).abs() <= 10
+  expect misses_until_unbounded(tracker) <= 20
+}
+
+// The first version saved this just after a backlog of 3,000, with the upper side 61 misses in
+// debt. It would have given -3 to 3.5 next.
+const saved_backlog: Str = embed "saved_backlog.json"
+
+test "a tracker that the first version saved after a backlog carries on, and recovers" {
+  var tracker = json.decode<Tracker>(saved_backlog), leaking = json.decode<Tracker>(saved_backlog)
+  open_many(edit leaking, 5000)
+  expect "{leaking.predict(0.0, 1).intervals[0]}" == "90%: -3 to 3.5"
+
+  var rng = random.new(1)
+  for _ in 0..4000 {
+    (first, second) = (tracker.predict(0.0, 1), leaking.predict(0.0, 1))
+    expect first.intervals == second.intervals
+
+    actual = noise(edit rng)
+    tracker.report(first.ticket, actual)
+    leaking.report(second.ticket, actual)
+  }
+
+  expect coverage(tracker).unbounded - 19 < 40
+  expect misses_until_unbounded(tracker) <= 20
 }
 
 type Order = oldest_first | newest_first | shuffled

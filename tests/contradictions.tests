@@ -147,3 +147,21 @@ test "a series has levels, and has issued a prediction" {
   expect not loads_with_series(`[]`, withdrawn: 1)
   expect not loads_with_series(`[{"level":0.5},{"level":0.6}]`, withdrawn: 0)
 }
+
+test "no outcome has been later, and no patience higher, than the counts allow" {
+  lateness = `"most_open":1,"lateness":`
+  expect loads_with([(`"most_open":1`, lateness + `{"lag":1,"round_start":7,"peak":1}`)])
+  impossible = each(
+    `{"lag":1,"round_start":8,"peak":1}`,
+    `{"lag":1,"round_start":7,"peak":2}`,
+    `{"lag":1,"round_start":7,"peak":0}`,
+  )
+
+  expect not loads_with([(`"most_open":1`, lateness + impossible)])
+
+  expect loads_with([(`"forecast":10`, `"forecast":10,"judged_before":7`)])
+  expect not loads_with([(`"forecast":10`, `"forecast":10,"judged_before":8`)])
+
+  expect loads_with([(`"unbounded":4`, `"unbounded":4,"last_patience":11`)])
+  expect not loads_with([(`"unbounded":4`, `"unbounded":4,"last_patience":12`)])
+}

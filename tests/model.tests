@@ -4,10 +4,10 @@ import conformal { Coverage, Interval, Level, Record, Settings, Ticket, Tracker,
 import random
 
 data Limits { lower: F64?, upper: F64? }
-data Entry { ticket: Ticket, forecast: F64, limits: List<Limits> }
+data Entry { ticket: Ticket, forecast: F64, limits: List<Limits>, outcomes_before: Int }
 
 // The balances are in two-millionths of a miss.
-data ModelLevel { per_mille: Int, lower_balance: Int = 0, upper_balance: Int = 0 }
+data ModelLevel { per_mille: Int, patience: Int, lower_balance: Int = 0, upper_balance: Int = 0 }
 
 // One horizon and group.
 data Model {
@@ -21,10 +21,15 @@ data Model {
   outcomes: List<(Entry, F64)> = [],
   withdrawn: Int = 0,
   most_open: Int = 0,
+
+  // The lag at first and after each outcome, and how many outcomes came before this round.
+  lags: List<Int> = [0],
+  round_start: Int = 0,
 }
 
 fn Model.reserve(self, per_mille: Int) -> Int {
-  2_000_000 * (@patience + @most_open * (1000 - per_mille) / 1000)
+  level = @levels.first_where(each => each.per_mille == per_mille) else panic("it was chosen")
+  2_000_000 * level.patience
 }
 
 // The share of the errors that a side leaves out, as a numerator over 2000 * reserve.
@@ -77,7 +82,7 @@ fn Model.limits(self, forecast: F64) -> List<Limits> {
 
 fn Model.predict(edit self, forecast: F64) -> Entry {
   ticket = Ticket { horizon: @horizon, group: @group, number: @issued.size }
-  entry = Entry { ticket, forecast, limits: @limits(forecast) }
+  entry = Entry { ticket, forecast, limits: @limits(forecast), outcomes_before: @outcomes.size }
   @issued.push(entry)
   @open.push(entry)
   @most_open = max(@most_open, @open.size)
@@ -111,10 +116,52 @@ fn verdict_of(limits: Limits, actual: F64) -> Verdict {
   if actual > (limits.upper else actual) { :above } else { :inside }
 }
 
+// Whether a side could miss half the chosen patience more, and still leave an error out.
+fn Model.is_safe(self, level: ModelLevel, balance: Int) -> Bool {
+  reserve = 2_000_000 * level.patience
+  left = reserve + balance - 2_000_000 * ((@patience + 1) / 2)
+  slots = min(@outcomes.size, @window) + 1
+  balance >= 0 or slots * (1000 - level.per_mille) * left >= 2000 * reserve
+}
+
+fn Model.eased(self, level: ModelLevel, wanted: Int) -> ModelLevel {
+  for patience in wanted..level.patience {
+    eased = ModelLevel {
+      ..level,
+      patience,
+      lower_balance: min(level.lower_balance, level.lower_balance * patience / level.patience),
+      upper_balance: min(level.upper_balance, level.upper_balance * patience / level.patience),
+    }
+
+    if @is_safe(eased, eased.lower_balance) and @is_safe(eased, eased.upper_balance) {
+      return eased
+    }
+  }
+
+  level
+}
+
+fn Model.set_patience(edit self, entry: Entry) {
+  was = @lags[@outcomes.size]
+  gap = @outcomes.size - entry.outcomes_before - was
+  step = gap.sign() * ((gap.abs() + 99) / 100)
+  lag = min(was + min(step, was / 10 + 1), @most_open)
+  @lags.push(lag)
+  for edit level in @levels {
+    level.patience = max(level.patience, @patience + lag * (1000 - level.per_mille) / 1000)
+  }
+
+  if entry.outcomes_before < @round_start + 200 { return }
+  peak = @lags[@round_start..].max() else panic("one was just added")
+  @levels = @levels.map(level => @eased(level, @patience + peak * (1000 - level.per_mille) / 1000))
+  @round_start = @outcomes.size + 1
+}
+
 fn Model.report(edit self, entry: Entry, actual: F64) -> List<Verdict> {
+  @set_patience(entry)
   verdicts = entry.limits.map(limits => verdict_of(limits, actual))
   for at, verdict in verdicts {
-    ModelLevel { per_mille, lower_balance: lower, upper_balance: upper } = @levels[at]
+    ModelLevel { per_mille, patience, lower_balance: lower, upper_balance: upper } = @levels[at]
     var lower_balance = @next_balance(per_mille, lower, upper, verdict == :below)
     var upper_balance = @next_balance(per_mille, upper, lower, verdict == :above)
     if entry.limits[at] == Limits { lower: actual, upper: actual } {
@@ -127,7 +174,7 @@ fn Model.report(edit self, entry: Entry, actual: F64) -> List<Verdict> {
       upper_balance = @pushed_back(per_mille, upper_balance, lower_balance)
     }
 
-    @levels[at] = ModelLevel { per_mille, lower_balance, upper_balance }
+    @levels[at] = ModelLevel { per_mille, patience, lower_balance, upper_balance }
   }
 
   @open.retain(each => each != entry)
@@ -179,13 +226,22 @@ table Grain     | steps_in_one: Int {
 }
 
 // What a tracker is meant to have been set up with, and the values that it's given.
-data Trial { per_milles: List<Int>, window: Int, patience: Int, grain: Grain, steps: Int }
+data Trial {
+  per_milles: List<Int>,
+  window: Int,
+  patience: Int,
+  grain: Grain,
+  steps: Int,
+
+  // For this many steps from the 200th, nothing is closed.
+  stall: Int = 0,
+}
 
 // The steps come from a seed, since a series needs more of them than a generated list has. Returns
 // the record of the busiest series.
 fn compare(take tracker: Tracker, trial: Trial, seed: u32) -> ignorable Record {
-  Trial { per_milles, window, patience, grain, steps } = trial
-  levels = per_milles.map(per_mille => ModelLevel { per_mille })
+  Trial { per_milles, window, patience, grain, steps, stall } = trial
+  levels = per_milles.map(per_mille => ModelLevel { per_mille, patience })
   keys = [(1, "bus"), (2, "bus"), (1, "tram")]
   var models = keys.map(((horizon, group)) => Model { horizon, group, window, patience, levels })
   var rng = random.new(seed)
@@ -194,7 +250,7 @@ fn compare(take tracker: Tracker, trial: Trial, seed: u32) -> ignorable Record {
   drift = rng.below(3) - 1
   for time in 0..steps {
     edit model = models[max(rng.below(6) - 3, 0)]
-    if model.open.is_empty() or rng.chance(0.2) {
+    if model.open.is_empty() or rng.chance(0.2) or 200 <= time < 200 + stall {
       entry = model.predict(F64(rng.below(100 * one)) / F64(one))
       prediction = tracker.predict(entry.forecast, model.horizon, model.group)
       expect prediction.ticket == entry.ticket
@@ -252,4 +308,12 @@ test "it agrees at high levels, with the default window and patience" {
 test "it agrees with no settings given" {
   trial = Trial { per_milles: [900], window: 500, patience: 10, grain: :tenths, steps: long_run }
   expect compare(Tracker.new(), trial, each(long_seeds)).coverage[0].judged() > 700
+}
+
+test "it agrees through a backlog, and as the steering comes back" {
+  per_milles: List<Int> = [300, 800, 900]
+  (window, patience) = each((19, 10), (60, 3))
+  tracker = Tracker.new(Settings { levels: per_milles.map(level_of), window, patience })
+  trial = Trial { per_milles, window, patience, grain: :tenths, steps: 5000, stall: 500 }
+  expect compare(tracker, trial, each(long_seeds)).most_open > 300
 }
