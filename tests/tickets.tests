@@ -1,0 +1,59 @@
+// A ticket only works for the prediction that it came with.
+import bytes
+import conformal { Settings, Ticket, Tracker }
+import json
+import ./helpers { observe }
+
+fn expect_unknown(edit tracker: Tracker, ticket: Ticket) {
+  before = bytes.encode(tracker)
+  expect tracker.report(ticket, 61.0) fails :unknown_ticket
+  expect tracker.withdraw(ticket) fails :unknown_ticket
+  expect tracker.open_prediction(ticket) is none
+  expect bytes.encode(tracker) == before
+}
+
+test "a ticket from after a save isn't taken for the prediction that gets its number" {
+  var tracker = Tracker.new()
+  for time in 0..100 { observe(edit tracker, F64(18 + time % 5), forecast: 20.0) }
+  saved = json.encode(tracker)
+  lost = tracker.predict(60.0, horizon: 1)
+  expect "{lost.intervals[0]}" == "90%: 58 to 62"
+
+  tracker = json.decode<Tracker>(saved)
+  current = tracker.predict(5.0, horizon: 1)
+  expect "{current.intervals[0]}" == "90%: 3 to 7"
+
+  expect_unknown(edit tracker, lost.ticket)
+  expect tracker.report(current.ticket, 5.0) == [:inside]
+  expect tracker.records()[0].coverage[0].judged() == 101
+
+  // Now that the number isn't open, it's refused as any closed one is.
+  expect tracker.report(lost.ticket, 61.0) fails :already_closed
+  expect tracker.withdraw(lost.ticket) fails :already_closed
+}
+
+test "trackers at different levels refuse each other's tickets" {
+  var ninety = Tracker.new(), eighty = Tracker.new(Settings { levels: [0.8] })
+  (first, second) = (ninety.predict(20.0, 1).ticket, eighty.predict(20.0, 1).ticket)
+  expect_unknown(edit ninety, second)
+  expect_unknown(edit eighty, first)
+}
+
+test "a tracker accepts its own ticket, whether it was saved or listed" {
+  var tracker = Tracker.new(Settings { levels: [each(0.9, 0.8)] })
+  issued = tracker.predict(20.0, 1).ticket
+  ticket = each(
+    json.decode<Ticket>(json.encode(issued)),
+    bytes.try_decode<Ticket>(bytes.encode(issued)) else panic("a saved ticket loads"),
+    tracker.open_tickets(1)[0],
+  )
+
+  var loaded = json.decode<Tracker>(json.encode(tracker))
+  expect ticket == issued and loaded.report(ticket, 21.0) == [:inside]
+}
+
+test "tickets can be the keys of a map" {
+  var tracker = Tracker.new(), trips = Map<Ticket, Text>()
+  trips[tracker.predict(20.0, 1).ticket] = "the 8:15"
+  expect trips.get(tracker.open_tickets(1)[0]) == "the 8:15"
+}
