@@ -44,3 +44,30 @@ pub fn is_judged_once_as_issued(
 
   true
 }
+
+// Any tracker at all may be shown a ticket, such as an older save or one with other settings. It
+// only takes the ticket for a prediction that has the same forecast and intervals. Returns whether
+// that held for this one.
+pub fn is_never_mistaken(
+  edit issuer: Tracker,
+  forecast: F64,
+  horizon: Int,
+  group: Str,
+  edit other: Tracker,
+  outcome: F64?,
+) -> Bool {
+  claim result
+
+  prediction = issuer.predict(forecast, horizon, group) catch _ { return true }
+  found = other.open_prediction(prediction.ticket)
+  if found is some(kept) and kept != prediction { return false }
+
+  if outcome is some(actual) {
+    verdicts = other.report(prediction.ticket, actual) catch _ { return true }
+    if verdicts != prediction.intervals.map(each => each.judge(actual)) { return false }
+  } else {
+    other.withdraw(prediction.ticket) catch _ { return true }
+  }
+
+  found is not none
+}
