@@ -6,12 +6,12 @@
 - **When can't the errors support a limit?** Taken as when there are too few for the chosen level, or when misses have pushed the percentile past the most extreme of them.
 - **May a range be empty, to bring coverage down to its level?** The published method allows that. Taken as no, so coverage can stay above its level, as it does when a forecast is always exactly right.
 - **Should misses that were already in flight be paid back in full?** Taken as yes. With 1,000 predictions open, one jump in the errors leaves a side unbounded for 18,000 outcomes at 90%, and 197,000 at 99%. The alternative is to forgive some, which gives up rule 5.
-- **Should a ticket from another tracker, or from after an older save, be refused?** Taken as the caller's job. If the number is open there too, the outcome is judged against the wrong interval with no warning. The alternative is to put an id in each ticket, which changes `Ticket` and needs something unique from the caller.
+- **Should a ticket that has only a number work for a new prediction?** Taken as no, since that would break rule 1. It works for any prediction that the first version issued. A caller who keeps just the horizon, group and number has to keep the whole ticket now, or is refused.
 - **Does a window of a million have to be fast?** Taken as no. Filling one took seven minutes. The alternative is a tree in place of the sorted list.
 - **Should a saved tracker have a checksum?** Taken as the job of whatever stores it. A save that's cut short is refused, but a quarter of the single-bit changes to a small one still loaded.
 
 ## Rules that must always hold
-1. An outcome is judged against the intervals that I was given for it, and is counted exactly once.
+1. An outcome is never judged against a forecast or intervals other than those that came with its ticket, and is counted exactly once.
 2. A higher level's interval contains a lower level's.
 3. A limit is never made up. It comes from the recent errors, and if they can't support one, that side is unbounded.
 4. A miss moves that side's percentile outward, and a hit moves it inward. But hits on a range that's a single point only pay off earlier misses, and are never saved up against later ones.

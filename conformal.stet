@@ -9,7 +9,8 @@ import bytes { Bytes }
 import json { Json }
 import ./core/errors
 import ./core/interval
-import ./core/series { Levels, Series }
+import ./core/series { Issued, Levels, Series }
+import ./core/terms
 import ./core/track
 
 pub type Coverage = track.Coverage
@@ -17,6 +18,7 @@ pub type Finite = interval.Finite
 pub type Fraction = interval.Fraction
 pub type Interval = interval.Interval
 pub type Level = interval.Level
+pub type Terms = terms.Terms
 pub type Verdict = interval.Verdict
 pub type Window = errors.Window
 
@@ -41,10 +43,25 @@ pub data Settings {
   patience: Patience = 10,
 }
 
-// Names one prediction. It only has meaning to the Tracker that issued it.
-pub data Ticket { horizon: Int, group: Text, number: Int }
+// Names one prediction. Keep all of it, since an older save or another Tracker may give the same
+// number to a different prediction.
+pub data Ticket {
+  horizon: Int,
+  group: Text,
+  number: Int,
+
+  // The forecast and the intervals that came with it. The first version's tickets don't have these.
+  terms: Terms? = none,
+}
 
 pub Ticket is Json, Bytes
+
+// Whether the prediction that's open at this ticket's number is the one that it came with. A number
+// alone is only enough for the first version's predictions, whose tickets had nothing more.
+fn Ticket.matches(self, issued: Issued) -> Bool {
+  own = @terms else return issued.is_from_first_version()
+  own.matches(issued.forecast, issued.intervals)
+}
 
 // The intervals go from the lowest level to the highest, and each contains those before it.
 pub data Prediction { ticket: Ticket, forecast: Finite, intervals: List<Interval> }
@@ -135,6 +152,10 @@ pub fn Tracker.predict(edit self, forecast: F64, horizon: Int, group: Str = "") 
       and identical(kept.intervals, result.intervals)
   }
 
+  claim if succeeds {
+    result.ticket.terms is some(own) and own.matches(result.forecast, result.intervals)
+  }
+
   claim if succeeds { @only_changed(old self, result.ticket) }
   claim if succeeds { @has_learned_nothing(old self, result.ticket.key()) }
 
@@ -142,7 +163,8 @@ pub fn Tracker.predict(edit self, forecast: F64, horizon: Int, group: Str = "") 
   key = SeriesKey { horizon, group }
   edit found = @series.get_or_insert_by(key, () => @settings.new_series(horizon))
   (number, intervals) = found.issue(point)
-  Prediction { ticket: Ticket { horizon, group, number }, forecast: point, intervals }
+  ticket = Ticket { horizon, group, number, terms: Terms.new(point, intervals) }
+  Prediction { ticket, forecast: point, intervals }
 }
 
 fn Settings.new_series(self, horizon: Int) -> Series {
@@ -158,7 +180,7 @@ fn Settings.new_series(self, horizon: Int) -> Series {
 pub fn Tracker.report(edit self, ticket: Ticket, actual: F64) -> ignorable List<Verdict>
     fails Refusal {
   claim succeeds == (actual.is_finite() and (old self).issued_for(ticket) is not none)
-  claim if fails { identical(self, old self) } else { @issued_for(ticket) is none }
+  claim if fails { identical(self, old self) } else { @open_at(ticket) is none }
   claim @only_changed(old self, ticket)
   claim (fails :already_closed) == (actual.is_finite() and (old self).has_closed(ticket))
 
@@ -197,6 +219,7 @@ pub fn Tracker.report(edit self, ticket: Ticket, actual: F64) -> ignorable List<
 
   value = Finite.of(actual) else fail :not_finite
   edit found = @series.get(ticket.key()) else fail :unknown_ticket
+  if is_mistaken(found, ticket) { fail :unknown_ticket }
   found.judge(ticket.number, value) else fail why_not_open(found, ticket.number)
 }
 
@@ -204,13 +227,19 @@ pub fn Tracker.report(edit self, ticket: Ticket, actual: F64) -> ignorable List<
 // neither a hit nor a miss. A prediction stays in memory until it's reported or withdrawn.
 pub fn Tracker.withdraw(edit self, ticket: Ticket) fails Refusal {
   claim succeeds == ((old self).issued_for(ticket) is not none)
-  claim if fails { identical(self, old self) } else { @issued_for(ticket) is none }
+  claim if fails { identical(self, old self) } else { @open_at(ticket) is none }
   claim @only_changed(old self, ticket)
   claim (fails :already_closed) == (old self).has_closed(ticket)
   claim if succeeds { @has_learned_nothing(old self, ticket.key()) }
 
   edit found = @series.get(ticket.key()) else fail :unknown_ticket
+  if is_mistaken(found, ticket) { fail :unknown_ticket }
   if not found.withdraw(ticket.number) { fail why_not_open(found, ticket.number) }
+}
+
+// The ticket's number is open, but for another prediction.
+fn is_mistaken(found: Series, ticket: Ticket) -> Bool {
+  found.open.get(ticket.number) is some(issued) and not ticket.matches(issued)
 }
 
 fn why_not_open(found: Series, number: Int) -> Refusal {
@@ -226,20 +255,29 @@ pub fn Tracker.open_prediction(self, ticket: Ticket) -> Prediction? {
 
   found = try @series.get(ticket.key())
   issued = try found.open.get(ticket.number)
+  if not ticket.matches(issued) { return none }
   Prediction { ticket, forecast: issued.forecast, intervals: issued.intervals }
 }
 
 // Returns the tickets of a horizon and group that are waiting for their outcomes, oldest first.
 pub fn Tracker.open_tickets(self, horizon: Int, group: Str = "") -> List<Ticket> {
+  claim every ticket in result {
+    ticket.horizon == horizon and ticket.group == group and @issued_for(ticket) is not none
+  }
+
   claim every ticket: Ticket {
-    result.has(ticket)
-      == (ticket.horizon == horizon and ticket.group == group and @issued_for(ticket) is not none)
+    if ticket.horizon == horizon and ticket.group == group and @open_at(ticket) is not none {
+      result.any(each => each.number == ticket.number)
+    }
   }
 
   claim every at in 1..result.size { result[at - 1].number < result[at].number }
 
   found = @series.get(SeriesKey { horizon, group }) else return []
-  found.open.keys().sorted().map(number => Ticket { horizon, group, number })
+  found.open.keys().sorted().map(number => {
+    issued = found.open.get(number) else panic("it's one of the keys")
+    Ticket { horizon, group, number, terms: Terms.new(issued.forecast, issued.intervals) }
+  })
 }
 
 // The record of one horizon and group. Its coverage goes from the lowest level to the highest.
@@ -306,24 +344,34 @@ internal spec fn Tracker.has_issued(self, ticket: Ticket) -> Bool {
   @series.get(ticket.key()) is some(found) and 0 <= ticket.number < found.issued
 }
 
-// What was issued with a ticket, while it's open.
-internal spec fn Tracker.issued_for(self, ticket: Ticket) -> series.Issued? {
+// The prediction that's open at a ticket's number, whether or not the ticket came with it.
+internal spec fn Tracker.open_at(self, ticket: Ticket) -> Issued? {
   found = @series.get(ticket.key()) else return none
   found.open.get(ticket.number)
 }
 
-spec fn Tracker.has_closed(self, ticket: Ticket) -> Bool {
-  @has_issued(ticket) and @issued_for(ticket) is none
+// What was issued with a ticket, while it's open.
+spec fn Tracker.issued_for(self, ticket: Ticket) -> Issued? {
+  issued = @open_at(ticket) else return none
+  if ticket.matches(issued) { issued } else { none }
 }
 
-// Other horizons and groups are untouched, other tickets are as they were, and no ticket is
+internal fn Ticket.has_number_of(self, other: Ticket) -> Bool {
+  @horizon == other.horizon and @group == other.group and @number == other.number
+}
+
+spec fn Tracker.has_closed(self, ticket: Ticket) -> Bool {
+  @has_issued(ticket) and @open_at(ticket) is none
+}
+
+// Other horizons and groups are untouched, other numbers are as they were, and no ticket is
 // forgotten.
 spec fn Tracker.only_changed(self, before: Tracker, ticket: Ticket) -> Bool {
   (every key: SeriesKey {
     key == ticket.key() or identical(@series.get(key), before.series.get(key))
   })
     and (every other: Ticket {
-      other == ticket or identical(@issued_for(other), before.issued_for(other))
+      other.has_number_of(ticket) or identical(@open_at(other), before.open_at(other))
     })
     and every other: Ticket {
       if before.has_issued(other) { @has_issued(other) }

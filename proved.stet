@@ -26,11 +26,11 @@ pub fn is_judged_once_as_issued(
   var was_judged = false
   for call in calls {
     invariant tracker.has_issued(prediction.ticket)
-    invariant if tracker.issued_for(prediction.ticket) is some(kept) {
+    invariant if tracker.open_at(prediction.ticket) is some(kept) {
       not was_judged and identical(kept.intervals, prediction.intervals)
     }
 
-    if call is :report(ticket, actual) and ticket == prediction.ticket {
+    if call is :report(ticket, actual) and ticket.has_number_of(prediction.ticket) {
       verdicts = tracker.report(ticket, actual) catch _ { continue }
       if was_judged or verdicts != prediction.intervals.map(each => each.judge(actual)) {
         return false

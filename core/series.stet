@@ -22,6 +22,8 @@ pub data Issued {
   judged_before: Size? = none,
 }
 
+pub fn Issued.is_from_first_version(self) -> Bool { @judged_before is none }
+
 pub type Series {
   pub readonly window: Window,
   pub readonly patience: Int,

@@ -80,8 +80,8 @@ fn Model.limits(self, forecast: F64) -> List<Limits> {
   all
 }
 
-fn Model.predict(edit self, forecast: F64) -> Entry {
-  ticket = Ticket { horizon: @horizon, group: @group, number: @issued.size }
+fn Model.predict(edit self, forecast: F64, ticket: Ticket) -> Entry {
+  expect (ticket.horizon, ticket.group, ticket.number) == (@horizon, @group, @issued.size)
   entry = Entry { ticket, forecast, limits: @limits(forecast), outcomes_before: @outcomes.size }
   @issued.push(entry)
   @open.push(entry)
@@ -251,9 +251,9 @@ fn compare(take tracker: Tracker, trial: Trial, seed: u32) -> ignorable Record {
   for time in 0..steps {
     edit model = models[max(rng.below(6) - 3, 0)]
     if model.open.is_empty() or rng.chance(0.2) or 200 <= time < 200 + stall {
-      entry = model.predict(F64(rng.below(100 * one)) / F64(one))
-      prediction = tracker.predict(entry.forecast, model.horizon, model.group)
-      expect prediction.ticket == entry.ticket
+      forecast = F64(rng.below(100 * one)) / F64(one)
+      prediction = tracker.predict(forecast, model.horizon, model.group)
+      entry = model.predict(forecast, prediction.ticket)
       expect prediction.intervals.map(limits_of) == entry.limits
       continue
     }

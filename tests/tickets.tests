@@ -57,3 +57,58 @@ test "tickets can be the keys of a map" {
   trips[tracker.predict(20.0, 1).ticket] = "the 8:15"
   expect trips.get(tracker.open_tickets(1)[0]) == "the 8:15"
 }
+
+test "a ticket is refused if just its forecast or one of its limits differs" {
+  var tracker = Tracker.new(Settings { levels: [0.5, 0.9] })
+  for time in 0..100 { observe(edit tracker, F64(time % 5 - 2)) }
+  text = json.encode(tracker.predict(60.0, 1).ticket)
+  (from, to) = each(
+    (`"forecast":60`, `"forecast":60.00000000000001`),
+    (`"lower":58`, `"lower":57`),
+    (`"upper":62`, `"upper":63`),
+    (`,"upper":62`, ""),
+  )
+
+  expect text.contains(from)
+  expect_unknown(edit tracker, json.decode<Ticket>(text.replace(from, to)))
+}
+
+test "predictions that are alike in every way can't be told apart" {
+  var first = Tracker.new(), second = Tracker.new(Settings { window: 100 })
+  expect first.predict(20.0, 1).ticket == second.predict(20.0, 1).ticket
+}
+
+test "any ticket can be saved" (forecast: F64, actual: F64) {
+  var tracker = Tracker.new(Settings { levels: [0.5] })
+  for _ in 0..3 {
+    observe(edit tracker, actual) catch _ { return }
+  }
+
+  ticket = tracker.predict(forecast, 1).ticket catch _ { return }
+  expect json.decode<Ticket>(json.encode(ticket)) == ticket
+  expect bytes.try_decode<Ticket>(bytes.encode(ticket)) == ticket
+}
+
+// The first version saved this with its prediction number 1 open.
+const first_version_save: Str = embed "saved_tracker.json"
+
+fn first_version_ticket(number: Int) -> Ticket {
+  json.decode<Ticket>(`{"horizon":5,"group":"bus","number":` + "{number}}")
+}
+
+test "the first version's tickets work by number, however often the tracker is saved" {
+  var tracker = json.decode<Tracker>(first_version_save)
+  _ = tracker.predict(10.0, 5, "bus")
+  tracker = json.decode<Tracker>(json.encode(tracker))
+
+  ticket = each(first_version_ticket(1), tracker.open_tickets(5, "bus")[0])
+  expect tracker.open_prediction(ticket)?.forecast == 10.0
+  if each(true, false) { tracker.report(ticket, 12.0) } else { tracker.withdraw(ticket) }
+  expect tracker.report(first_version_ticket(1), 12.0) fails :already_closed
+}
+
+test "one that it issued after its last save isn't taken for a new prediction" {
+  var tracker = json.decode<Tracker>(first_version_save)
+  expect tracker.predict(10.0, 5, "bus").ticket.number == 2
+  expect_unknown(edit tracker, first_version_ticket(2))
+}
