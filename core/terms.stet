@@ -51,3 +51,8 @@ pub fn Terms.matches(self, forecast: Finite, intervals: [Interval]) -> Bool {
     and @intervals.size == intervals.size
     and every at, interval in intervals { @intervals[at].matches(interval) }
 }
+
+// This keeps a ticket printable.
+pub Terms is Shown {
+  fn text(self) -> Text { json.encode(self) }
+}

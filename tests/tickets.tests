@@ -52,6 +52,11 @@ test "a tracker accepts its own ticket, whether it was saved or listed" {
   expect ticket == issued and loaded.report(ticket, 21.0) == [:inside]
 }
 
+test "a ticket can be printed" {
+  var tracker = Tracker.new()
+  expect "{tracker.predict(20.0, 1).ticket}".contains("number: 0")
+}
+
 test "tickets can be the keys of a map" {
   var tracker = Tracker.new(), trips = Map<Ticket, Text>()
   trips[tracker.predict(20.0, 1).ticket] = "the 8:15"
