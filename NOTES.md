@@ -1,14 +1,10 @@
 # Notes
 
 ## Open questions about the spec
-- **Does a range have to contain its forecast?** Taken as no. Errors keep their sign, so if a forecast is always ten minutes early, its range is centered ten minutes later.
-- **How are misses shared between the two sides?** Taken as equally, with each side steered by its own misses. So a miss above widens the upper side, and counts as a hit for the lower.
-- **When can't the errors support a limit?** Taken as when there are too few for the chosen level, or when misses have pushed the percentile past the most extreme of them.
-- **May a range be empty, to bring coverage down to its level?** The published method allows that. Taken as no, so coverage can stay above its level, as it does when a forecast is always exactly right.
-- **Should misses that were already in flight be paid back in full?** Taken as yes. With 1,000 predictions open, one jump in the errors leaves a side unbounded for 18,000 outcomes at 90%, and 197,000 at 99%. The alternative is to forgive some, which gives up rule 5.
 - **Should a ticket that has only a number work for a new prediction?** Taken as no, since that would break rule 1. It works for any prediction that the first version issued. A caller who keeps just the horizon, group and number has to keep the whole ticket now, or is refused.
-- **Does a window of a million have to be fast?** Taken as no. Filling one took seven minutes. The alternative is a tree in place of the sorted list.
-- **Should a saved tracker have a checksum?** Taken as the job of whatever stores it. A save that's cut short is refused, but a quarter of the single-bit changes to a small one still loaded.
+- **Should a quiet spell wipe out hits that were saved up on wider ranges?** Taken as no, since other hits count as they did. A range only shrinks to a point once the older errors have left the window, and its hits until then are saved up. So a shop that was open, and then shut for however long, misses sales of 10 about 22 times, where one that was always shut misses 8. Hits that the first version saved up on a single point stay too, since a save doesn't tell them from others.
+- **Is a miss above a single point a hit on that range for its lower side?** Taken as no. Only an outcome that's inside is, so the lower side earns its allowance as usual.
+- **Should the patience come back if that would make a side unbounded?** Taken as no. While errors keep a side at the edge of losing its limit, that level stays gentle.
 
 ## Rules that must always hold
 1. An outcome is never judged against a forecast or intervals other than those that came with its ticket, and is counted exactly once.
@@ -22,6 +18,11 @@
 9. While all my outcomes are on time, predictions that I withdraw or leave open change no other prediction's intervals.
 
 ## Other rules
+- A range needn't contain its forecast. Errors keep their sign, so if a forecast is always ten minutes early, its range is centered ten minutes later.
+- A range is never empty, so coverage can stay above its level, as it does when a forecast is always exactly right.
+- Misses are shared equally between the sides, and each is steered by its own. So a miss above widens the upper side, and counts as a hit for the lower.
+- Misses that were in flight are paid back in full. With 1,000 predictions open, one jump in the errors can leave a side unbounded for some 19,000 outcomes at 90%.
+- A range is a single point only if its limits are equal. One that rounding has left a float wide counts as any other.
 - Rule 5's number is `patience + 2 × most_open` on each side. `most_open` never falls.
 - Rule 4 is about one patience. Raising the patience draws a side back toward its starting percentile, and lowering it moves a side that's in debt outward.
 - A tracker that the first version saved starts with a lag of its `most_open`, so its next intervals are what they would have been. It didn't record when its open predictions were made, so their outcomes leave the lag as it is.

@@ -43,13 +43,15 @@ Eight errors can't support a 90% range, so both of its limits are `none`. demo/m
 |-|-|
 | `predict(forecast, horizon, group)` | Returns a ticket, and an interval for each level, lowest level first. `at(0.9)` picks one. Its `lower` and `upper` are part of it, and `none` means unbounded. |
 | `report(ticket, actual)` | Judges the outcome as `:below`, `:inside` or `:above` at each level, and learns from it. Outcomes can come late, and in any order. |
-| `withdraw(ticket)` | Closes a prediction whose outcome will never be known. Close every prediction: one that's left open stays in memory, and weakens the steering. |
+| `withdraw(ticket)` | Closes a prediction whose outcome will never be known. Close every prediction: one that's left open stays in memory. |
 | `record(horizon, group)`, `records()` | Return the counts of predictions, and each level's coverage. Its `achieved()` is the share that fell inside. |
 | `open_tickets(horizon, group)`, `open_prediction(ticket)` | Find what's still waiting for its outcome. |
 
 The horizon is any Int that says how far ahead a forecast looks, and the group is optional text. Each pair of them learns by itself, so round a horizon to a few values, such as 5, 15 and 60 minutes. A call fails with `:not_finite`, `:unknown_ticket` or `:already_closed`.
 
-To survive a restart, save the Tracker with `json.encode` or `bytes.encode`. Save it before you hand out a ticket, since an older copy would issue that ticket again. A ticket only has meaning to the tracker that issued it, and nothing checks that. Another tracker, such as one that you start with new settings, takes it for its own prediction of the same number.
+To survive a restart, save the Tracker and your tickets with `json.encode` or `bytes.encode`. Keep the whole ticket, which holds its forecast and intervals as well as its number. An older save or another tracker may have a different prediction open at that number. Reporting or withdrawing the ticket there then fails with `:unknown_ticket`, and `open_prediction` finds nothing. If the number has been closed there, it fails with `:already_closed`. **Two predictions can't be told apart if they have the same horizon, group, number, forecast, levels and limits,** so either one's ticket closes the other.
+
+Trackers that the first version of this package saved still load, though that version can't be relied on to read newer saves. Its tickets hold no forecast or intervals, so they work by number alone, for the predictions that it issued.
 
 ## Settings
 | Setting | Default | What it is |
@@ -60,23 +62,32 @@ To survive a restart, save the Tracker with `json.encode` or `bytes.encode`. Sav
 | `patience` | 10 | From 1 to a billion. A lower number corrects faster, and a higher one gives steadier ranges. |
 
 ## How it steers
-A limit is the forecast plus a percentile of the recent errors. At 90%, each side is allowed to miss 5% of the time, and starts at the 5th or 95th percentile. Its hits move it inward and its misses move it outward, so that it stays put if it misses at just that rate. Once its misses are `patience` ahead of its allowance, it's unbounded until hits bring it back. When many predictions have been open at once, the patience is raised by the misses expected among them, so that late outcomes don't make it overshoot. It never comes down again, so report each outcome as you go when you replay history.
+A limit is the forecast plus a percentile of the recent errors. At 90%, each side is allowed to miss 5% of the time, and starts at the 5th or 95th percentile. Its hits move it inward and its misses move it outward, so that it stays put if it misses at just that rate. Once its misses are `patience` ahead of its allowance, it's unbounded until hits bring it back.
 
-Coverage is a long-run average, and says nothing certain about any one prediction. Hits make up for later misses, so after a long run of exact forecasts, ranges can stay too narrow for a long while.
+Coverage is a long-run average, and says nothing certain about any one prediction. Hits make up for later misses, so after a long run of them, ranges can stay too narrow for a while. But a hit on a range that's a single point only pays off earlier misses, and isn't saved up.
 
 An unbounded side can't miss, so read `unbounded` beside `achieved()`. If it's high, the window may be too small for the level, the patience may be too low, many open predictions may have missed together, or your errors may keep outgrowing the recent ones.
 
 A prediction and its report take under a microsecond with three levels and the default window. A report's time grows in proportion to the errors that are held, so filling a window of a million takes minutes.
 
+## Late outcomes
+Late outcomes would make the steering overshoot, so it's gentler while they last. An outcome is late by the number of others in its horizon and group that were reported while it was open. A prediction that's withdrawn or never closed has no outcome, and doesn't count.
+- **The lag is a running average of that lateness.** Each outcome moves it a hundredth of the way to its own, rounded up. It rises by at most a tenth of itself plus one, so stragglers hardly move it, and it never passes the record's `most_open`.
+- **A level's patience rises with the lag,** to the one that you chose plus `lag × (1 - level)`.
+- **It comes down at the end of each round,** to what that round's highest lag calls for. A round ends with the first outcome that was predicted 200 or more outcomes into it.
+- **It comes down without a lurch.** Hits that were saved up shrink in proportion, so the range doesn't narrow. Misses are still owed in full, so it stops where a side that owes some could take half your chosen patience more and still have a limit. That side is wide until it has paid.
+
 ## What's proved
 These hold of the Tracker's own calls, for any settings and data.
-- An outcome is judged against the intervals that `predict` returned for it, whatever is called in between. A report of a finite value succeeds exactly when its ticket is open, and closes it for good.
+- An outcome is judged against the intervals that `predict` returned for it, whatever is called in between. A report of a finite value succeeds exactly when its ticket matches an open prediction, and closes that for good.
+- No tracker, whatever its settings or history, takes a ticket from `predict` for a prediction with a different forecast, levels or limits. That goes for reporting, withdrawing and looking it up.
 - A report adds just its own verdict to each level's coverage, and every prediction is open, withdrawn or counted once. The records and the open predictions that you look up are the ones that the tracker holds.
 - Each prediction has an interval at every level that's chosen for its horizon, and at no other. A higher level's contains every lower level's, and none is empty. So a higher level's record never shows fewer outcomes inside.
-- A report keeps its outcome's error, to within one float, and drops the oldest if the window is full. `predict` and `withdraw` leave the errors, the balances and the coverage alone.
+- A report keeps its outcome's error, to within one float, and drops the oldest if the window is full. `predict` and `withdraw` leave the errors, the balances, the lag, the patience and the coverage alone.
 - Every limit is the forecast plus one of those errors: the one at the percentile that its side has steered to, or else a lower level's limit if that's wider. There are no limits while the errors are too few for the level. Otherwise a side is only unbounded if misses have steered it past the most extreme error, if its limit is too large for a float, or if a lower level is unbounded there.
-- A report lowers the balance of allowed misses on a side that it missed, and raises it on any other until the two sides meet. So among the same errors, a side that was missed never moves inward, and one that wasn't never moves outward unless the sides have met.
-- An outcome that's inside leaves neither side with a hit saved up beyond where they meet, and a miss never gives it one.
+- A report first settles each level's patience. An outcome that's on time never raises it. Lowering it shrinks saved-up hits in proportion, forgives no miss, and is only done if each side that owes misses has a limit among the errors held.
+- The report then lowers the balance of allowed misses on a side that it missed, and raises it on any other until the two sides meet. A hit on a single point raises it only as far as that side owes, and never adds to what's saved up. So among the same errors and at that patience, a side that was missed never moves inward, and one that wasn't never moves outward unless the sides have met.
+- At that patience, an outcome that's inside leaves neither side with a hit saved up beyond where they meet, and a miss never gives it one.
 - Whatever the data, each side's misses are at most `judged × (1 - level) / 2 + patience + 2 × most_open`, where `most_open` is the most predictions that have been open at once. That's a fixed margin only if you close your predictions.
 - A call changes no other horizon or group, and never the settings. A refused call changes nothing.
 
@@ -87,15 +98,17 @@ A saved tracker is refused unless all of these are true of it. Every call is pro
 - Each horizon and group has the levels, the window and the patience that the settings give it.
 - It holds one error for each outcome, as far as the window has room.
 - Its open predictions have its levels, and their intervals are nested and not empty. They have no limits while the errors are too few.
-- Its counts add up, and agree from one level to the next. Its balances are within what those counts allow.
+- Its counts add up, and agree from one level to the next. Its balances, its lag and its raised patience are within what those counts allow.
 
-This finds contradictions, and not every edit. The outcomes aren't saved, so an error, a balance or an open prediction's limit that's changed to another possible value will load, whether by an edit or by damage. There's no checksum.
+This finds contradictions, and not every edit. The outcomes aren't saved, so an error, a balance, a lag or an open prediction's limit that's changed to another possible value will load, whether by an edit or by damage. There's no checksum.
 
 ## What's only tested
 - That coverage comes close to its level and doesn't just exceed it, on steady, biased, heavy-tailed, growing, stormy and slowly drifting errors. With many ties or a steep drift, it can stay well above its level.
 - That after a miss, that side's next limit is no tighter, when one prediction is open at a time.
+- That the patience rises while outcomes are late and comes back after a backlog, and the coverage while it does.
+- That over a whole run of outcomes that are on time, predictions which are withdrawn or left open change no other's intervals.
 - That errors are rounded so that an outcome which repeats exactly is inside the limits made from it.
-- That a tracker which was saved loads again, and carries on as the original would, and that many levels don't make it slow to load.
+- That a tracker which was saved loads again, and carries on as the original would, and that many levels don't make it slow to load. That a ticket can be saved, and that the first version's saves and tickets still work.
 - The defaults, the example above, `achieved()`, and how an interval is printed.
 
-The whole tracker is also compared with a plain model, at levels from 10% to 99%, on whole numbers and fractions, and with small windows and the default one.
+The whole tracker is also compared with a plain model, at levels from 10% to 99%, on whole numbers and fractions, with small windows and the default one, and through a backlog.
