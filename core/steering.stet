@@ -133,7 +133,6 @@ pub fn Side.eased_patience(
   debt = i128(spare) * one_miss - @balance
   divisor = (start - one_miss) * one_miss
   needed = (debt * start + divisor - 1) / divisor
-  prove -@balance * start <= debt * start <= needed * divisor
   proof keeps_limit(self, steering.level, error_count, start, needed)
   Int(needed.clamp(wanted, steering.patience))
 }
@@ -284,8 +283,6 @@ proof fn keeps_limit(side: Side, level: Level, error_count: Size, start: Int, ne
   } by {
     if patience >= needed {
       prove needed * (start - one_miss) <= patience * (start - one_miss)
-      reserve = patience * one_miss
-      prove start * (reserve + side.balance) >= reserve * one_miss
     }
   }
 }
