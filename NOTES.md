@@ -1,33 +1,37 @@
 # Notes
 
 ## Open questions about the spec
-- **Should a ticket that has only a number work for a new prediction?** Taken as no, since that would break rule 1. It works for any prediction that the first version issued. A caller who keeps just the horizon, group and number has to keep the whole ticket now, or is refused.
-- **Should a quiet spell wipe out hits that were saved up on wider ranges?** Taken as no, since other hits count as they did. A range only shrinks to a point once the older errors have left the window, and its hits until then are saved up. So a shop that was open, and then shut for however long, misses sales of 10 about 22 times, where one that was always shut misses 8. Hits that the first version saved up on a single point stay too, since a save doesn't tell them from others.
-- **Is a miss above a single point a hit on that range for its lower side?** Taken as no. Only an outcome that's inside is, so the lower side earns its allowance as usual.
-- **Should the patience come back if that would make a side unbounded?** Taken as no. While errors keep a side at the edge of losing its limit, that level stays gentle.
+None.
 
 ## Rules that must always hold
-1. An outcome is never judged against a forecast or intervals other than those that came with its ticket, and is counted exactly once.
+1. An outcome is never judged against a forecast, scale, floor, ceiling or intervals other than those that came with its ticket, and is counted exactly once.
 2. A higher level's interval contains a lower level's.
-3. A limit is never made up. It comes from the recent errors, and if they can't support one, that side is unbounded.
+3. A limit is never made up. It's the forecast plus its scale times a recent error, or else the floor or ceiling that this went past, and it's never outside my floor or ceiling. If the errors can't support one, that side is unbounded.
 4. A miss moves that side's percentile outward, and a hit moves it inward. But hits on a range that's a single point only pay off earlier misses, and are never saved up against later ones.
 5. Whatever my data does, misses never run more than a fixed number ahead of what my level allows.
 6. What happens in one horizon or group never changes another.
 7. A call that's refused changes nothing.
 8. A tracker that I saved loads again. One that contradicts itself is refused, so loading is no way around these rules.
 9. While all my outcomes are on time, predictions that I withdraw or leave open change no other prediction's intervals.
+10. Giving a prediction a floor or ceiling never turns a possible outcome that would have been inside its range into a miss.
+11. An impossible outcome is never counted or learned from.
 
 ## Other rules
 - A range needn't contain its forecast. Errors keep their sign, so if a forecast is always ten minutes early, its range is centered ten minutes later.
 - A range is never empty, so coverage can stay above its level, as it does when a forecast is always exactly right.
 - Misses are shared equally between the sides, and each is steered by its own. So a miss above widens the upper side, and counts as a hit for the lower.
 - Misses that were in flight are paid back in full. With 1,000 predictions open, one jump in the errors can leave a side unbounded for some 19,000 outcomes at 90%.
-- A range is a single point only if its limits are equal. One that rounding has left a float wide counts as any other.
+- A range is a single point only if its limits are equal. One that rounding has left a float wide counts as any other. So does one that runs from unbounded up to its floor, or from its ceiling up to unbounded.
+- Only an outcome that's inside a single point is a hit on it. After a miss above one, the lower side earns its allowance as usual.
+- A quiet spell doesn't wipe out hits that were saved up on wider ranges, or those that the first version saved up on a single point.
+- The patience doesn't come back while that would make a side unbounded, so a level stays gentle while errors keep a side at the edge of losing its limit.
+- A ticket that has only a number works for the predictions that the first version issued, and for no others.
 - Rule 5's number is `patience + 2 × most_open` on each side. `most_open` never falls.
 - Rule 4 is about one patience. Raising the patience draws a side back toward its starting percentile, and lowering it moves a side that's in debt outward.
 - A tracker that the first version saved starts with a lag of its `most_open`, so its next intervals are what they would have been. It didn't record when its open predictions were made, so their outcomes leave the lag as it is.
 - A side may move past the median, but stops where it meets the other side. Hits beyond that point aren't saved up. From there, the other side's hits push it back toward the median, balance and all, so its next miss still counts in full. This is the one case in which a hit moves a side outward. A tracker that's loaded with hits saved up loses them at its next hit.
 - Where a lower level has steered wider than a higher one, the higher one is widened to match, even to unbounded, and is judged by the widened interval.
 - "Recent" goes by when outcomes were reported, and not by when they were predicted.
-- A limit that's too large for a float is unbounded.
+- A limit that's too large for a float is unbounded, even if there's a floor or ceiling. So is one whose scale times its error is too large, though adding the forecast would have brought it back.
+- An error is kept at its true size if that fits in a float, even if actual − forecast doesn't.
 - Levels that are repeated count once. Groups are compared byte for byte, and a horizon and group is never forgotten.
