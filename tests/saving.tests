@@ -1,4 +1,5 @@
 import bytes
+import codec
 import conformal { Settings, Ticket, Tracker }
 import json
 import random
@@ -123,4 +124,31 @@ test "a tracker that was saved with hits saved up loads, and loses them at its n
 
   expect tracker.report(tracker.predict(0.0, 1).ticket, 0.0) == [:inside]
   expect json.encode(tracker).contains(`"lower":{"balance":4000000,`)
+}
+
+// The last version without scales saved these, in both formats. A forecast of 20 is open, with 19
+// to 24 at 50%.
+const unscaled_json: Str = embed "saved_before_scales.json"
+const unscaled_hex: Str = embed "saved_before_scales.hex"
+const unscaled_ticket_json: Str = embed "ticket_before_scales.json"
+const unscaled_ticket_hex: Str = embed "ticket_before_scales.hex"
+
+fn from_hex(hex: Str) -> List<u8> { codec.from_hex(hex.trim()) else panic("it's hex") }
+
+test "a tracker and a ticket from before there were scales still work" {
+  var tracker = each(
+    json.decode<Tracker>(unscaled_json),
+    bytes.try_decode<Tracker>(from_hex(unscaled_hex)) else panic("it loads"),
+  )
+
+  ticket = each(
+    json.decode<Ticket>(unscaled_ticket_json),
+    bytes.try_decode<Ticket>(from_hex(unscaled_ticket_hex)) else panic("it loads"),
+  )
+
+  expect json.encode(tracker) == unscaled_json.trim()
+  expect json.encode(ticket) == unscaled_ticket_json.trim()
+  expect tracker.open_tickets(1) == [ticket]
+  expect tracker.report(ticket, 27.0) == [:above]
+  expect "{tracker.predict(100.0, 1).intervals[0]}" == "50%: 99 to 107"
 }
