@@ -7,6 +7,7 @@ pub module
 
 import bytes { Bytes }
 import json { Json }
+import ./core/basis { Basis }
 import ./core/errors
 import ./core/interval
 import ./core/series { Issued, Levels, Series }
@@ -132,13 +133,13 @@ pub fn Tracker.predict(edit self, forecast: F64, horizon: Int, group: Str = "") 
   claim if succeeds { series.are_nested(result.intervals) }
   claim if succeeds {
     @series.get(result.ticket.key()) is some(found)
-      and every each in result.intervals { track.is_supported(each, found.errors, result.forecast) }
+      and every each in result.intervals { track.is_supported(each, found.errors, result.basis()) }
   }
 
   // Each limit comes from just the error that the steering asks for.
   claim if succeeds {
     @series.get(result.ticket.key()) is some(found)
-      and found.chooses(result.intervals, result.forecast)
+      and found.chooses(result.intervals, result.basis())
   }
 
   // The ticket is new, and the tracker holds just what the caller was given.
@@ -162,7 +163,7 @@ pub fn Tracker.predict(edit self, forecast: F64, horizon: Int, group: Str = "") 
   point = Finite.of(forecast) else fail :not_finite
   key = SeriesKey { horizon, group }
   edit found = @series.get_or_insert_by(key, () => @settings.new_series(horizon))
-  (number, intervals) = found.issue(point)
+  (number, intervals) = found.issue(Basis { forecast: point })
   ticket = Ticket { horizon, group, number, terms: Terms.new(point, intervals) }
   Prediction { ticket, forecast: point, intervals }
 }
@@ -214,7 +215,7 @@ pub fn Tracker.report(edit self, ticket: Ticket, actual: F64) -> ignorable List<
   claim if succeeds and (old self).issued_for(ticket) is some(issued) {
     (old @series).get(ticket.key()) is some(was)
       and @series.get(ticket.key()) is some(now)
-      and now.errors.has_added(was.errors, issued.forecast, actual, @settings.window)
+      and now.errors.has_added(was.errors, issued.basis(), actual, @settings.window)
   }
 
   value = Finite.of(actual) else fail :not_finite
@@ -332,6 +333,8 @@ fn record_of(key: SeriesKey, found: Series) -> Record {
 }
 
 // The claims above are written in terms of these definitions.
+
+internal spec fn Prediction.basis(self) -> Basis { Basis { forecast: @forecast } }
 
 // These are all of the levels that the settings give this horizon, and no others.
 spec fn Settings.chooses(self, horizon: Int, levels: [Level]) -> Bool {

@@ -1,20 +1,35 @@
 // The recent errors of a series of forecasts, and the limits that they support.
+import ./basis { Basis }
 import ./interval { Finite }
 
-// How far an actual value was above its forecast. The subtraction may round, so this holds the
-// floats on either side of the difference, which are nearly always the same. With only one, an
-// outcome that repeats exactly could fall outside the limit that was made from it, every time.
+// How many scales an actual value was above its forecast. If rounding keeps one float from giving
+// that value back, this holds the two on either side of it. With only one, an outcome that repeats
+// exactly could fall outside the limit that was made from it, every time.
 type Error { low: F64, high: F64 } where low <= high
 
-fn Error.new(forecast: Finite, actual: Finite) -> Error {
-  claim result.is_of(forecast, actual)
+fn Error.new(basis: Basis, actual: Finite) -> Error {
+  claim result.is_of(basis, actual)
 
-  error = actual - forecast
-  restored = forecast + error
-  Error {
-    low: if restored > actual { error.nextafter(-F64.infinity()) } else { error },
-    high: if restored < actual { error.nextafter(F64.infinity()) } else { error },
+  nearest = basis.error(actual)
+  restored = basis.value(nearest)
+  var error = Error { low: nearest, high: nearest }
+  if restored == actual { return error }
+
+  // One step is enough at a scale of 1. Other scales round twice more, and can take a few.
+  loop {
+    error = if restored > actual { error.step_down() } else { error.step_up() }
+    if error.takes_in(basis, actual) { return error }
   }
+}
+
+fn Error.step_down(self) -> Error { Error { low: @low.nextafter(-F64.infinity()), high: @low } }
+
+fn Error.step_up(self) -> Error { Error { low: @high, high: @high.nextafter(F64.infinity()) } }
+
+// An end whose value is too large for a float makes no limit, so it leaves nothing out.
+fn Error.takes_in(self, basis: Basis, actual: Finite) -> Bool {
+  (lower, upper) = (basis.value(@low), basis.value(@high))
+  (lower <= actual or not lower.is_finite()) and (actual <= upper or not upper.is_finite())
 }
 
 fn Error.is_before(self, other: Error) -> Bool {
@@ -56,11 +71,11 @@ pub fn Errors.new() -> Errors { Errors {} }
 pub fn Errors.size(self) -> Size { @ascending.size }
 
 // Adds the error of one forecast, and forgets the oldest if it no longer fits in the window.
-pub fn Errors.add(edit self, forecast: Finite, actual: Finite, window: Window) {
+pub fn Errors.add(edit self, basis: Basis, actual: Finite, window: Window) {
   claim @size()
     == if (old self).size() < window { (old self).size() + 1 } else { (old self).size() }
   claim if (old self).are_exact() { @are_exact() }
-  claim if (old self).size() <= window { @has_added(old self, forecast, actual, window) }
+  claim if (old self).size() <= window { @has_added(old self, basis, actual, window) }
 
   if @oldest_first.size >= window and @oldest_first.pop_front() is some(oldest) {
     at = position_in(@ascending, oldest)
@@ -74,7 +89,7 @@ pub fn Errors.add(edit self, forecast: Finite, actual: Finite, window: Window) {
     copies(each, @ascending) == copies(each, @oldest_first.items())
   }
 
-  error = Error.new(forecast, actual)
+  error = Error.new(basis, actual)
   @oldest_first.push_back(error)
   @ascending.insert(position_in(@ascending, error), error)
 }
@@ -83,23 +98,23 @@ fn position_in(ascending: [Error], error: Error) -> Int {
   ascending.partition_point(other => other.is_before(error))
 }
 
-// Returns the forecast plus the error of this rank, where 1 is the lowest. Rank 0 is beyond every
-// error, so it has no limit. Nor does a sum that's too large for a float.
-pub fn Errors.lower_limit(self, forecast: Finite, rank: Size) -> Finite? {
+// Returns the limit that the error of this rank makes, where 1 is the lowest. Rank 0 is beyond
+// every error, so it has no limit.
+pub fn Errors.lower_limit(self, basis: Basis, rank: Size) -> Finite? {
   require rank <= @size()
-  claim if result is some(limit) { rank > 0 and @can_make(forecast, limit) }
-  claim result == @plus_lowest(forecast, rank)
+  claim if result is some(limit) { rank > 0 and @can_make(basis, limit) }
+  claim result == @plus_lowest(basis, rank)
 
-  if rank == 0 { none } else { Finite.of(forecast + @ascending[rank - 1].low) }
+  if rank == 0 { none } else { basis.limit(@ascending[rank - 1].low) }
 }
 
 // The same, but rank 1 is the highest error.
-pub fn Errors.upper_limit(self, forecast: Finite, rank: Size) -> Finite? {
+pub fn Errors.upper_limit(self, basis: Basis, rank: Size) -> Finite? {
   require rank <= @size()
-  claim if result is some(limit) { rank > 0 and @can_make(forecast, limit) }
-  claim result == @plus_highest(forecast, rank)
+  claim if result is some(limit) { rank > 0 and @can_make(basis, limit) }
+  claim result == @plus_highest(basis, rank)
 
-  if rank == 0 { none } else { Finite.of(forecast + @ascending[@size() - rank].high) }
+  if rank == 0 { none } else { basis.limit(@ascending[@size() - rank].high) }
 }
 
 // The errors, oldest first.
@@ -112,21 +127,35 @@ spec fn are_in_order(first: Error, second: Error) -> Bool {
   first.low <= second.low and (first.low < second.low or first.high <= second.high)
 }
 
-// Each end is the difference, or else the next float outward from it.
-spec fn Error.is_of(self, forecast: Finite, actual: Finite) -> Bool {
-  difference = actual - forecast
-  (@low == difference and @high == difference)
-    or (@low == difference and @high == difference.nextafter(F64.infinity()))
-    or (@high == difference and @low == difference.nextafter(-F64.infinity()))
+// The outcome is inside the limits that its own error makes. One end is (actual - forecast) /
+// scale, unless the error has been moved from there, and then one float less wouldn't have been
+// enough.
+spec fn Error.is_of(self, basis: Basis, actual: Finite) -> Bool {
+  nearest = basis.error_of(actual)
+  @is_exact()
+    and not leaves_below(basis, @low, actual)
+    and not leaves_above(basis, @high, actual)
+    and (nearest <= @high or leaves_below(basis, @high, actual))
+    and (@low <= nearest or leaves_above(basis, @low, actual))
 }
 
-// No error stands for more than one value. Its ends are the same float, or neighbors.
+spec fn leaves_below(basis: Basis, error: F64, actual: Finite) -> Bool {
+  basis.plus(error) is some(lower) and actual < lower
+}
+
+spec fn leaves_above(basis: Basis, error: F64, actual: Finite) -> Bool {
+  basis.plus(error) is some(upper) and actual > upper
+}
+
+// It doesn't stand for more than one value. Its ends are the same float, or neighbors.
+spec fn Error.is_exact(self) -> Bool {
+  @low == @high
+    or @high == @low.nextafter(F64.infinity())
+    or @low == @high.nextafter(-F64.infinity())
+}
+
 pub spec fn Errors.are_exact(self) -> Bool {
-  every error in @oldest_first {
-    error.low == error.high
-      or error.high == error.low.nextafter(F64.infinity())
-      or error.low == error.high.nextafter(-F64.infinity())
-  }
+  every error in @oldest_first { error.is_exact() }
 }
 
 // The newest error is this outcome's, and the rest are the newest of those that were held before,
@@ -134,39 +163,38 @@ pub spec fn Errors.are_exact(self) -> Bool {
 pub spec fn Errors.has_added(
   self,
   before: Errors,
-  forecast: Finite,
+  basis: Basis,
   actual: Finite,
   window: Window,
 ) -> Bool {
   kept = before.recent()[max(before.recent().size + 1 - window, 0)..]
   @recent().last() is some(newest)
-    and newest.is_of(forecast, actual)
+    and newest.is_of(basis, actual)
     and identical(@recent(), kept + [newest])
 }
 
-// The forecast plus the error that's this far from the bottom, if there is one and the sum is
-// finite.
-pub spec fn Errors.plus_lowest(self, forecast: Finite, rank: Int) -> Finite? {
+// The limit from the error that's this far from the bottom, if there is one.
+pub spec fn Errors.plus_lowest(self, basis: Basis, rank: Int) -> Finite? {
   error = @ascending.get(rank - 1) else return none
-  Finite.of(forecast + error.low)
+  basis.limit_from(error.low)
 }
 
-pub spec fn Errors.plus_highest(self, forecast: Finite, rank: Int) -> Finite? {
+pub spec fn Errors.plus_highest(self, basis: Basis, rank: Int) -> Finite? {
   error = @ascending.get(@ascending.size - rank) else return none
-  Finite.of(forecast + error.high)
+  basis.limit_from(error.high)
 }
 
-// The limit is the forecast plus one of these errors.
-pub spec fn Errors.can_make(self, forecast: Finite, limit: Finite) -> Bool {
+// The limit comes from one of these errors.
+pub spec fn Errors.can_make(self, basis: Basis, limit: Finite) -> Bool {
   any error in @ascending {
-    limit == forecast + error.low or limit == forecast + error.high
+    basis.limit_from(error.low) == limit or basis.limit_from(error.high) == limit
   }
 }
 
-pub proof fn limits_are_in_order(errors: Errors, forecast: Finite, lower: Size, upper: Size) {
+pub proof fn limits_are_in_order(errors: Errors, basis: Basis, lower: Size, upper: Size) {
   require lower <= errors.size(), upper <= errors.size(), lower + upper <= errors.size() + 1
-  claim if errors.lower_limit(forecast, lower) is some(low)
-      and errors.upper_limit(forecast, upper) is some(high) {
+  claim if errors.lower_limit(basis, lower) is some(low)
+      and errors.upper_limit(basis, upper) is some(high) {
     low <= high
   }
 }

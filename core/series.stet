@@ -1,6 +1,7 @@
 // The predictions for one horizon and group, from when they're issued until they're judged.
 import bytes { Bytes }
 import json { Json }
+import ./basis { Basis, Scale }
 import ./errors { Errors, Window }
 import ./interval { Finite, Interval, Level, Verdict }
 import ./lateness { Lateness }
@@ -20,7 +21,12 @@ pub data Issued {
 
   // How many outcomes had been judged by then. The first version didn't save this.
   judged_before: Size? = none,
+  scale: Scale = 1.0,
 }
+
+pub Issued is Json { omits_defaults = true }
+
+pub fn Issued.basis(self) -> Basis { Basis { forecast: @forecast, scale: @scale } }
 
 pub fn Issued.is_from_first_version(self) -> Bool { @judged_before is none }
 
@@ -121,12 +127,12 @@ pub fn Series.recent_lateness(self) -> Lateness {
 // Returns an interval for each level. Levels are steered separately, so a lower one can choose a
 // wider limit than a higher one does. The higher one then gives way, since widening can't add a
 // miss.
-pub fn Series.intervals(self, forecast: Finite) -> List<Interval> {
+pub fn Series.intervals(self, basis: Basis) -> List<Interval> {
   claim result.size == @tracks.size
   claim every i, interval in result { interval.level == @tracks[i].level }
   claim are_nested(result)
-  claim every interval in result { is_supported(interval, @errors, forecast) }
-  claim @chooses(result, forecast)
+  claim every interval in result { is_supported(interval, @errors, basis) }
+  claim @chooses(result, basis)
   claim every i, interval in result { @may_issue(@tracks[i], interval) }
 
   lag = @recent_lateness().lag
@@ -134,9 +140,9 @@ pub fn Series.intervals(self, forecast: Finite) -> List<Interval> {
   for at, track in @tracks {
     invariant intervals.size == at and are_nested(intervals)
     invariant every i, interval in intervals { interval.level == @tracks[i].level }
-    invariant every interval in intervals { is_supported(interval, @errors, forecast) }
+    invariant every interval in intervals { is_supported(interval, @errors, basis) }
 
-    own = track.propose(@errors, forecast, track.patience(@patience, lag))
+    own = track.propose(@errors, basis, track.patience(@patience, lag))
     intervals.push(if intervals.last() is some(inner) { own.widened_around(inner) } else { own })
   }
 
@@ -144,10 +150,10 @@ pub fn Series.intervals(self, forecast: Finite) -> List<Interval> {
 }
 
 // Each interval is its level's own choice, widened just enough to enclose the one before it.
-pub spec fn Series.chooses(self, intervals: [Interval], forecast: Finite) -> Bool {
+pub spec fn Series.chooses(self, intervals: [Interval], basis: Basis) -> Bool {
   intervals.size <= @tracks.size and every at, interval in intervals {
     track = @tracks[at]
-    own = track.choice(@errors, forecast, @patience_of(track))
+    own = track.choice(@errors, basis, @patience_of(track))
     interval.just_encloses(own, if at == 0 { own } else { intervals[at - 1] })
   }
 }
@@ -165,20 +171,23 @@ spec fn has_levels_of(intervals: [Interval], tracks: [Track]) -> Bool {
 }
 
 // Opens a prediction, and returns its number and its intervals.
-pub fn Series.issue(edit self, forecast: Finite) -> (Int, List<Interval>) {
+pub fn Series.issue(edit self, basis: Basis) -> (Int, List<Interval>) {
   claim result.0 == old @issued and @issued == old @issued + 1
   claim @open.get(result.0) is some(kept)
-    and identical(kept, Issued { forecast, intervals: result.1, judged_before: @judged() })
+    and identical(kept.basis(), basis)
+    and identical(kept.intervals, result.1)
+    and kept.judged_before == @judged()
   claim @keeps_others_open(old self, result.0)
   claim @has_learned_nothing(old self) and are_nested(result.1)
-  claim @chooses(result.1, forecast)
+  claim @chooses(result.1, basis)
   claim result.1.map(interval => interval.level) == @levels()
-  claim every interval in result.1 { is_supported(interval, @errors, forecast) }
+  claim every interval in result.1 { is_supported(interval, @errors, basis) }
 
   number = @issued
-  intervals = @intervals(forecast)
+  intervals = @intervals(basis)
   @lateness = @recent_lateness()  // This has to be settled before most_open rises.
-  @open[number] = Issued { forecast, intervals, judged_before: @judged() }
+  Basis { forecast, scale } = basis
+  @open[number] = Issued { forecast, scale, intervals, judged_before: @judged() }
   @issued += 1
   @most_open = max(@most_open, @open.size)
   (number, intervals)
@@ -202,7 +211,7 @@ pub fn Series.judge(edit self, number: Int, actual: Finite) -> List<Verdict>? {
   }
 
   claim if (old @open).get(number) is some(prediction) {
-    @errors.has_added(old @errors, prediction.forecast, actual, @window)
+    @errors.has_added(old @errors, prediction.basis(), actual, @window)
   }
 
   claim if (old @open).get(number) is some(prediction) and (old self).is_on_time(prediction) {
@@ -253,7 +262,7 @@ pub fn Series.judge(edit self, number: Int, actual: Finite) -> List<Verdict>? {
     verdicts.push(track.record(interval, actual, patience))
   }
 
-  @errors.add(prediction.forecast, actual, @window)
+  @errors.add(prediction.basis(), actual, @window)
   verdicts
 }
 

@@ -1,6 +1,7 @@
 // What a series keeps for one of its levels: the steering of both sides, and the coverage achieved.
 import bytes { Bytes }
 import json { Json }
+import ./basis { Basis }
 import ./errors { Errors, limits_are_in_order }
 import ./interval { Finite, Interval, Level, Verdict }
 import ./steering {
@@ -92,10 +93,10 @@ pub fn Track.with_patience(self, from: Int, to: Size) -> Track {
 }
 
 // Returns the interval that this level would choose by itself.
-pub fn Track.propose(self, errors: Errors, forecast: Finite, patience: Int) -> Interval {
+pub fn Track.propose(self, errors: Errors, basis: Basis, patience: Int) -> Interval {
   require patience >= 1
-  claim result.level == @level and is_supported(result, errors, forecast)
-  claim result == @choice(errors, forecast, patience)
+  claim result.level == @level and is_supported(result, errors, basis)
+  claim result == @choice(errors, basis, patience)
   claim if result.lower is not none { @lower.balance > -patience * one_miss }
   claim if result.upper is not none { @upper.balance > -patience * one_miss }
 
@@ -105,11 +106,11 @@ pub fn Track.propose(self, errors: Errors, forecast: Finite, patience: Int) -> I
   upper = @upper.rank(steering, count)
   lower_rank = rank_without_crossing(lower, upper, count)
   upper_rank = rank_without_crossing(upper, lower, count)
-  proof limits_are_in_order(errors, forecast, lower_rank, upper_rank)
+  proof limits_are_in_order(errors, basis, lower_rank, upper_rank)
   Interval {
     level: @level,
-    lower: errors.lower_limit(forecast, lower_rank),
-    upper: errors.upper_limit(forecast, upper_rank),
+    lower: errors.lower_limit(basis, lower_rank),
+    upper: errors.upper_limit(basis, upper_rank),
   }
 }
 
@@ -160,11 +161,11 @@ pub fn Track.coverage(self) -> Coverage {
   }
 }
 
-// The interval is possible with these errors, and any limit is the forecast plus one of them.
-pub spec fn is_supported(interval: Interval, errors: Errors, forecast: Finite) -> Bool {
+// The interval is possible with these errors, and any limit comes from one of them.
+pub spec fn is_supported(interval: Interval, errors: Errors, basis: Basis) -> Bool {
   is_possible(interval, errors.size())
-    and (interval.lower is not some(lower) or errors.can_make(forecast, lower))
-    and (interval.upper is not some(upper) or errors.can_make(forecast, upper))
+    and (interval.lower is not some(lower) or errors.can_make(basis, lower))
+    and (interval.upper is not some(upper) or errors.can_make(basis, upper))
 }
 
 // The interval isn't empty, and it only has a limit if there are enough errors. That stays true of
@@ -187,13 +188,13 @@ spec fn Track.rank_of(self, side: Side, opposite: Side, patience: Int, error_cou
 }
 
 // The interval whose limits come from the errors of those ranks.
-pub spec fn Track.choice(self, errors: Errors, forecast: Finite, patience: Int) -> Interval {
+pub spec fn Track.choice(self, errors: Errors, basis: Basis, patience: Int) -> Interval {
   opaque
   count = errors.size()
   Interval {
     level: @level,
-    lower: errors.plus_lowest(forecast, @rank_of(@lower, @upper, patience, count)),
-    upper: errors.plus_highest(forecast, @rank_of(@upper, @lower, patience, count)),
+    lower: errors.plus_lowest(basis, @rank_of(@lower, @upper, patience, count)),
+    upper: errors.plus_highest(basis, @rank_of(@upper, @lower, patience, count)),
   }
 }
 

@@ -1,26 +1,28 @@
+const thousand = Basis { forecast: 1000.0 }
+
 // The errors 1 to 999.
 fn spread_errors() -> Errors {
   var errors = Errors.new()
-  for error in 1..=999 { errors.add(0.0, F64(error), 999) }
+  for error in 1..=999 { errors.add(Basis { forecast: 0.0 }, F64(error), 999) }
   errors
 }
 
 test "a miss widens the side that was missed, and a hit narrows both" {
   errors = spread_errors()
   var track = Track.new(0.8)
-  first = track.propose(errors, 1000.0, patience: 1)
+  first = track.propose(errors, thousand, patience: 1)
   expect first == Interval { level: 0.8, lower: 1100.0, upper: 1900.0 }
 
   expect track.record(first, 1500.0, patience: 1) == :inside
-  second = track.propose(errors, 1000.0, patience: 1)
+  second = track.propose(errors, thousand, patience: 1)
   expect second == Interval { level: 0.8, lower: 1110.0, upper: 1890.0 }
 
   expect track.record(second, 1895.0, patience: 1) == :above
-  third = track.propose(errors, 1000.0, patience: 1)
+  third = track.propose(errors, thousand, patience: 1)
   expect third == Interval { level: 0.8, lower: 1120.0, upper: 1980.0 }
 
   expect track.record(third, 1995.0, patience: 1) == :above
-  expect track.propose(errors, 1000.0, 1) == Interval { level: 0.8, lower: 1130.0, upper: none }
+  expect track.propose(errors, thousand, 1) == Interval { level: 0.8, lower: 1130.0, upper: none }
 }
 
 test "coverage counts each kind of outcome" {
