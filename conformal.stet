@@ -19,6 +19,7 @@ pub type Finite = interval.Finite
 pub type Fraction = interval.Fraction
 pub type Interval = interval.Interval
 pub type Level = interval.Level
+pub type Scale = basis.Scale
 pub type Terms = terms.Terms
 pub type Verdict = interval.Verdict
 pub type Window = errors.Window
@@ -51,7 +52,7 @@ pub data Ticket {
   group: Text,
   number: Int,
 
-  // The forecast and the intervals that came with it. The first version's tickets don't have these.
+  // The rest of the prediction that it came with. The first version's tickets don't have this.
   terms: Terms? = none,
 }
 
@@ -61,13 +62,23 @@ pub Ticket is Json, Bytes
 // alone is only enough for the first version's predictions, whose tickets had nothing more.
 fn Ticket.matches(self, issued: Issued) -> Bool {
   own = @terms else return issued.is_from_first_version()
-  own.matches(issued.forecast, issued.intervals)
+  own.matches(issued.forecast, issued.intervals, issued.scale)
 }
 
 // The intervals go from the lowest level to the highest, and each contains those before it.
-pub data Prediction { ticket: Ticket, forecast: Finite, intervals: List<Interval> }
+pub data Prediction {
+  ticket: Ticket,
+  forecast: Finite,
+  scale: Scale = 1.0,
+  intervals: List<Interval>,
+}
 
 pub Prediction is Json
+
+fn prediction_of(take ticket: Ticket, given: Basis, take intervals: List<Interval>) -> Prediction {
+  Basis { forecast, scale } = given
+  Prediction { ticket, forecast, scale, intervals }
+}
 
 // Returns the interval at a level, or none if that isn't one of the chosen levels.
 pub fn Prediction.at(self, level: Level) -> Interval? {
@@ -77,14 +88,15 @@ pub fn Prediction.at(self, level: Level) -> Interval? {
   try @intervals.first_where(each => each.level == level)
 }
 
-pub type Refusal = not_finite | unknown_ticket | already_closed
+pub type Refusal = not_finite | unknown_ticket | already_closed | scale_not_positive
 
 Refusal is Shown {
   fn text(self) -> Text {
     match self {
-      :not_finite => "a forecast or an actual value has to be a finite number"
+      :not_finite => "a forecast, a scale or an actual value has to be a finite number"
       :unknown_ticket => "this tracker didn't issue that ticket"
       :already_closed => "that ticket has already been reported or withdrawn"
+      :scale_not_positive => "a scale has to be above 0"
     }
   }
 }
@@ -116,14 +128,27 @@ pub fn Tracker.new(take settings: Settings = Settings {}) -> Tracker {
 // Issues intervals for a forecast. The horizon says how far ahead it looks, in any unit, and the
 // group says what it's of, such as a bus route. Forecasts share their errors only if both are
 // equal.
-pub fn Tracker.predict(edit self, forecast: F64, horizon: Int, group: Str = "") -> Prediction
-    fails Refusal {
-  claim fails == not forecast.is_finite()
+//
+// The scale says how large this prediction's error is expected to be, beside the others that it
+// shares its errors with.
+pub fn Tracker.predict(
+  edit self,
+  forecast: F64,
+  horizon: Int,
+  group: Str = "",
+  scale: F64 = 1.0,
+) -> Prediction fails Refusal {
+  spec are_finite = forecast.is_finite() and scale.is_finite()
+
+  claim succeeds == (are_finite and scale > 0.0)
+  claim (fails :not_finite) == not are_finite
+  claim (fails :scale_not_positive) == (are_finite and scale <= 0.0)
   claim if fails { identical(self, old self) }
   claim if succeeds {
     result.ticket.horizon == horizon
       and result.ticket.group == group
       and result.forecast == forecast
+      and result.scale == scale
   }
 
   claim if succeeds {
@@ -150,22 +175,35 @@ pub fn Tracker.predict(edit self, forecast: F64, horizon: Int, group: Str = "") 
   claim if succeeds {
     @issued_for(result.ticket) is some(kept)
       and identical(kept.forecast, forecast)
+      and identical(kept.basis(), result.basis())
       and identical(kept.intervals, result.intervals)
   }
 
   claim if succeeds {
-    result.ticket.terms is some(own) and own.matches(result.forecast, result.intervals)
+    result.ticket.terms is some(own) and own.matches(forecast, result.intervals, scale)
   }
 
   claim if succeeds { @only_changed(old self, result.ticket) }
   claim if succeeds { @has_learned_nothing(old self, result.ticket.key()) }
 
-  point = Finite.of(forecast) else fail :not_finite
+  given = checked_basis(forecast, scale)
   key = SeriesKey { horizon, group }
   edit found = @series.get_or_insert_by(key, () => @settings.new_series(horizon))
-  (number, intervals) = found.issue(Basis { forecast: point })
-  ticket = Ticket { horizon, group, number, terms: Terms.new(point, intervals) }
-  Prediction { ticket, forecast: point, intervals }
+  (number, intervals) = found.issue(given)
+  ticket = Ticket {
+    horizon,
+    group,
+    number,
+    terms: Terms.new(given.forecast, intervals, given.scale),
+  }
+
+  prediction_of(ticket, given, intervals)
+}
+
+fn checked_basis(forecast: F64, scale: F64) -> Basis fails Refusal {
+  if not forecast.is_finite() or not scale.is_finite() { fail :not_finite }
+  if scale <= 0.0 { fail :scale_not_positive }
+  Basis { forecast, scale }
 }
 
 fn Settings.new_series(self, horizon: Int) -> Series {
@@ -251,13 +289,15 @@ fn why_not_open(found: Series, number: Int) -> Refusal {
 pub fn Tracker.open_prediction(self, ticket: Ticket) -> Prediction? {
   claim (result is not none) == (@issued_for(ticket) is not none)
   claim if result is some(prediction) and @issued_for(ticket) is some(kept) {
-    prediction == Prediction { ticket, forecast: kept.forecast, intervals: kept.intervals }
+    prediction.ticket == ticket
+      and prediction.basis() == kept.basis()
+      and prediction.intervals == kept.intervals
   }
 
   found = try @series.get(ticket.key())
   issued = try found.open.get(ticket.number)
   if not ticket.matches(issued) { return none }
-  Prediction { ticket, forecast: issued.forecast, intervals: issued.intervals }
+  prediction_of(ticket, issued.basis(), issued.intervals)
 }
 
 // Returns the tickets of a horizon and group that are waiting for their outcomes, oldest first.
@@ -277,7 +317,12 @@ pub fn Tracker.open_tickets(self, horizon: Int, group: Str = "") -> List<Ticket>
   found = @series.get(SeriesKey { horizon, group }) else return []
   found.open.keys().sorted().map(number => {
     issued = found.open.get(number) else panic("it's one of the keys")
-    Ticket { horizon, group, number, terms: Terms.new(issued.forecast, issued.intervals) }
+    Ticket {
+      horizon,
+      group,
+      number,
+      terms: Terms.new(issued.forecast, issued.intervals, issued.scale),
+    }
   })
 }
 
@@ -334,7 +379,7 @@ fn record_of(key: SeriesKey, found: Series) -> Record {
 
 // The claims above are written in terms of these definitions.
 
-internal spec fn Prediction.basis(self) -> Basis { Basis { forecast: @forecast } }
+internal spec fn Prediction.basis(self) -> Basis { Basis { forecast: @forecast, scale: @scale } }
 
 // These are all of the levels that the settings give this horizon, and no others.
 spec fn Settings.chooses(self, horizon: Int, levels: [Level]) -> Bool {

@@ -28,7 +28,10 @@ pub Issued is Json { omits_defaults = true }
 
 pub fn Issued.basis(self) -> Basis { Basis { forecast: @forecast, scale: @scale } }
 
-pub fn Issued.is_from_first_version(self) -> Bool { @judged_before is none }
+// The first version took nothing but a forecast.
+pub fn Issued.is_from_first_version(self) -> Bool {
+  @judged_before is none and @basis() == Basis { forecast: @forecast }
+}
 
 pub type Series {
   pub readonly window: Window,

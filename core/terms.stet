@@ -1,7 +1,8 @@
-// The forecast and the intervals that a ticket was issued with. They're held in full, since two
+// The basis and the intervals that a ticket was issued with. They're held in full, since two
 // predictions could share a hash.
 import bytes { Bytes }
 import json { Json }
+import ./basis { Scale }
 import ./interval { Finite, Interval, Level }
 
 // A float that's held as its bits, so that a ticket can be the key of a Map.
@@ -35,19 +36,25 @@ fn IntervalBits.matches(self, interval: Interval) -> Bool {
     and @upper?.value() == interval.upper
 }
 
-pub type Terms { forecast: Bits, intervals: List<IntervalBits> }
+// A scale of 1 is left out, as it is in the tickets from before there were scales.
+pub type Terms { forecast: Bits, intervals: List<IntervalBits>, scale: Bits? = none }
 
 pub Terms is Equal
 pub Terms is Json, Bytes
 
-pub fn Terms.new(forecast: Finite, intervals: [Interval]) -> Terms {
-  claim result.matches(forecast, intervals)
+pub fn Terms.new(forecast: Finite, intervals: [Interval], scale: Scale = 1.0) -> Terms {
+  claim result.matches(forecast, intervals, scale)
 
-  Terms { forecast: Bits.new(forecast), intervals: intervals.map(each => IntervalBits.new(each)) }
+  Terms {
+    forecast: Bits.new(forecast),
+    intervals: intervals.map(each => IntervalBits.new(each)),
+    scale: if scale == 1.0 { none } else { Bits.new(scale) },
+  }
 }
 
-pub fn Terms.matches(self, forecast: Finite, intervals: [Interval]) -> Bool {
+pub fn Terms.matches(self, forecast: Finite, intervals: [Interval], scale: Scale = 1.0) -> Bool {
   @forecast.value() == forecast
+    and (@scale?.value() else 1.0) == scale
     and @intervals.size == intervals.size
     and every at, interval in intervals { @intervals[at].matches(interval) }
 }

@@ -165,3 +165,18 @@ test "no outcome has been later, and no patience higher, than the counts allow" 
   expect loads_with([(`"unbounded":4`, `"unbounded":4,"last_patience":11`)])
   expect not loads_with([(`"unbounded":4`, `"unbounded":4,"last_patience":12`)])
 }
+
+// Adds fields to the open prediction.
+fn load_with_fields(fields: Str) -> Tracker {
+  json.decode<Tracker>(saved.replace(`"forecast":10`, `"forecast":10,` + fields))
+}
+
+test "an open prediction's scale is finite and above 0" {
+  _ = load_with_fields(`"scale":` + each("5e-324", "1", "1e308"))
+
+  bad = json.encode(each(0.0, -1.0, F64.infinity(), F64.nan()))
+  expect load_with_fields(`"scale":` + bad) fails json.Error {
+    path: "series[0][1].open[0][1].scale",
+    ..,
+  }
+}

@@ -1,5 +1,5 @@
 // What the tests of long runs share. They all use horizon 1.
-import conformal { Tracker, Verdict }
+import conformal { Prediction, Settings, Tracker, Verdict }
 import random
 
 pub fn noise(edit rng: random.Rng) -> F64 { 2.0 * rng.normal() }
@@ -22,4 +22,18 @@ pub fn observe_noise(
   }
 
   inside
+}
+
+// A hundred predictions of 16 with a scale of 16, whose errors go from -0.25 to 0.25.
+pub fn after_scaled_history(settings: Settings = Settings {}) -> Tracker {
+  var tracker = Tracker.new(settings)
+  for time in 0..100 {
+    tracker.report(tracker.predict(16.0, 1, scale: 16.0).ticket, F64(12 + time % 5 * 2))
+  }
+
+  tracker
+}
+
+pub fn ranges(prediction: Prediction) -> Text {
+  prediction.intervals.map(each => "{each}").join(", ")
 }

@@ -117,3 +117,9 @@ test "one that it issued after its last save isn't taken for a new prediction" {
   expect tracker.predict(10.0, 5, "bus").ticket.number == 2
   expect_unknown(edit tracker, first_version_ticket(2))
 }
+
+test "a number alone doesn't match a prediction that has more than a forecast" {
+  more = each(`"scale":2`, `"scale":0.5`)
+  var tracker = json.decode<Tracker>(first_version_save.replace(`"forecast"`, more + `,"forecast"`))
+  expect_unknown(edit tracker, first_version_ticket(1))
+}
