@@ -62,7 +62,7 @@ pub Ticket is Json, Bytes
 // alone is only enough for the first version's predictions, whose tickets had nothing more.
 fn Ticket.matches(self, issued: Issued) -> Bool {
   own = @terms else return issued.is_from_first_version()
-  own.matches(issued.forecast, issued.intervals, issued.scale)
+  own.matches(issued.forecast, issued.intervals, issued.scale, issued.floor, issued.ceiling)
 }
 
 // The intervals go from the lowest level to the highest, and each contains those before it.
@@ -70,14 +70,16 @@ pub data Prediction {
   ticket: Ticket,
   forecast: Finite,
   scale: Scale = 1.0,
+  floor: Finite? = none,
+  ceiling: Finite? = none,
   intervals: List<Interval>,
 }
 
 pub Prediction is Json
 
 fn prediction_of(take ticket: Ticket, given: Basis, take intervals: List<Interval>) -> Prediction {
-  Basis { forecast, scale } = given
-  Prediction { ticket, forecast, scale, intervals }
+  Basis { forecast, scale, floor, ceiling } = given
+  Prediction { ticket, forecast, scale, floor, ceiling, intervals }
 }
 
 // Returns the interval at a level, or none if that isn't one of the chosen levels.
@@ -88,15 +90,23 @@ pub fn Prediction.at(self, level: Level) -> Interval? {
   try @intervals.first_where(each => each.level == level)
 }
 
-pub type Refusal = not_finite | unknown_ticket | already_closed | scale_not_positive
+pub type Refusal =
+  | not_finite
+  | unknown_ticket
+  | already_closed
+  | scale_not_positive
+  | floor_above_ceiling
+  | impossible_outcome
 
 Refusal is Shown {
   fn text(self) -> Text {
     match self {
-      :not_finite => "a forecast, a scale or an actual value has to be a finite number"
+      :not_finite => "a forecast, scale, floor, ceiling or actual value has to be a finite number"
       :unknown_ticket => "this tracker didn't issue that ticket"
       :already_closed => "that ticket has already been reported or withdrawn"
       :scale_not_positive => "a scale has to be above 0"
+      :floor_above_ceiling => "a floor can't be above its ceiling"
+      :impossible_outcome => "that outcome is below its prediction's floor or above its ceiling"
     }
   }
 }
@@ -130,25 +140,35 @@ pub fn Tracker.new(take settings: Settings = Settings {}) -> Tracker {
 // equal.
 //
 // The scale says how large this prediction's error is expected to be, beside the others that it
-// shares its errors with.
+// shares its errors with. The floor and the ceiling are the least and the most that its outcome can
+// be, and no limit goes past them.
 pub fn Tracker.predict(
   edit self,
   forecast: F64,
   horizon: Int,
   group: Str = "",
   scale: F64 = 1.0,
+  floor: F64? = none,
+  ceiling: F64? = none,
 ) -> Prediction fails Refusal {
-  spec are_finite = forecast.is_finite() and scale.is_finite()
+  spec are_finite = forecast.is_finite()
+    and scale.is_finite()
+    and (floor is not some(low) or low.is_finite())
+    and (ceiling is not some(high) or high.is_finite())
+  spec are_crossed = floor is some(least) and ceiling is some(most) and least > most
 
-  claim succeeds == (are_finite and scale > 0.0)
+  claim succeeds == (are_finite and scale > 0.0 and not are_crossed)
   claim (fails :not_finite) == not are_finite
   claim (fails :scale_not_positive) == (are_finite and scale <= 0.0)
+  claim (fails :floor_above_ceiling) == (are_finite and scale > 0.0 and are_crossed)
   claim if fails { identical(self, old self) }
   claim if succeeds {
     result.ticket.horizon == horizon
       and result.ticket.group == group
       and result.forecast == forecast
       and result.scale == scale
+      and result.floor == floor
+      and result.ceiling == ceiling
   }
 
   claim if succeeds {
@@ -159,6 +179,10 @@ pub fn Tracker.predict(
   claim if succeeds {
     @series.get(result.ticket.key()) is some(found)
       and every each in result.intervals { track.is_supported(each, found.errors, result.basis()) }
+  }
+
+  claim if succeeds {
+    every each in result.intervals { basis.stays_within(each, result.floor, result.ceiling) }
   }
 
   // Each limit comes from just the error that the steering asks for.
@@ -180,31 +204,30 @@ pub fn Tracker.predict(
   }
 
   claim if succeeds {
-    result.ticket.terms is some(own) and own.matches(forecast, result.intervals, scale)
+    result.ticket.terms is some(own)
+      and own.matches(result.forecast, result.intervals, result.scale, result.floor, result.ceiling)
   }
 
   claim if succeeds { @only_changed(old self, result.ticket) }
   claim if succeeds { @has_learned_nothing(old self, result.ticket.key()) }
 
-  given = checked_basis(forecast, scale)
+  given = checked_basis(forecast, scale, floor, ceiling)
   key = SeriesKey { horizon, group }
   edit found = @series.get_or_insert_by(key, () => @settings.new_series(horizon))
   (number, intervals) = found.issue(given)
-  ticket = Ticket {
-    horizon,
-    group,
-    number,
-    terms: Terms.new(given.forecast, intervals, given.scale),
-  }
-
-  prediction_of(ticket, given, intervals)
+  own = Terms.new(given.forecast, intervals, given.scale, given.floor, given.ceiling)
+  prediction_of(Ticket { horizon, group, number, terms: own }, given, intervals)
 }
 
-fn checked_basis(forecast: F64, scale: F64) -> Basis fails Refusal {
-  if not forecast.is_finite() or not scale.is_finite() { fail :not_finite }
-  if scale <= 0.0 { fail :scale_not_positive }
-  Basis { forecast, scale }
+fn checked_basis(forecast: F64, scale: F64, floor: F64?, ceiling: F64?) -> Basis fails Refusal {
+  (point, size) = (finite(forecast), finite(scale))
+  (least, most) = (floor.map(finite), ceiling.map(finite))
+  if size <= 0.0 { fail :scale_not_positive }
+  if not basis.leave_room(least, most) { fail :floor_above_ceiling }
+  Basis { forecast: point, scale: size, floor: least, ceiling: most }
 }
+
+fn finite(value: F64) -> Finite fails Refusal { Finite.of(value) else fail :not_finite }
 
 fn Settings.new_series(self, horizon: Int) -> Series {
   claim @chooses(horizon, result.levels())
@@ -216,12 +239,18 @@ fn Settings.new_series(self, horizon: Int) -> Series {
 
 // Judges an actual value against the intervals that were issued with this ticket, and learns from
 // it. Returns a verdict for each of them, in the same order. Outcomes may be reported in any order.
+// One that's outside its prediction's floor or ceiling is refused, and the prediction stays open.
 pub fn Tracker.report(edit self, ticket: Ticket, actual: F64) -> ignorable List<Verdict>
     fails Refusal {
-  claim succeeds == (actual.is_finite() and (old self).issued_for(ticket) is not none)
+  spec is_impossible = (old self).issued_for(ticket) is some(kept)
+    and basis.is_outside(actual, kept.floor, kept.ceiling)
+
+  claim succeeds
+    == (actual.is_finite() and (old self).issued_for(ticket) is not none and not is_impossible)
   claim if fails { identical(self, old self) } else { @open_at(ticket) is none }
   claim @only_changed(old self, ticket)
   claim (fails :already_closed) == (actual.is_finite() and (old self).has_closed(ticket))
+  claim (fails :impossible_outcome) == (actual.is_finite() and is_impossible)
 
   // Each interval that was issued gets its verdict, and adds just that to its level's coverage.
   claim if succeeds and (old self).issued_for(ticket) is some(issued) {
@@ -256,9 +285,13 @@ pub fn Tracker.report(edit self, ticket: Ticket, actual: F64) -> ignorable List<
       and now.errors.has_added(was.errors, issued.basis(), actual, @settings.window)
   }
 
-  value = Finite.of(actual) else fail :not_finite
+  value = finite(actual)
   edit found = @series.get(ticket.key()) else fail :unknown_ticket
   if is_mistaken(found, ticket) { fail :unknown_ticket }
+  if found.open.get(ticket.number) is some(issued) and not issued.basis().allows(value) {
+    fail :impossible_outcome
+  }
+
   found.judge(ticket.number, value) else fail why_not_open(found, ticket.number)
 }
 
@@ -317,12 +350,8 @@ pub fn Tracker.open_tickets(self, horizon: Int, group: Str = "") -> List<Ticket>
   found = @series.get(SeriesKey { horizon, group }) else return []
   found.open.keys().sorted().map(number => {
     issued = found.open.get(number) else panic("it's one of the keys")
-    Ticket {
-      horizon,
-      group,
-      number,
-      terms: Terms.new(issued.forecast, issued.intervals, issued.scale),
-    }
+    own = Terms.new(issued.forecast, issued.intervals, issued.scale, issued.floor, issued.ceiling)
+    Ticket { horizon, group, number, terms: own }
   })
 }
 
@@ -379,7 +408,9 @@ fn record_of(key: SeriesKey, found: Series) -> Record {
 
 // The claims above are written in terms of these definitions.
 
-internal spec fn Prediction.basis(self) -> Basis { Basis { forecast: @forecast, scale: @scale } }
+internal spec fn Prediction.basis(self) -> Basis {
+  Basis { forecast: @forecast, scale: @scale, floor: @floor, ceiling: @ceiling }
+}
 
 // These are all of the levels that the settings give this horizon, and no others.
 spec fn Settings.chooses(self, horizon: Int, levels: [Level]) -> Bool {

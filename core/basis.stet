@@ -1,10 +1,27 @@
 // What a caller gives for a prediction, and how that turns an outcome into an error and back.
-import ./interval { Finite }
+import ./interval { Finite, Interval }
 
 // How large a prediction's error is expected to be, beside the others.
 pub type Scale = Finite where it > 0.0
 
-pub data Basis { forecast: Finite, scale: Scale = 1.0 }
+pub data Basis {
+  forecast: Finite,
+  scale: Scale = 1.0,
+
+  // The least and the most that the outcome can be. The forecast may lie outside them.
+  floor: Finite? = none,
+  ceiling: Finite? = none,
+} where leave_room(floor, ceiling)
+
+pub fn leave_room(floor: Finite?, ceiling: Finite?) -> Bool {
+  floor is not some(least) or ceiling is not some(most) or least <= most
+}
+
+pub fn Basis.allows(self, value: Finite) -> Bool {
+  claim result == not is_outside(value, @floor, @ceiling)
+
+  (@floor else value) <= value <= (@ceiling else value)
+}
 
 // How many scales an actual value is above the forecast.
 pub fn Basis.error(self, actual: Finite) -> F64 {
@@ -18,11 +35,15 @@ pub fn Basis.error(self, actual: Finite) -> F64 {
 // The value that an error stands for. It's infinite if either step is too large for a float.
 pub fn Basis.value(self, error: F64) -> F64 { @forecast + @scale * error }
 
-// The limit that an error makes, or none if that's too large for a float.
+// The limit that an error makes, kept within the floor and the ceiling. One that's too large for a
+// float is none, even if it's past them.
 pub fn Basis.limit(self, error: F64) -> Finite? {
   claim result == @limit_from(error)
 
-  Finite.of(@value(error))
+  value = try Finite.of(@value(error))
+  if @floor is some(floor) and value < floor { return floor }
+  if @ceiling is some(ceiling) and value > ceiling { return ceiling }
+  value
 }
 
 pub spec fn Basis.error_of(self, actual: Finite) -> F64 {
@@ -33,4 +54,23 @@ pub spec fn Basis.error_of(self, actual: Finite) -> F64 {
 // The forecast plus the scale times this error, if that's finite.
 pub spec fn Basis.plus(self, error: F64) -> Finite? { Finite.of(@forecast + @scale * error) }
 
-pub spec fn Basis.limit_from(self, error: F64) -> Finite? { @plus(error) }
+// The same, or else the floor or ceiling that it went past.
+pub spec fn Basis.limit_from(self, error: F64) -> Finite? {
+  value = @plus(error) else return none
+  @nearest_possible(value)
+}
+
+pub spec fn Basis.nearest_possible(self, value: Finite) -> Finite {
+  if @ceiling is some(most) and most < value { return most }
+  if @floor is some(least) and value < least { least } else { value }
+}
+
+pub spec fn is_outside(value: F64, floor: Finite?, ceiling: Finite?) -> Bool {
+  (floor is some(least) and value < least) or (ceiling is some(most) and value > most)
+}
+
+// Neither limit is below the floor or above the ceiling.
+pub spec fn stays_within(interval: Interval, floor: Finite?, ceiling: Finite?) -> Bool {
+  (interval.lower is not some(lower) or not is_outside(lower, floor, ceiling))
+    and (interval.upper is not some(upper) or not is_outside(upper, floor, ceiling))
+}

@@ -36,8 +36,14 @@ fn expect_repeat_is_inside(basis: Basis, actual: Finite) {
   expect errors.upper_limit(basis, 1) is not some(upper) or actual <= upper
 }
 
-test "an outcome that repeats is inside the limits made from it" (basis: Basis, actual: Finite) {
-  expect_repeat_is_inside(each(basis, plain(basis.forecast)), actual)
+test "an outcome that repeats is inside the limits made from it" (
+  forecast: Finite,
+  scale: basis.Scale,
+  actual: Finite,
+) {
+  expect_repeat_is_inside(plain(forecast), actual)
+  expect_repeat_is_inside(Basis { forecast, scale }, actual)
+  expect_repeat_is_inside(Basis { forecast, scale, floor: actual, ceiling: actual }, actual)
 }
 
 test "that holds for tenths, whose differences round" {

@@ -1,7 +1,7 @@
 // The predictions for one horizon and group, from when they're issued until they're judged.
 import bytes { Bytes }
 import json { Json }
-import ./basis { Basis, Scale }
+import ./basis { Basis, Scale, leave_room, stays_within }
 import ./errors { Errors, Window }
 import ./interval { Finite, Interval, Level, Verdict }
 import ./lateness { Lateness }
@@ -22,11 +22,15 @@ pub data Issued {
   // How many outcomes had been judged by then. The first version didn't save this.
   judged_before: Size? = none,
   scale: Scale = 1.0,
-}
+  floor: Finite? = none,
+  ceiling: Finite? = none,
+} where leave_room(floor, ceiling)
 
 pub Issued is Json { omits_defaults = true }
 
-pub fn Issued.basis(self) -> Basis { Basis { forecast: @forecast, scale: @scale } }
+pub fn Issued.basis(self) -> Basis {
+  Basis { forecast: @forecast, scale: @scale, floor: @floor, ceiling: @ceiling }
+}
 
 // The first version took nothing but a forecast.
 pub fn Issued.is_from_first_version(self) -> Bool {
@@ -60,6 +64,12 @@ pub type Series {
   claim every _, prediction in @open { are_nested(prediction.intervals) }
   claim every _, prediction in @open {
     every interval in prediction.intervals { is_possible(interval, @errors.size()) }
+  }
+
+  claim every _, prediction in @open {
+    every interval in prediction.intervals {
+      stays_within(interval, prediction.floor, prediction.ceiling)
+    }
   }
 
   // allow(slow-guard): it only compares the levels, and a caller chooses just a few.
@@ -189,8 +199,8 @@ pub fn Series.issue(edit self, basis: Basis) -> (Int, List<Interval>) {
   number = @issued
   intervals = @intervals(basis)
   @lateness = @recent_lateness()  // This has to be settled before most_open rises.
-  Basis { forecast, scale } = basis
-  @open[number] = Issued { forecast, scale, intervals, judged_before: @judged() }
+  Basis { forecast, scale, floor, ceiling } = basis
+  @open[number] = Issued { forecast, scale, floor, ceiling, intervals, judged_before: @judged() }
   @issued += 1
   @most_open = max(@most_open, @open.size)
   (number, intervals)

@@ -37,24 +37,47 @@ fn IntervalBits.matches(self, interval: Interval) -> Bool {
 }
 
 // A scale of 1 is left out, as it is in the tickets from before there were scales.
-pub type Terms { forecast: Bits, intervals: List<IntervalBits>, scale: Bits? = none }
+pub type Terms {
+  forecast: Bits,
+  intervals: List<IntervalBits>,
+  scale: Bits? = none,
+  floor: Bits? = none,
+  ceiling: Bits? = none,
+}
 
 pub Terms is Equal
 pub Terms is Json, Bytes
 
-pub fn Terms.new(forecast: Finite, intervals: [Interval], scale: Scale = 1.0) -> Terms {
-  claim result.matches(forecast, intervals, scale)
+pub fn Terms.new(
+  forecast: Finite,
+  intervals: [Interval],
+  scale: Scale = 1.0,
+  floor: Finite? = none,
+  ceiling: Finite? = none,
+) -> Terms {
+  claim result.matches(forecast, intervals, scale, floor, ceiling)
 
   Terms {
     forecast: Bits.new(forecast),
     intervals: intervals.map(each => IntervalBits.new(each)),
     scale: if scale == 1.0 { none } else { Bits.new(scale) },
+    floor: floor.map(least => Bits.new(least)),
+    ceiling: ceiling.map(most => Bits.new(most)),
   }
 }
 
-pub fn Terms.matches(self, forecast: Finite, intervals: [Interval], scale: Scale = 1.0) -> Bool {
+pub fn Terms.matches(
+  self,
+  forecast: Finite,
+  intervals: [Interval],
+  scale: Scale = 1.0,
+  floor: Finite? = none,
+  ceiling: Finite? = none,
+) -> Bool {
   @forecast.value() == forecast
     and (@scale?.value() else 1.0) == scale
+    and @floor?.value() == floor
+    and @ceiling?.value() == ceiling
     and @intervals.size == intervals.size
     and every at, interval in intervals { @intervals[at].matches(interval) }
 }

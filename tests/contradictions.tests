@@ -180,3 +180,36 @@ test "an open prediction's scale is finite and above 0" {
     ..,
   }
 }
+
+test "its floor and its ceiling are finite" {
+  bad = json.encode(each(F64.infinity(), -F64.infinity(), F64.nan()))
+  expect load_with_fields(`"floor":` + bad) fails json.Error {
+    path: "series[0][1].open[0][1].floor",
+    ..,
+  }
+
+  expect load_with_fields(`"ceiling":` + bad) fails json.Error {
+    path: "series[0][1].open[0][1].ceiling",
+    ..,
+  }
+}
+
+// Gives the open prediction these fields, and these limits at its lower level alone.
+fn loads_with_limits(fields: Str, limits: Str) -> Bool {
+  loads_with([
+    (`"forecast":10`, `"forecast":10,` + fields),
+    (`0.500000,"lower":9,"upper":15`, "0.5" + limits),
+    (`0.600000,"lower":9,"upper":15`, "0.6"),
+  ])
+}
+
+test "its floor isn't above its ceiling" {
+  expect loads_with_limits(`"floor":2,"ceiling":2`, "")
+  expect not loads_with_limits(`"floor":3,"ceiling":2`, "")
+}
+
+test "none of its limits is outside its floor or its ceiling" {
+  limit = each(`,"lower":9`, `,"upper":9`)
+  expect loads_with_limits(`"floor":9,"ceiling":9`, limit)
+  expect not loads_with_limits(each(`"floor":9.5`, `"ceiling":8.5`), limit)
+}

@@ -2,7 +2,7 @@
 import bytes
 import conformal { Settings, Ticket, Tracker }
 import json
-import ./helpers { observe }
+import ./helpers { observe, ranges }
 
 fn expect_unknown(edit tracker: Tracker, ticket: Ticket) {
   before = bytes.encode(tracker)
@@ -78,6 +78,27 @@ test "a ticket is refused if just its forecast or one of its limits differs" {
   expect_unknown(edit tracker, json.decode<Ticket>(text.replace(from, to)))
 }
 
+test "a ticket is refused if just its scale, its floor or its ceiling differs" {
+  var trackers = List.filled(5, Tracker.new())
+  predictions = [
+    trackers[0].predict(20.0, 1),
+    trackers[1].predict(20.0, 1, scale: 2.0),
+    trackers[2].predict(20.0, 1, floor: 0.0),
+    trackers[3].predict(20.0, 1, ceiling: 30.0),
+  ]
+
+  for issuer, prediction in predictions {
+    expect ranges(prediction) == "90%: unbounded to unbounded"
+    expect trackers[issuer].open_tickets(1) == [prediction.ticket]
+    for other in 0..4 {
+      if other != issuer { expect_unknown(edit trackers[other], prediction.ticket) }
+    }
+  }
+
+  ticket = trackers[4].predict(20.0, 1, scale: 1.0).ticket
+  expect trackers[0].report(ticket, 61.0) == [:inside]
+}
+
 test "predictions that are alike in every way can't be told apart" {
   var first = Tracker.new(), second = Tracker.new(Settings { window: 100 })
   expect first.predict(20.0, 1).ticket == second.predict(20.0, 1).ticket
@@ -119,7 +140,7 @@ test "one that it issued after its last save isn't taken for a new prediction" {
 }
 
 test "a number alone doesn't match a prediction that has more than a forecast" {
-  more = each(`"scale":2`, `"scale":0.5`)
+  more = each(`"scale":2`, `"floor":0`, `"ceiling":99`)
   var tracker = json.decode<Tracker>(first_version_save.replace(`"forecast"`, more + `,"forecast"`))
   expect_unknown(edit tracker, first_version_ticket(1))
 }
