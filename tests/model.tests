@@ -4,7 +4,8 @@ import conformal { Coverage, Interval, Level, Record, Settings, Ticket, Tracker,
 import random
 
 data Limits { lower: F64?, upper: F64? }
-data Entry { ticket: Ticket, forecast: F64, limits: List<Limits>, outcomes_before: Int }
+data Given { forecast: F64, scale: F64 = 1.0, floor: F64? = none, ceiling: F64? = none }
+data Entry { ticket: Ticket, given: Given, limits: List<Limits>, outcomes_before: Int }
 
 // The balances are in two-millionths of a miss.
 data ModelLevel { per_mille: Int, patience: Int, lower_balance: Int = 0, upper_balance: Int = 0 }
@@ -37,20 +38,32 @@ fn Model.share(self, per_mille: Int, balance: Int) -> Int {
   (1000 - per_mille) * max(@reserve(per_mille) + balance, 0)
 }
 
-// The error, rounded down until adding it to the forecast doesn't pass the actual value.
-fn rounded_down(forecast: F64, actual: F64) -> F64 {
-  var error = actual - forecast
-  while forecast + error > actual { error = error.nextafter(-F64.infinity()) }
-  error
+fn Given.plus(self, error: F64) -> F64 { @forecast + @scale * error }
+
+// The error, as the last two floats on the way to one that reaches the actual value.
+fn Given.error(self, actual: F64) -> (F64, F64) {
+  var low = (actual - @forecast) / @scale, high = low
+  while @plus(low) > actual {
+    high = low
+    low = low.nextafter(-F64.infinity())
+  }
+
+  while @plus(high) < actual {
+    low = high
+    high = high.nextafter(F64.infinity())
+  }
+
+  (low, high)
 }
 
-fn rounded_up(forecast: F64, actual: F64) -> F64 { -rounded_down(-forecast, -actual) }
+fn Given.confined(self, value: F64) -> F64 {
+  value.clamp(@floor else -F64.infinity(), @ceiling else F64.infinity())
+}
 
-fn Model.limits(self, forecast: F64) -> List<Limits> {
-  recent = @outcomes.last_items(@window)
-  lows = recent.map(((entry, actual)) => rounded_down(entry.forecast, actual)).sorted_by(low => low)
-  highs =
-    recent.map(((entry, actual)) => rounded_up(entry.forecast, actual)).sorted_by(high => high)
+fn Model.limits(self, given: Given) -> List<Limits> {
+  recent = @outcomes.last_items(@window).map(((entry, actual)) => entry.given.error(actual))
+  lows = recent.map(error => error.0).sorted_by(low => low)
+  highs = recent.map(error => error.1).sorted_by(high => high)
   slots = recent.size + 1
   var all = List<Limits>(), lowest = recent.size, highest = recent.size
   for level in @levels {
@@ -72,17 +85,21 @@ fn Model.limits(self, forecast: F64) -> List<Limits> {
     lowest = min(lowest, lower)
     highest = min(highest, upper)
     all.push(Limits {
-      lower: if lowest == 0 { none } else { forecast + lows[lowest - 1] },
-      upper: if highest == 0 { none } else { forecast + highs[recent.size - highest] },
+      lower: if lowest == 0 { none } else { given.confined(given.plus(lows[lowest - 1])) },
+      upper: if highest == 0 {
+        none
+      } else {
+        given.confined(given.plus(highs[recent.size - highest]))
+      },
     })
   }
 
   all
 }
 
-fn Model.predict(edit self, forecast: F64, ticket: Ticket) -> Entry {
+fn Model.predict(edit self, given: Given, ticket: Ticket) -> Entry {
   expect (ticket.horizon, ticket.group, ticket.number) == (@horizon, @group, @issued.size)
-  entry = Entry { ticket, forecast, limits: @limits(forecast), outcomes_before: @outcomes.size }
+  entry = Entry { ticket, given, limits: @limits(given), outcomes_before: @outcomes.size }
   @issued.push(entry)
   @open.push(entry)
   @most_open = max(@most_open, @open.size)
@@ -235,12 +252,26 @@ data Trial {
 
   // For this many steps from the 200th, nothing is closed.
   stall: Int = 0,
+
+  // Whether predictions may have a scale, a floor and a ceiling.
+  has_options: Bool = false,
+}
+
+// The floor and the ceiling are close to the forecast, on either side, and are sometimes equal.
+fn draw_options(edit rng: random.Rng, forecast: F64) -> Given {
+  floor = forecast.round() + F64(rng.below(20) - 12)
+  Given {
+    forecast,
+    scale: if rng.chance(0.8) { F64(1 + rng.below(50)) / 10.0 } else { 1.0 },
+    floor: if rng.chance(0.5) { floor } else { none },
+    ceiling: if rng.chance(0.5) { floor + F64(rng.below(20)) } else { none },
+  }
 }
 
 // The steps come from a seed, since a series needs more of them than a generated list has. Returns
 // the record of the busiest series.
 fn compare(take tracker: Tracker, trial: Trial, seed: u32) -> ignorable Record {
-  Trial { per_milles, window, patience, grain, steps, stall } = trial
+  Trial { per_milles, window, patience, grain, steps, stall, has_options } = trial
   levels = per_milles.map(per_mille => ModelLevel { per_mille, patience })
   keys = [(1, "bus"), (2, "bus"), (1, "tram")]
   var models = keys.map(((horizon, group)) => Model { horizon, group, window, patience, levels })
@@ -252,8 +283,10 @@ fn compare(take tracker: Tracker, trial: Trial, seed: u32) -> ignorable Record {
     edit model = models[max(rng.below(6) - 3, 0)]
     if model.open.is_empty() or rng.chance(0.2) or 200 <= time < 200 + stall {
       forecast = F64(rng.below(100 * one)) / F64(one)
-      prediction = tracker.predict(forecast, model.horizon, model.group)
-      entry = model.predict(forecast, prediction.ticket)
+      given = if has_options { draw_options(edit rng, forecast) } else { Given { forecast } }
+      Given { scale, floor, ceiling, .. } = given
+      prediction = tracker.predict(forecast, model.horizon, model.group, scale, floor, ceiling)
+      entry = model.predict(given, prediction.ticket)
       expect prediction.intervals.map(limits_of) == entry.limits
       continue
     }
@@ -262,14 +295,19 @@ fn compare(take tracker: Tracker, trial: Trial, seed: u32) -> ignorable Record {
     entry =
       rng.choice(if rng.chance(0.1) { model.issued } else { model.open }) else panic("one is open")
     error = rng.below(spread * one) + drift * (20 * time / steps) * one
-    actual = ((entry.forecast * F64(one)).round() + F64(error)) / F64(one)
+    actual = ((entry.given.forecast * F64(one)).round() + F64(error)) / F64(one)
     if not model.open.has(entry) {
       expect tracker.report(entry.ticket, actual) fails :already_closed
     } else if rng.chance(0.05) {
       tracker.withdraw(entry.ticket)
       model.withdraw(entry)
     } else {
-      expect tracker.report(entry.ticket, actual) == model.report(entry, actual)
+      possible = entry.given.confined(actual)
+      if possible != actual {
+        expect tracker.report(entry.ticket, actual) fails :impossible_outcome
+      }
+
+      expect tracker.report(entry.ticket, possible) == model.report(entry, possible)
     }
   }
 
@@ -288,6 +326,18 @@ test "the tracker agrees with the model" (seed: u32, window: SmallWindow, patien
   per_milles: List<Int> = [100, 500, 550, 800]
   tracker = Tracker.new(Settings { levels: per_milles.map(level_of), window, patience })
   compare(tracker, Trial { per_milles, window, patience, grain: each(Grain.all), steps: 400 }, seed)
+}
+
+test "it agrees with scales, floors and ceilings" (
+  seed: u32,
+  window: SmallWindow,
+  patience: SmallPatience,
+) {
+  per_milles: List<Int> = [100, 500, 550, 800]
+  tracker = Tracker.new(Settings { levels: per_milles.map(level_of), window, patience })
+  grain = each(Grain.all)
+  trial = Trial { per_milles, window, patience, grain, steps: 400, has_options: true }
+  compare(tracker, trial, seed)
 }
 
 // The busiest series gets about 800 outcomes, so that the default window fills and moves on.

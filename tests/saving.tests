@@ -86,6 +86,26 @@ test "whatever is called, the tracker loads as it was saved" (
   }
 }
 
+// The window is small, so that most of these predictions have limits.
+test "it loads with scales, floors and ceilings from the ends of the floats" (seed: u32) {
+  sizes = [5e-324, 1e-300, 0.1, 1.0, 7.0, 1e300, F64.max_value()]
+  values = sizes.flat_map(size => [size, -size]) + [0.0, -0.0]
+  var tracker = Tracker.new(Settings { levels: [0.2, 0.5], window: 5 }), rng = random.new(seed)
+  for _ in 0..40 {
+    (forecast, scale) = (values[rng.below(values.size)], sizes[rng.below(sizes.size)])
+    drawn = List.filled_by(3, _ => values[rng.below(values.size)]).sorted_by(value => value)
+    floor = if rng.chance(0.5) { drawn.first() } else { none }
+    ceiling = if rng.chance(0.5) { drawn.last() } else { none }
+    prediction = tracker.predict(forecast, 1, "", scale, floor, ceiling)
+
+    loaded = json.decode<Tracker>(json.encode(tracker))
+    ticket = json.decode<Ticket>(json.encode(prediction.ticket))
+    expect bytes.encode(loaded) == bytes.encode(tracker)
+    expect loaded.open_prediction(ticket) == prediction
+    tracker.report(ticket, drawn[1])
+  }
+}
+
 // One outcome has been judged, and one prediction is open. Later versions have to keep reading
 // this.
 const saved: Str = embed "saved_tracker.json"

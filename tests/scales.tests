@@ -2,6 +2,7 @@
 import bytes
 import conformal { Settings, Ticket, Tracker }
 import json
+import random
 import ./helpers { after_scaled_history, ranges }
 
 test "a range is as wide as its own scale makes it" {
@@ -61,4 +62,27 @@ test "a scale of 1 is the same as none" {
   var first = after_scaled_history(), second = after_scaled_history()
   expect first.predict(20.0, 1) == second.predict(20.0, 1, scale: 1.0)
   expect bytes.encode(first) == bytes.encode(second)
+}
+
+data Trip { forecast: F64, width: F64, is_inside: Bool }
+
+test "short trips and long ones are covered alike, and short ones get narrow ranges" {
+  var tracker = Tracker.new(), rng = random.new(each(1, 2, 3)), trips = List<Trip>()
+  for _ in 0..20_000 {
+    forecast = 3.0 * F64(30).pow(rng.float())
+    prediction = tracker.predict(forecast, 1, scale: forecast, floor: 0.0)
+    range = prediction.intervals[0]
+    width = (range.upper else F64.infinity()) - (range.lower else -F64.infinity())
+    verdicts = tracker.report(prediction.ticket, forecast * (0.2 * rng.normal()).exp())
+    trips.push(Trip { forecast, width, is_inside: verdicts == [:inside] })
+  }
+
+  short = trips.filter(trip => trip.forecast < 10.0)
+  middling = trips.filter(trip => 10.0 <= trip.forecast <= 45.0)
+  long = trips.filter(trip => trip.forecast > 45.0)
+  for band in [short, middling, long] {
+    expect 0.88 <= F64(band.count(trip => trip.is_inside)) / F64(band.size) <= 0.92
+  }
+
+  expect short.sorted_by(trip => trip.width)[short.size / 2].width < 4.5
 }
