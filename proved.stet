@@ -1,11 +1,26 @@
 // Laws about several calls. This file is only here for its proofs, and users can't import it.
-import ./conformal { Ticket, Tracker }
+import ./conformal { Prediction, Ticket, Tracker }
 
-pub type Call = predict(F64, Int, Text) | report(Ticket, F64) | withdraw(Ticket)
+// The arguments of a call to `predict`.
+pub data Request {
+  forecast: F64,
+  horizon: Int,
+  group: Text,
+  scale: F64,
+  floor: F64?,
+  ceiling: F64?,
+}
+
+fn predict(edit tracker: Tracker, request: Request) -> Prediction {
+  Request { forecast, horizon, group, scale, floor, ceiling } = request
+  tracker.predict(forecast, horizon, group, scale, floor, ceiling)
+}
+
+pub type Call = predict(Request) | report(Ticket, F64) | withdraw(Ticket)
 
 fn make(edit tracker: Tracker, call: Call) {
   match call {
-    :predict(forecast, horizon, group) => _ = tracker.predict(forecast, horizon, group)
+    :predict(request) => _ = predict(edit tracker, request)
     :report(ticket, actual) => tracker.report(ticket, actual)
     :withdraw(ticket) => tracker.withdraw(ticket)
   }
@@ -13,16 +28,10 @@ fn make(edit tracker: Tracker, call: Call) {
 
 // Whatever else is called, a prediction is judged at most once, and by the intervals that it was
 // given. Returns whether that held for this one.
-pub fn is_judged_once_as_issued(
-  edit tracker: Tracker,
-  forecast: F64,
-  horizon: Int,
-  group: Str,
-  calls: [Call],
-) -> Bool {
+pub fn is_judged_once_as_issued(edit tracker: Tracker, request: Request, calls: [Call]) -> Bool {
   claim result
 
-  prediction = tracker.predict(forecast, horizon, group) catch _ { return true }
+  prediction = predict(edit tracker, request) catch _ { return true }
   var was_judged = false
   for call in calls {
     invariant tracker.has_issued(prediction.ticket)
@@ -46,19 +55,17 @@ pub fn is_judged_once_as_issued(
 }
 
 // Any tracker at all may be shown a ticket, such as an older save or one with other settings. It
-// only takes the ticket for a prediction that has the same forecast and intervals. Returns whether
-// that held for this one.
+// only takes the ticket for a prediction that has the same forecast, scale, floor, ceiling and
+// intervals. Returns whether that held for this one.
 pub fn is_never_mistaken(
   edit issuer: Tracker,
-  forecast: F64,
-  horizon: Int,
-  group: Str,
+  request: Request,
   edit other: Tracker,
   outcome: F64?,
 ) -> Bool {
   claim result
 
-  prediction = issuer.predict(forecast, horizon, group) catch _ { return true }
+  prediction = predict(edit issuer, request) catch _ { return true }
   found = other.open_prediction(prediction.ticket)
   if found is some(kept) and kept != prediction { return false }
 

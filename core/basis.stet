@@ -74,3 +74,14 @@ pub spec fn stays_within(interval: Interval, floor: Finite?, ceiling: Finite?) -
   (interval.lower is not some(lower) or not is_outside(lower, floor, ceiling))
     and (interval.upper is not some(upper) or not is_outside(upper, floor, ceiling))
 }
+
+// A higher error never makes a lower limit.
+pub proof fn limit_follows_error(basis: Basis, low: F64, high: F64) {
+  require low <= high
+  claim if basis.limit_from(low) is some(lower) and basis.limit_from(high) is some(upper) {
+    lower <= upper
+  }
+
+  prove basis.scale * low <= basis.scale * high
+  prove basis.forecast + basis.scale * low <= basis.forecast + basis.scale * high
+}

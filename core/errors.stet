@@ -1,5 +1,5 @@
 // The recent errors of a series of forecasts, and the limits that they support.
-import ./basis { Basis }
+import ./basis { Basis, limit_follows_error }
 import ./interval { Finite }
 
 // How many scales an actual value was above its forecast. If rounding keeps one float from giving
@@ -17,6 +17,14 @@ fn Error.new(basis: Basis, actual: Finite) -> Error {
 
   // One step is enough at a scale of 1. Other scales round twice more, and can take a few.
   loop {
+    invariant if restored > actual {
+      error.high <= nearest
+        and (identical(error.low, nearest) or leaves_below(basis, error.low, actual))
+    } else {
+      nearest <= error.low
+        and (identical(error.high, nearest) or leaves_above(basis, error.high, actual))
+    }
+
     error = if restored > actual { error.step_down() } else { error.step_up() }
     if error.takes_in(basis, actual) { return error }
   }
@@ -197,4 +205,11 @@ pub proof fn limits_are_in_order(errors: Errors, basis: Basis, lower: Size, uppe
       and errors.upper_limit(basis, upper) is some(high) {
     low <= high
   }
+
+  if lower == 0 or upper == 0 { return }
+  limit_follows_error(
+    basis,
+    errors.ascending[lower - 1].low,
+    errors.ascending[errors.size() - upper].high,
+  )
 }
