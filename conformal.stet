@@ -419,6 +419,8 @@ spec fn Settings.chooses(self, horizon: Int, levels: [Level]) -> Bool {
   (every level in levels { chosen.has(level) }) and every level in chosen { levels.has(level) }
 }
 
+internal spec fn Tracker.series_of(self, ticket: Ticket) -> Series? { @series.get(ticket.key()) }
+
 internal spec fn Tracker.has_issued(self, ticket: Ticket) -> Bool {
   @series.get(ticket.key()) is some(found) and 0 <= ticket.number < found.issued
 }

@@ -1,5 +1,6 @@
 // Laws about several calls. This file is only here for its proofs, and users can't import it.
-import ./conformal { Prediction, Ticket, Tracker }
+import ./conformal { Finite, Prediction, Ticket, Tracker }
+import ./core/series { interval_is_confined }
 
 // The arguments of a call to `predict`.
 pub data Request {
@@ -77,4 +78,32 @@ pub fn is_never_mistaken(
   }
 
   found is not none
+}
+
+// If a possible outcome misses a range, it would have missed without the floor and the ceiling too.
+// Returns whether that held for this one.
+pub fn loses_no_possible_outcome(tracker: Tracker, request: Request, actual: Finite) -> Bool {
+  claim result
+
+  if actual < (request.floor else actual) or actual > (request.ceiling else actual) { return true }
+
+  var first = copy tracker, second = copy tracker
+  without = Request { ..request, floor: none, ceiling: none }
+  confined = predict(edit first, request) catch _ { return true }
+  free = predict(edit second, without) catch _ { return false }
+  for at, now in confined.intervals {
+    if now.contains(actual) { continue }
+
+    was = free.intervals.get(at) else return false
+    prove confined.basis().confines(was, now) by {
+      if first.series_of(confined.ticket) is some(one)
+          and second.series_of(free.ticket) is some(other) {
+        interval_is_confined(one, other, confined.basis(), confined.intervals, free.intervals, at)
+      }
+    }
+
+    if was.level != now.level or was.contains(actual) { return false }
+  }
+
+  true
 }

@@ -65,6 +65,14 @@ pub spec fn Basis.nearest_possible(self, value: Finite) -> Finite {
   if @floor is some(least) and value < least { least } else { value }
 }
 
+pub spec fn Basis.unconfined(self) -> Basis { Basis { forecast: @forecast, scale: @scale } }
+
+// Each limit of `now` is the possible value that's nearest to that of `was`.
+pub spec fn Basis.confines(self, was: Interval, now: Interval) -> Bool {
+  now.lower == was.lower.map(limit => @nearest_possible(limit))
+    and now.upper == was.upper.map(limit => @nearest_possible(limit))
+}
+
 pub spec fn is_outside(value: F64, floor: Finite?, ceiling: Finite?) -> Bool {
   (floor is some(least) and value < least) or (ceiling is some(most) and value > most)
 }

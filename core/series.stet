@@ -6,7 +6,7 @@ import ./errors { Errors, Window }
 import ./interval { Finite, Interval, Level, Verdict }
 import ./lateness { Lateness }
 import ./steering { Side, are_enough, one_miss, raised_patience }
-import ./track { Coverage, Track, counts_once, is_possible, is_supported }
+import ./track { Coverage, Track, choice_is_confined, counts_once, is_possible, is_supported }
 
 // Levels from the lowest to the highest, with none repeated.
 pub type Levels = List<Level>
@@ -169,6 +169,27 @@ pub spec fn Series.chooses(self, intervals: [Interval], basis: Basis) -> Bool {
     own = track.choice(@errors, basis, @patience_of(track))
     interval.just_encloses(own, if at == 0 { own } else { intervals[at - 1] })
   }
+}
+
+// Each level is confined before it's widened, which comes to the same as confining it afterward.
+// The two series are alike but for their open predictions.
+pub proof fn interval_is_confined(
+  first: Series,
+  second: Series,
+  basis: Basis,
+  confined: [Interval],
+  free: [Interval],
+  at: Size,
+) {
+  require first.has_learned_nothing(second), at < confined.size, at < free.size
+  require first.chooses(confined, basis), second.chooses(free, basis.unconfined())
+  claim basis.confines(free[at], confined[at])
+
+  if at > 0 {
+    interval_is_confined(first, second, basis, confined, free, at - 1)
+  }
+
+  choice_is_confined(first.tracks[at], first.errors, basis, first.patience_of(first.tracks[at]))
 }
 
 pub spec fn are_nested(intervals: [Interval]) -> Bool {

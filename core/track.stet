@@ -198,6 +198,13 @@ pub spec fn Track.choice(self, errors: Errors, basis: Basis, patience: Int) -> I
   }
 }
 
+pub proof fn choice_is_confined(track: Track, errors: Errors, basis: Basis, patience: Int) {
+  claim basis.confines(
+    track.choice(errors, basis.unconfined(), patience),
+    track.choice(errors, basis, patience),
+  )
+}
+
 // With this patience, each side that's in debt has a limit.
 pub spec fn Track.can_bear_debts(self, patience: Int, error_count: Size) -> Bool {
   (@lower.balance >= 0 or @lower.wanted_rank(@level, patience, error_count) > 0)
