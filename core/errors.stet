@@ -13,7 +13,7 @@ fn Error.new(basis: Basis, actual: Finite) -> Error {
   nearest = basis.error(actual)
   restored = basis.value(nearest)
   var error = Error { low: nearest, high: nearest }
-  if restored == actual { return error }
+  if restored == actual or error.is_too_large(basis) { return error }
 
   // One step is enough at a scale of 1. Other scales round twice more, and can take a few.
   loop {
@@ -38,6 +38,12 @@ fn Error.step_up(self) -> Error { Error { low: @high, high: @high.nextafter(F64.
 fn Error.takes_in(self, basis: Basis, actual: Finite) -> Bool {
   (lower, upper) = (basis.value(@low), basis.value(@high))
   (lower <= actual or not lower.is_finite()) and (actual <= upper or not upper.is_finite())
+}
+
+// An error that has overflowed is held next to the largest float, and can make a limit from that,
+// but only at a scale of 1. Any other could turn it into a limit that's nowhere near the true one.
+fn Error.is_too_large(self, basis: Basis) -> Bool {
+  basis.scale != 1.0 and not (@low.is_finite() and @high.is_finite())
 }
 
 fn Error.is_before(self, other: Error) -> Bool {
@@ -113,7 +119,9 @@ pub fn Errors.lower_limit(self, basis: Basis, rank: Size) -> Finite? {
   claim if result is some(limit) { rank > 0 and @can_make(basis, limit) }
   claim result == @plus_lowest(basis, rank)
 
-  if rank == 0 { none } else { basis.limit(@ascending[rank - 1].low) }
+  if rank == 0 { return none }
+  error = @ascending[rank - 1]
+  if error.is_too_large(basis) { none } else { basis.limit(error.low) }
 }
 
 // The same, but rank 1 is the highest error.
@@ -122,7 +130,9 @@ pub fn Errors.upper_limit(self, basis: Basis, rank: Size) -> Finite? {
   claim if result is some(limit) { rank > 0 and @can_make(basis, limit) }
   claim result == @plus_highest(basis, rank)
 
-  if rank == 0 { none } else { basis.limit(@ascending[@size() - rank].high) }
+  if rank == 0 { return none }
+  error = @ascending[@size() - rank]
+  if error.is_too_large(basis) { none } else { basis.limit(error.high) }
 }
 
 // The errors, oldest first.
@@ -141,6 +151,7 @@ spec fn are_in_order(first: Error, second: Error) -> Bool {
 spec fn Error.is_of(self, basis: Basis, actual: Finite) -> Bool {
   nearest = basis.error_of(actual)
   @is_exact()
+    and (nearest.is_finite() or basis.scale == 1.0 or @low == @high)
     and not leaves_below(basis, @low, actual)
     and not leaves_above(basis, @high, actual)
     and (nearest <= @high or leaves_below(basis, @high, actual))
@@ -184,12 +195,12 @@ pub spec fn Errors.has_added(
 // The limit from the error that's this far from the bottom, if there is one.
 pub spec fn Errors.plus_lowest(self, basis: Basis, rank: Int) -> Finite? {
   error = @ascending.get(rank - 1) else return none
-  basis.limit_from(error.low)
+  if error.high.is_finite() or basis.scale == 1.0 { basis.limit_from(error.low) } else { none }
 }
 
 pub spec fn Errors.plus_highest(self, basis: Basis, rank: Int) -> Finite? {
   error = @ascending.get(@ascending.size - rank) else return none
-  basis.limit_from(error.high)
+  if error.low.is_finite() or basis.scale == 1.0 { basis.limit_from(error.high) } else { none }
 }
 
 // The limit comes from one of these errors.

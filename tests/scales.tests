@@ -34,6 +34,17 @@ test "an outcome that repeats exactly is inside, though its error is rounded" {
   expect tracker.records()[0].coverage[0].unbounded == 19
 }
 
+test "an error that's too large for a float makes no limit, however small the next scale is" {
+  sign = each(1.0, -1.0)
+  (first, next) = each((1e-300, 1e-300), (1e-300, 1.0), (1.0, 1e-300))
+  var tracker = Tracker.new(Settings { levels: [0.5] })
+  for _ in 0..3 {
+    tracker.report(tracker.predict(-sign * 1e308, 1, scale: first).ticket, sign * 1e308)
+  }
+
+  expect ranges(tracker.predict(0.0, 1, scale: next)) == "50%: unbounded to unbounded"
+}
+
 test "a scale has to be finite, and then above 0" {
   var tracker = Tracker.new()
   bad = each(F64.nan(), F64.infinity(), -F64.infinity())
