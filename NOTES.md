@@ -1,7 +1,8 @@
 # Notes
 
 ## Open questions about the spec
-None.
+- **Should a range that's only as wide as rounding count as a single point?** Taken as no, as before, since steering goes by the intervals as given. But scales make such ranges more common. After 20,000 outcomes of 0 on a forecast of 1, sales of 10 miss 74 times at a scale of 49, and 8 times with none. That doesn't happen if the outcome equals the forecast, or if it's 0 and the scale is the forecast.
+- **Should a side that's unbounded beside a limit at the floor or ceiling make a single point?** "Unbounded to 0" with a floor of 0 allows only one outcome. Taken as no, for the same reason, so its hits are saved up as usual.
 
 ## Rules that must always hold
 1. An outcome is never judged against a forecast, scale, floor, ceiling or intervals other than those that came with its ticket, and is counted exactly once.
@@ -21,7 +22,7 @@ None.
 - A range is never empty, so coverage can stay above its level, as it does when a forecast is always exactly right.
 - Misses are shared equally between the sides, and each is steered by its own. So a miss above widens the upper side, and counts as a hit for the lower.
 - Misses that were in flight are paid back in full. With 1,000 predictions open, one jump in the errors can leave a side unbounded for some 19,000 outcomes at 90%.
-- A range is a single point only if its limits are equal. One that rounding has left a float wide counts as any other. So does one that runs from unbounded up to its floor, or from its ceiling up to unbounded.
+- A range is a single point only if its limits are equal. One that rounding has left a float wide counts as any other.
 - Only an outcome that's inside a single point is a hit on it. After a miss above one, the lower side earns its allowance as usual.
 - A quiet spell doesn't wipe out hits that were saved up on wider ranges, or those that the first version saved up on a single point.
 - The patience doesn't come back while that would make a side unbounded, so a level stays gentle while errors keep a side at the edge of losing its limit.
@@ -33,5 +34,5 @@ None.
 - Where a lower level has steered wider than a higher one, the higher one is widened to match, even to unbounded, and is judged by the widened interval.
 - "Recent" goes by when outcomes were reported, and not by when they were predicted.
 - A limit that's too large for a float is unbounded, even if there's a floor or ceiling. So is one whose scale times its error is too large, though adding the forecast would have brought it back.
-- An error is kept at its true size if that fits in a float, even if actual − forecast doesn't.
+- An error is kept at its true size if that fits in a float, even if actual − forecast doesn't. If it doesn't fit, it makes no limit, unless its scale and the new prediction's are both 1. Then its inner limit comes from the largest float.
 - Levels that are repeated count once. Groups are compared byte for byte, and a horizon and group is never forgotten.

@@ -38,20 +38,68 @@ fn main() {
 ```
 Eight errors can't support a 90% range, so both of its limits are `none`. demo/main.stet is a longer program, in which roadworks slow the buses for a month.
 
+## Scales, floors and ceilings
+If some of your forecasts are far larger than others, one width won't suit them all. Give each a `scale`, which says how large you expect its error to be beside the others. A `floor` and a `ceiling` are the least and the most that its outcome can be. All three are optional, and can differ from one prediction to the next.
+
+```stet
+import local/conformal { Tracker }
+
+fn main() {
+  var tracker = Tracker.new()
+
+  // Each of these trips was forecast to take 16 minutes, and was out by up to a quarter.
+  for trip in 0..100 {
+    past = tracker.predict(16.0, horizon: 1, scale: 16.0, floor: 0.0)
+    tracker.report(past.ticket, F64(12 + trip % 5 * 2))
+  }
+
+  for minutes in [4.0, 80.0] {
+    next = tracker.predict(minutes, horizon: 1, scale: minutes, floor: 0.0, ceiling: 90.0)
+    Console.print("{next.intervals[0]}")
+  }
+}
+```
+```text
+90%: 3 to 5
+90%: 60 to 90
+```
+The error that's kept is `(actual - forecast) / scale`, by that prediction's own scale, and a limit is `forecast + scale × error`, by the new one's. Only the ratios between your scales matter.
+
+| If your errors | Give as the scale |
+|-|-|
+| are about the same for every forecast | nothing, which is a scale of 1 |
+| are about the same share of each forecast, as with trip times | the forecast |
+| grow more slowly than the forecast, as with counts of sales | its square root |
+| are estimated by your model | its spread, such as a standard deviation |
+
+A scale has to be above 0, and one that's near 0 makes a small miss into a huge error. So if a forecast can be that small, use something like `max(forecast, 1.0)`. To check your choice, compare how often small and large forecasts are inside. If the large ones miss more, the scale should grow faster.
+
+**A horizon and group's scales all have to mean the same thing.** The errors that it already holds aren't converted, so an error of 5 minutes would be read as 5 times the forecast. Use a new group when you start giving scales, or change how you choose them.
+
+A limit that's below the floor or above the ceiling becomes it, so a range that's wholly outside is a single point. An unbounded side stays unbounded. The floor and the ceiling are themselves possible, and may be equal, and the forecast may lie outside them. An outcome that's outside them is refused, and its prediction stays open for you to correct or withdraw.
+
 ## Calls
 | Call | What it does |
 |-|-|
-| `predict(forecast, horizon, group)` | Returns a ticket, and an interval for each level, lowest level first. `at(0.9)` picks one. Its `lower` and `upper` are part of it, and `none` means unbounded. |
+| `predict(forecast, horizon, group, scale, floor, ceiling)` | Returns a ticket, the forecast, scale, floor and ceiling, and an interval for each level, lowest level first. `at(0.9)` picks one. Its `lower` and `upper` are part of it, and `none` means unbounded. |
 | `report(ticket, actual)` | Judges the outcome as `:below`, `:inside` or `:above` at each level, and learns from it. Outcomes can come late, and in any order. |
 | `withdraw(ticket)` | Closes a prediction whose outcome will never be known. Close every prediction: one that's left open stays in memory. |
 | `record(horizon, group)`, `records()` | Return the counts of predictions, and each level's coverage. Its `achieved()` is the share that fell inside. |
 | `open_tickets(horizon, group)`, `open_prediction(ticket)` | Find what's still waiting for its outcome. |
 
-The horizon is any Int that says how far ahead a forecast looks, and the group is optional text. Each pair of them learns by itself, so round a horizon to a few values, such as 5, 15 and 60 minutes. A call fails with `:not_finite`, `:unknown_ticket` or `:already_closed`.
+The horizon is any Int that says how far ahead a forecast looks, and the group is optional text. Each pair of them learns by itself, so round a horizon to a few values, such as 5, 15 and 60 minutes.
 
-To survive a restart, save the Tracker and your tickets with `json.encode` or `bytes.encode`. Keep the whole ticket, which holds its forecast and intervals as well as its number. An older save or another tracker may have a different prediction open at that number. Reporting or withdrawing the ticket there then fails with `:unknown_ticket`, and `open_prediction` finds nothing. If the number has been closed there, it fails with `:already_closed`. **Two predictions can't be told apart if they have the same horizon, group, number, forecast, levels and limits,** so either one's ticket closes the other.
+A call fails with the first of these reasons that applies.
 
-Trackers that the first version of this package saved still load, though that version can't be relied on to read newer saves. Its tickets hold no forecast or intervals, so they work by number alone, for the predictions that it issued.
+| Call | Reasons |
+|-|-|
+| `predict` | `:not_finite`, `:scale_not_positive`, `:floor_above_ceiling` |
+| `report` | `:not_finite`, `:unknown_ticket` or `:already_closed`, `:impossible_outcome` |
+| `withdraw` | `:unknown_ticket` or `:already_closed` |
+
+To survive a restart, save the Tracker and your tickets with `json.encode` or `bytes.encode`. Keep the whole ticket, which holds its forecast, scale, floor, ceiling and intervals as well as its number. An older save or another tracker may have a different prediction open at that number. Reporting or withdrawing the ticket there then fails with `:unknown_ticket`, and `open_prediction` finds nothing. If the number has been closed there, it fails with `:already_closed`. **Two predictions can't be told apart if they have the same horizon, group, number, forecast, scale, floor, ceiling, levels and limits,** so either one's ticket closes the other.
+
+Trackers and tickets that earlier versions of this package saved still work, with a scale of 1 and no floor or ceiling. Don't give those versions a newer save, since they may drop parts of it without saying so. The first version's tickets hold no forecast or intervals, so they work by number alone, for the predictions that it issued.
 
 ## Settings
 | Setting | Default | What it is |
@@ -62,7 +110,7 @@ Trackers that the first version of this package saved still load, though that ve
 | `patience` | 10 | From 1 to a billion. A lower number corrects faster, and a higher one gives steadier ranges. |
 
 ## How it steers
-A limit is the forecast plus a percentile of the recent errors. At 90%, each side is allowed to miss 5% of the time, and starts at the 5th or 95th percentile. Its hits move it inward and its misses move it outward, so that it stays put if it misses at just that rate. Once its misses are `patience` ahead of its allowance, it's unbounded until hits bring it back.
+A limit is the forecast plus its scale times a percentile of the recent errors. At 90%, each side is allowed to miss 5% of the time, and starts at the 5th or 95th percentile. Its hits move it inward and its misses move it outward, so that it stays put if it misses at just that rate. Once its misses are `patience` ahead of its allowance, it's unbounded until hits bring it back.
 
 Coverage is a long-run average, and says nothing certain about any one prediction. Hits make up for later misses, so after a long run of them, ranges can stay too narrow for a while. But a hit on a range that's a single point only pays off earlier misses, and isn't saved up.
 
@@ -79,12 +127,14 @@ Late outcomes would make the steering overshoot, so it's gentler while they last
 
 ## What's proved
 These hold of the Tracker's own calls, for any settings and data.
-- An outcome is judged against the intervals that `predict` returned for it, whatever is called in between. A report of a finite value succeeds exactly when its ticket matches an open prediction, and closes that for good.
-- No tracker, whatever its settings or history, takes a ticket from `predict` for a prediction with a different forecast, levels or limits. That goes for reporting, withdrawing and looking it up.
+- An outcome is judged against the intervals that `predict` returned for it, whatever is called in between. A report of a finite value succeeds exactly when its ticket matches an open prediction whose floor and ceiling allow it, and closes that for good. So an impossible outcome is never counted or learned from.
+- `predict` is refused for just the reasons above, in that order.
+- No tracker, whatever its settings or history, takes a ticket from `predict` for a prediction with a different forecast, scale, floor, ceiling, levels or limits. That goes for reporting, withdrawing and looking it up.
 - A report adds just its own verdict to each level's coverage, and every prediction is open, withdrawn or counted once. The records and the open predictions that you look up are the ones that the tracker holds.
 - Each prediction has an interval at every level that's chosen for its horizon, and at no other. A higher level's contains every lower level's, and none is empty. So a higher level's record never shows fewer outcomes inside.
-- A report keeps its outcome's error, to within one float, and drops the oldest if the window is full. `predict` and `withdraw` leave the errors, the balances, the lag, the patience and the coverage alone.
-- Every limit is the forecast plus one of those errors: the one at the percentile that its side has steered to, or else a lower level's limit if that's wider. There are no limits while the errors are too few for the level. Otherwise a side is only unbounded if misses have steered it past the most extreme error, if its limit is too large for a float, or if a lower level is unbounded there.
+- A report keeps its outcome's error, by that prediction's own scale, and drops the oldest if the window is full. The error is rounded just far enough that, with the same forecast and scale, the outcome is inside the limits made from it. `predict` and `withdraw` leave the errors, the balances, the lag, the patience and the coverage alone.
+- Every limit is the forecast plus its scale times one of those errors, or else the floor or ceiling that this went past. The error is the one at the percentile that its side has steered to, or else a lower level's if that's wider. There are no limits while the errors are too few for the level. Otherwise a side is only unbounded if misses have steered it past the most extreme error, if its error or its limit is too large for a float, or if a lower level is unbounded there.
+- No limit is outside its floor or ceiling. Giving a prediction those never turns a possible outcome that would have been inside its range into a miss. That's about the one prediction, since later ones are steered by the intervals that you were given.
 - A report first settles each level's patience. An outcome that's on time never raises it. Lowering it shrinks saved-up hits in proportion, forgives no miss, and is only done if each side that owes misses has a limit among the errors held.
 - The report then lowers the balance of allowed misses on a side that it missed, and raises it on any other until the two sides meet. A hit on a single point raises it only as far as that side owes, and never adds to what's saved up. So among the same errors and at that patience, a side that was missed never moves inward, and one that wasn't never moves outward unless the sides have met.
 - At that patience, an outcome that's inside leaves neither side with a hit saved up beyond where they meet, and a miss never gives it one.
@@ -97,18 +147,19 @@ The proofs cover calls that return. Indexes and overflow that aren't proved safe
 A saved tracker is refused unless all of these are true of it. Every call is proved to keep them true, and the rules above need nothing more, so they hold from then on for any tracker that loads.
 - Each horizon and group has the levels, the window and the patience that the settings give it.
 - It holds one error for each outcome, as far as the window has room.
-- Its open predictions have its levels, and their intervals are nested and not empty. They have no limits while the errors are too few.
+- Its open predictions have its levels, and their intervals are nested and not empty. They have no limits while the errors are too few. Each has a scale, floor and ceiling that `predict` would accept, and no limit outside that floor or ceiling.
 - Its counts add up, and agree from one level to the next. Its balances, its lag and its raised patience are within what those counts allow.
 
-This finds contradictions, and not every edit. The outcomes aren't saved, so an error, a balance, a lag or an open prediction's limit that's changed to another possible value will load, whether by an edit or by damage. There's no checksum.
+This finds contradictions, and not every edit. The outcomes aren't saved, so an error, a balance, a lag or an open prediction's scale or limit that's changed to another possible value will load, whether by an edit or by damage. There's no checksum.
 
 ## What's only tested
 - That coverage comes close to its level and doesn't just exceed it, on steady, biased, heavy-tailed, growing, stormy and slowly drifting errors. With many ties or a steep drift, it can stay well above its level.
 - That after a miss, that side's next limit is no tighter, when one prediction is open at a time.
 - That the patience rises while outcomes are late and comes back after a backlog, and the coverage while it does.
 - That over a whole run of outcomes that are on time, predictions which are withdrawn or left open change no other's intervals.
-- That errors are rounded so that an outcome which repeats exactly is inside the limits made from it.
-- That a tracker which was saved loads again, and carries on as the original would, and that many levels don't make it slow to load. That a ticket can be saved, and that the first version's saves and tickets still work.
-- The defaults, the example above, `achieved()`, and how an interval is printed.
+- That rounding moves an error by at most one float at a scale of 1, and by at most four at any other.
+- That with the forecast as the scale, short and long trips are covered alike when their errors are in proportion.
+- That a tracker which was saved loads again, and carries on as the original would, and that many levels don't make it slow to load. That a ticket can be saved, and that earlier versions' saves and tickets still work.
+- The defaults, the examples above, `achieved()`, and how an interval is printed.
 
-The whole tracker is also compared with a plain model, at levels from 10% to 99%, on whole numbers and fractions, with small windows and the default one, and through a backlog.
+The whole tracker is also compared with a plain model, at levels from 10% to 99%, on whole numbers and fractions, with small windows and the default one, with scales, floors and ceilings, and through a backlog.

@@ -23,6 +23,19 @@ test "the example gives what's printed below it" {
     == [(7, 9, 3), (9, 9, 9)]
 }
 
+test "so does the example with scales" {
+  var tracker = Tracker.new()
+  for trip in 0..100 {
+    past = tracker.predict(16.0, horizon: 1, scale: 16.0, floor: 0.0)
+    tracker.report(past.ticket, F64(12 + trip % 5 * 2))
+  }
+
+  for (minutes, printed) in [(4.0, "90%: 3 to 5"), (80.0, "90%: 60 to 90")] {
+    next = tracker.predict(minutes, horizon: 1, scale: minutes, floor: 0.0, ceiling: 90.0)
+    expect "{next.intervals[0]}" == printed
+  }
+}
+
 test "the default is one level of 90%, a window of 500 and a patience of 10" {
   expect Settings {}
     == Settings { levels: [0.9], levels_by_horizon: Map(), window: 500, patience: 10 }
