@@ -329,6 +329,7 @@ proof fn steering_moves_ranks(
     if now.upper.balance < before.upper.balance {
       rank_follows_balance(now.upper, before.upper, steering, count)
     } else {
+      // This completes the argument: the upper side has the same two cases as the lower.
       rank_follows_balance(before.upper, now.upper, steering, count)
     }
 
