@@ -1,8 +1,8 @@
 # Notes
 
 ## Open questions about the spec
-- **Should a range that's only as wide as rounding count as a single point?** Taken as no, as before, since steering goes by the intervals as given. But scales make such ranges more common. After 20,000 outcomes of 0 on a forecast of 1, sales of 10 miss 74 times at a scale of 49, and 8 times with none. That doesn't happen if the outcome equals the forecast, or if it's 0 and the scale is the forecast.
-- **Should a side that's unbounded beside a limit at the floor or ceiling make a single point?** "Unbounded to 0" with a floor of 0 allows only one outcome. Taken as no, for the same reason, so its hits are saved up as usual.
+- **Should a restart forgive the misses that a side still owes?** Taken as no, though the ticket says "from the start". If it did, restarting again and again would let misses run ahead without limit, against rule 5. So a side that owes misses is wider than a new group's until it has paid, and can stay unbounded after there are enough new errors.
+- **Should a prediction that's open at a restart still steer when its outcome comes?** Taken as yes, by rules 4 and 5. Its error isn't kept, but its miss is owed, and its hit is saved up like any other, since it wasn't yet saved up at the restart. Withdraw it if it shouldn't count.
 
 ## Rules that must always hold
 1. An outcome is never judged against a forecast, scale, floor, ceiling or intervals other than those that came with its ticket, and is counted exactly once.
@@ -16,13 +16,15 @@
 9. While all my outcomes are on time, predictions that I withdraw or leave open change no other prediction's intervals.
 10. Giving a prediction a floor or ceiling never turns a possible outcome that would have been inside its range into a miss.
 11. An impossible outcome is never counted or learned from.
+12. A prediction that's made after a restart never gets a limit from the error of one that was made before it.
+13. A restart leaves every record as it was.
 
 ## Other rules
 - A range needn't contain its forecast. Errors keep their sign, so if a forecast is always ten minutes early, its range is centered ten minutes later.
 - A range is never empty, so coverage can stay above its level, as it does when a forecast is always exactly right.
 - Misses are shared equally between the sides, and each is steered by its own. So a miss above widens the upper side, and counts as a hit for the lower.
 - Misses that were in flight are paid back in full. With 1,000 predictions open, one jump in the errors can leave a side unbounded for some 19,000 outcomes at 90%.
-- A range is a single point only if its limits are equal. One that rounding has left a float wide counts as any other.
+- A range is a single point only if its limits are equal. One that rounding has left a float wide counts as any other. So does one that runs from unbounded up to its floor, or from its ceiling up to unbounded.
 - Only an outcome that's inside a single point is a hit on it. After a miss above one, the lower side earns its allowance as usual.
 - A quiet spell doesn't wipe out hits that were saved up on wider ranges, or those that the first version saved up on a single point.
 - The patience doesn't come back while that would make a side unbounded, so a level stays gentle while errors keep a side at the edge of losing its limit.
@@ -35,4 +37,6 @@
 - "Recent" goes by when outcomes were reported, and not by when they were predicted.
 - A limit that's too large for a float is unbounded, even if there's a floor or ceiling. So is one whose scale times its error is too large, though adding the forecast would have brought it back.
 - An error is kept at its true size if that fits in a float, even if actual − forecast doesn't. If it doesn't fit, it makes no limit, unless its scale and the new prediction's are both 1. Then its inner limit comes from the largest float.
+- A restart keeps a patience that late outcomes have raised, and it comes down as usual.
+- A horizon and group can be restarted once it has had a prediction, even if that's still open or was withdrawn. A call to `predict` that was refused doesn't count.
 - Levels that are repeated count once. Groups are compared byte for byte, and a horizon and group is never forgotten.
