@@ -97,6 +97,7 @@ pub type Refusal =
   | scale_not_positive
   | floor_above_ceiling
   | impossible_outcome
+  | never_predicted
 
 Refusal is Shown {
   fn text(self) -> Text {
@@ -107,6 +108,7 @@ Refusal is Shown {
       :scale_not_positive => "a scale has to be above 0"
       :floor_above_ceiling => "a floor can't be above its ceiling"
       :impossible_outcome => "that outcome is below its prediction's floor or above its ceiling"
+      :never_predicted => "nothing has been predicted for that horizon and group"
     }
   }
 }
@@ -125,7 +127,7 @@ pub type Tracker { settings: Settings, series: Map<SeriesKey, Series> }
   claim every key, found in @series { @settings.chooses(key.horizon, found.levels()) }
   claim every pub method { identical(@settings, old @settings) }
 
-// Saving a tracker keeps its open predictions too, so their tickets still work after a restart.
+// Saving a tracker keeps its open predictions too, so their tickets still work once it's loaded.
 pub Tracker is Json { is_saved = true }
 pub Tracker is Bytes
 
@@ -278,11 +280,16 @@ pub fn Tracker.report(edit self, ticket: Ticket, actual: F64) -> ignorable List<
       and if was.is_on_time(issued) { now.is_no_gentler(was) }
   }
 
-  // Its error is kept, in place of the oldest if the window is full.
+  // Its error is kept, in place of the oldest if the window is full, unless there has been a
+  // restart since it was predicted.
   claim if succeeds and (old self).issued_for(ticket) is some(issued) {
     (old @series).get(ticket.key()) is some(was)
       and @series.get(ticket.key()) is some(now)
-      and now.errors.has_added(was.errors, issued.basis(), actual, @settings.window)
+      and if ticket.number < was.restarted_at() {
+        identical(now.errors, was.errors)
+      } else {
+        now.errors.has_added(was.errors, issued.basis(), actual, @settings.window)
+      }
   }
 
   value = finite(actual)
@@ -316,6 +323,15 @@ fn is_mistaken(found: Series, ticket: Ticket) -> Bool {
 
 fn why_not_open(found: Series, number: Int) -> Refusal {
   if 0 <= number < found.issued { :already_closed } else { :unknown_ticket }
+}
+
+// Has a horizon and group learn its ranges again, after a change that makes its old errors useless.
+// It forgets those errors and the hits that it had saved up. It keeps its record, the misses that
+// it owes, and what it knows of how late outcomes come. A prediction that's open is still judged,
+// counted and steered by, but its error isn't kept.
+pub fn Tracker.restart(edit self, horizon: Int, group: Str = "") fails Refusal {
+  edit found = @series.get(SeriesKey { horizon, group }) else fail :never_predicted
+  found.restart()
 }
 
 // Returns a prediction as it was issued, or none if it isn't waiting for its outcome.

@@ -37,6 +37,14 @@ pub fn Issued.is_from_first_version(self) -> Bool {
   @judged_before is none and @basis() == Basis { forecast: @forecast }
 }
 
+data Restart {
+  // How many predictions were made before it.
+  issued: Size,
+
+  // How many of those have been judged, before it or since. None of their errors is held.
+  forgotten: Size,
+}
+
 pub type Series {
   pub readonly window: Window,
   pub readonly patience: Int,
@@ -53,6 +61,7 @@ pub type Series {
 
   // The first version didn't save this, so read it with `recent_lateness`.
   lateness: Lateness? = none,
+  last_restart: Restart? = none,
 } where patience >= 1
   claim every number, _ in @open { 0 <= number < @issued }
 
@@ -62,8 +71,8 @@ pub type Series {
 
   // allow(slow-guard): it only compares each prediction's levels, and a caller chooses just a few.
   claim every _, prediction in @open { are_nested(prediction.intervals) }
-  claim every _, prediction in @open {
-    every interval in prediction.intervals { is_possible(interval, @errors.size()) }
+  claim every number, prediction in @open {
+    every interval in prediction.intervals { is_possible(interval, @most_errors_for(number)) }
   }
 
   claim every _, prediction in @open {
@@ -82,13 +91,14 @@ pub type Series {
     @issued == @open.size + @withdrawn + track.hits + track.lower.misses + track.upper.misses
   }
 
-  // There's an error for each outcome, as far as the window has room.
-  claim @errors.size() == min(@issued - @open.size - @withdrawn, @window)
+  // There's an error for each outcome that isn't forgotten, as far as the window has room.
+  claim @errors.size() == min(@issued - @open.size - @withdrawn - @forgotten(), @window)
   claim @errors.are_exact()
 
   // A level that has never had enough errors has never had a limit to miss.
   claim every track in @tracks {
     are_enough(@errors.size(), track.level)
+      or are_enough(min(@forgotten(), @window), track.level)
       or (track.lower.misses == 0 and track.upper.misses == 0 and track.unbounded == track.hits)
   }
 
@@ -245,7 +255,11 @@ pub fn Series.judge(edit self, number: Int, actual: Finite) -> List<Verdict>? {
   }
 
   claim if (old @open).get(number) is some(prediction) {
-    @errors.has_added(old @errors, prediction.basis(), actual, @window)
+    if number < @restarted_at() {
+      identical(@errors, old @errors)
+    } else {
+      @errors.has_added(old @errors, prediction.basis(), actual, @window)
+    }
   }
 
   claim if (old @open).get(number) is some(prediction) and (old self).is_on_time(prediction) {
@@ -296,7 +310,12 @@ pub fn Series.judge(edit self, number: Int, actual: Finite) -> List<Verdict>? {
     verdicts.push(track.record(interval, actual, patience))
   }
 
-  @errors.add(prediction.basis(), actual, @window)
+  if edit @last_restart is some(restart) and number < restart.issued {
+    restart.forgotten += 1
+  } else {
+    @errors.add(prediction.basis(), actual, @window)
+  }
+
   verdicts
 }
 
@@ -310,6 +329,14 @@ pub fn Series.withdraw(edit self, number: Int) -> Bool {
   if @open.swap_remove(number) is none { return false }
   @withdrawn += 1
   true
+}
+
+// Forgets the errors and the hits that were saved up. Predictions that are open stay open, but
+// their errors won't be kept.
+pub fn Series.restart(edit self) {
+  @last_restart = Restart { issued: @issued, forgotten: @judged() }
+  @errors = Errors.new()
+  @tracks = @tracks.map(track => track.restarted())
 }
 
 pub fn Series.coverage(self) -> List<Coverage> { @tracks.map(track => track.coverage()) }
@@ -356,6 +383,16 @@ pub spec fn Series.has_learned_nothing(self, before: Series) -> Bool {
     and @recent_lateness() == before.recent_lateness()
     and @judged() == before.judged()
     and every track in @tracks { @patience_of(track) == before.patience_of(track) }
+}
+
+// Predictions with lower numbers than this were made before the last restart.
+pub spec fn Series.restarted_at(self) -> Size { @last_restart?.issued else 0 }
+
+spec fn Series.forgotten(self) -> Size { @last_restart?.forgotten else 0 }
+
+// The most errors that can have been held when the prediction with this number was made.
+spec fn Series.most_errors_for(self, number: Int) -> Size {
+  if number < @restarted_at() { min(@forgotten(), @window) } else { @errors.size() }
 }
 
 spec fn Series.patience_of(self, track: Track) -> Int {

@@ -150,6 +150,10 @@ pub fn Side.eased(self, from: Int, to: Int) -> Side {
   if @balance <= 0 { self } else { Side { ..self, balance: Int(i128(@balance) * to / from) } }
 }
 
+// Returns this side with no hits saved up. Its debt stays, or restarts could let misses run ahead
+// without limit.
+pub fn Side.restarted(self) -> Side { Side { ..self, balance: min(@balance, 0) } }
+
 // The balance at which `rank_without_crossing` stops a side.
 fn Steering.highest_balance(self, opposite: Side) -> i128 {
   claim result >= 0

@@ -92,6 +92,10 @@ pub fn Track.with_patience(self, from: Int, to: Size) -> Track {
   Track { ..self, lower: @lower.eased(from, to), upper: @upper.eased(from, to), last_patience: to }
 }
 
+pub fn Track.restarted(self) -> Track {
+  Track { ..self, lower: @lower.restarted(), upper: @upper.restarted() }
+}
+
 // Returns the interval that this level would choose by itself.
 pub fn Track.propose(self, errors: Errors, basis: Basis, patience: Int) -> Interval {
   require patience >= 1
