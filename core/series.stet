@@ -5,7 +5,7 @@ import ./basis { Basis, Scale, leave_room, stays_within }
 import ./errors { Errors, Window }
 import ./interval { Finite, Interval, Level, Verdict }
 import ./lateness { Lateness }
-import ./steering { Side, are_enough, one_miss, raised_patience }
+import ./steering { Side, allowance, are_enough, one_miss, raised_patience }
 import ./track { Coverage, Track, choice_is_confined, counts_once, is_possible, is_supported }
 
 // Levels from the lowest to the highest, with none repeated.
@@ -91,15 +91,23 @@ pub type Series {
     @issued == @open.size + @withdrawn + track.hits + track.lower.misses + track.upper.misses
   }
 
+  // The predictions that are judged or open fit on their own sides of the last restart.
+  claim @restarted_at() <= @issued
+  claim 0 <= @restarted_at() - @forgotten() - @open_from_before_restart() <= @withdrawn
+
+  // No hit is still saved up from before it.
+  claim every track in @tracks {
+    max(track.lower.balance, track.upper.balance)
+      <= @most_outcomes_since_restart() * allowance(track.level)
+  }
+
   // There's an error for each outcome that isn't forgotten, as far as the window has room.
-  claim @errors.size() == min(@issued - @open.size - @withdrawn - @forgotten(), @window)
+  claim @errors.size() == min(@learned_from(), @window)
   claim @errors.are_exact()
 
-  // A level that has never had enough errors has never had a limit to miss.
+  // A level had no limit to miss while its errors were too few.
   claim every track in @tracks {
-    are_enough(@errors.size(), track.level)
-      or are_enough(min(@forgotten(), @window), track.level)
-      or (track.lower.misses == 0 and track.upper.misses == 0 and track.unbounded == track.hits)
+    @outcomes_without_limits(track.level) <= min(track.hits, track.unbounded)
   }
 
   // A higher level never has more misses than a lower one, or fewer unbounded intervals.
@@ -389,6 +397,25 @@ pub spec fn Series.has_learned_nothing(self, before: Series) -> Bool {
 pub spec fn Series.restarted_at(self) -> Size { @last_restart?.issued else 0 }
 
 spec fn Series.forgotten(self) -> Size { @last_restart?.forgotten else 0 }
+
+spec fn Series.open_from_before_restart(self) -> Int {
+  @open.count((number, _) => number < @restarted_at())
+}
+
+// How many of the predictions since the last restart have been judged.
+spec fn Series.learned_from(self) -> Int { @issued - @open.size - @withdrawn - @forgotten() }
+
+// The only other outcomes since then are of the predictions that were open at the time.
+spec fn Series.most_outcomes_since_restart(self) -> Int {
+  @learned_from() + @most_open - @open_from_before_restart()
+}
+
+// The outcomes on each side of the last restart, if they're too few to have supported this level.
+spec fn Series.outcomes_without_limits(self, level: Level) -> Int {
+  before = if are_enough(min(@forgotten(), @window), level) { 0 } else { @forgotten() }
+  since = if are_enough(@errors.size(), level) { 0 } else { @learned_from() }
+  before + since
+}
 
 // The most errors that can have been held when the prediction with this number was made.
 spec fn Series.most_errors_for(self, number: Int) -> Size {

@@ -213,3 +213,57 @@ test "none of its limits is outside its floor or its ceiling" {
   expect loads_with_limits(`"floor":9,"ceiling":9`, limit)
   expect not loads_with_limits(each(`"floor":9.5`, `"ceiling":8.5`), limit)
 }
+
+// Gives the series a restart and this many errors, and makes any other edits.
+fn loads_restarted(issued: Int, forgotten: Int, errors: Int, edits: [(Str, Str)] = []) -> Bool {
+  restart = "\"most_open\":1,\"last_restart\":\{\"issued\":{issued},\"forgotten\":{forgotten}}"
+  held = List.filled_by(errors, error => "[{error},{error}]").join(",")
+  var all: List<(Str, Str)> = [
+    (`"most_open":1`, restart),
+    (`[2,2],[1,1],[5,5],[-1,-1],[3,3]`, held),
+  ]
+  all.extend(edits)
+  loads_with(all)
+}
+
+// These edits leave no hits saved up.
+const no_balances: [(Str, Str); 4] = [
+  (`"lower":{"balance":1500000`, `"lower":{"balance":0`),
+  (`"upper":{"balance":1500000`, `"upper":{"balance":0`),
+  (`"lower":{"balance":800000`, `"lower":{"balance":0`),
+  (`"upper":{"balance":800000`, `"upper":{"balance":0`),
+]
+
+test "a series holds no error from before its restart" {
+  expect loads_restarted(issued: 3, forgotten: 3, errors: 4)
+  expect not loads_restarted(issued: 3, forgotten: 3, errors: each(3, 5))
+}
+
+test "the predictions before a restart add up, and so do those after it" {
+  expect not loads_restarted(issued: each(2, 4, 8, 9), forgotten: 3, errors: 4)
+
+  expect loads_restarted(issued: 8, forgotten: 7, errors: 0, edits: no_balances)
+  expect not loads_restarted(issued: 9, forgotten: each(7, 8), errors: 0, edits: no_balances)
+}
+
+test "no hits are still saved up from before a restart" {
+  expect loads_restarted(issued: 8, forgotten: 7, errors: 0, edits: no_balances)
+  expect not loads_restarted(8, 7, errors: 0, edits: each(no_balances[1..], no_balances[..3]))
+}
+
+// The higher level needs four errors.
+const no_higher_limits = (`0.600000,"lower":9,"upper":15`, `0.6`)
+
+test "a prediction since a restart has no limits while the new errors are too few" {
+  expect loads_restarted(issued: 4, forgotten: 4, errors: 3, edits: [no_higher_limits])
+  expect not loads_restarted(issued: 4, forgotten: 4, errors: 3)
+  expect not loads_restarted(issued: 7, forgotten: 7, errors: 0, edits: no_balances)
+}
+
+test "the outcomes on either side of a restart were unbounded if they're too few" {
+  before = each(3, 4)
+  for (count, loads) in [(`"unbounded":3}`, true), (`"unbounded":2}`, false)] {
+    edits = [no_higher_limits, (`"unbounded":3}`, count), (`"unbounded":4}`, count)]
+    expect loads_restarted(before, before, 7 - before, edits) == loads
+  }
+}

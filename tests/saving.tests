@@ -56,7 +56,7 @@ test "an error that's too large for a float can be saved" {
 type Series = first | second
 
 // A report or a withdrawal picks among the tickets so far, some of which are closed.
-type Call = predict(F64, Series) | report(u8, F64) | withdraw(u8)
+type Call = predict(F64, Series) | report(u8, F64) | withdraw(u8) | restart(Series)
 
 // The reader is strict, so this looks for a tracker that it wrongly refuses, or that comes back
 // changed. The values are any floats at all.
@@ -78,6 +78,10 @@ test "whatever is called, the tracker loads as it was saved" (
         continue
       }
       :withdraw(pick) => tracker.withdraw(tickets[pick % tickets.size]) catch _ { continue }
+      :restart(series) => {
+        (horizon, group) = keys[Int(series)]
+        tracker.restart(horizon, group) catch _ { continue }
+      }
     }
 
     expected = bytes.encode(tracker)
