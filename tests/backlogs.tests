@@ -86,6 +86,21 @@ test "outcomes that are always a thousand late keep a patience of about 110" {
   expect 70 <= misses_until_unbounded(tracker) <= 150
 }
 
+test "a restart keeps the patience that late outcomes have raised" {
+  var tracker = Tracker.new(), rng = random.new(1), open = open_many(edit tracker, 999)
+  for time in 0..10_000 {
+    open.push(tracker.predict(0.0, horizon: 1).ticket)
+    tracker.report(open[time], noise(edit rng))
+  }
+
+  tracker.restart(1)
+  observe_noise(edit tracker, edit rng, 100)
+  expect 70 <= misses_until_unbounded(tracker) <= 150
+
+  observe_noise(edit tracker, edit rng, 4000)
+  expect misses_until_unbounded(tracker) <= 20
+}
+
 test "one very late outcome doesn't make withdrawn predictions count" {
   var plain = Tracker.new(), withdrawing = Tracker.new(), rng = random.new(1)
   for ticket in open_many(edit withdrawing, 5000) { withdrawing.withdraw(ticket) }

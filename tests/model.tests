@@ -1,5 +1,6 @@
 // Compares the package with a plain model, which keeps a log of everything and works out each
 // answer from that. Its levels are in thousandths.
+import bytes
 import conformal { Coverage, Interval, Level, Record, Settings, Ticket, Tracker, Verdict }
 import random
 
@@ -26,6 +27,18 @@ data Model {
   // The lag at first and after each outcome, and how many outcomes came before this round.
   lags: List<Int> = [0],
   round_start: Int = 0,
+
+  // How many predictions were made before the last restart.
+  restarted_at: Int = 0,
+}
+
+fn Model.recent_outcomes(self) -> List<(Given, F64)> {
+  var kept = List<(Given, F64)>()
+  for (entry, actual) in @outcomes {
+    if entry.ticket.number >= @restarted_at { kept.push((entry.given, actual)) }
+  }
+
+  kept.last_items(@window)
 }
 
 fn Model.reserve(self, per_mille: Int) -> Int {
@@ -61,7 +74,7 @@ fn Given.confined(self, value: F64) -> F64 {
 }
 
 fn Model.limits(self, given: Given) -> List<Limits> {
-  recent = @outcomes.last_items(@window).map(((entry, actual)) => entry.given.error(actual))
+  recent = @recent_outcomes().map(((past, actual)) => past.error(actual))
   lows = recent.map(error => error.0).sorted_by(low => low)
   highs = recent.map(error => error.1).sorted_by(high => high)
   slots = recent.size + 1
@@ -137,7 +150,7 @@ fn verdict_of(limits: Limits, actual: F64) -> Verdict {
 fn Model.is_safe(self, level: ModelLevel, balance: Int) -> Bool {
   reserve = 2_000_000 * level.patience
   left = reserve + balance - 2_000_000 * ((@patience + 1) / 2)
-  slots = min(@outcomes.size, @window) + 1
+  slots = @recent_outcomes().size + 1
   balance >= 0 or slots * (1000 - level.per_mille) * left >= 2000 * reserve
 }
 
@@ -204,6 +217,14 @@ fn Model.withdraw(edit self, entry: Entry) {
   @withdrawn += 1
 }
 
+fn Model.restart(edit self) {
+  @restarted_at = @issued.size
+  for edit level in @levels {
+    if level.lower_balance > 0 { level.lower_balance = 0 }
+    if level.upper_balance > 0 { level.upper_balance = 0 }
+  }
+}
+
 fn Model.coverage(self, at: Int) -> Coverage {
   verdicts = @outcomes.map(((entry, actual)) => verdict_of(entry.limits[at], actual))
   limits = @outcomes.map(((entry, _)) => entry.limits[at])
@@ -255,6 +276,9 @@ data Trial {
 
   // Whether predictions may have a scale, a floor and a ceiling.
   has_options: Bool = false,
+
+  // The chance of a restart before each step.
+  restart_chance: F64? = none,
 }
 
 // The floor and the ceiling are close to the forecast, on either side, and are sometimes equal.
@@ -268,10 +292,14 @@ fn draw_options(edit rng: random.Rng, forecast: F64) -> Given {
   }
 }
 
+fn reloaded(tracker: Tracker) -> Tracker {
+  bytes.try_decode<Tracker>(bytes.encode(tracker)) else panic("a saved tracker loads")
+}
+
 // The steps come from a seed, since a series needs more of them than a generated list has. Returns
 // the record of the busiest series.
 fn compare(take tracker: Tracker, trial: Trial, seed: u32) -> ignorable Record {
-  Trial { per_milles, window, patience, grain, steps, stall, has_options } = trial
+  Trial { per_milles, window, patience, grain, steps, stall, has_options, restart_chance } = trial
   levels = per_milles.map(per_mille => ModelLevel { per_mille, patience })
   keys = [(1, "bus"), (2, "bus"), (1, "tram")]
   var models = keys.map(((horizon, group)) => Model { horizon, group, window, patience, levels })
@@ -281,6 +309,13 @@ fn compare(take tracker: Tracker, trial: Trial, seed: u32) -> ignorable Record {
   drift = rng.below(3) - 1
   for time in 0..steps {
     edit model = models[max(rng.below(6) - 3, 0)]
+    if restart_chance is some(chance) and rng.chance(chance) and not model.issued.is_empty() {
+      tracker = reloaded(tracker)
+      tracker.restart(model.horizon, model.group)
+      tracker = reloaded(tracker)
+      model.restart()
+    }
+
     if model.open.is_empty() or rng.chance(0.2) or 200 <= time < 200 + stall {
       forecast = F64(rng.below(100 * one)) / F64(one)
       given = if has_options { draw_options(edit rng, forecast) } else { Given { forecast } }
@@ -340,6 +375,13 @@ test "it agrees with scales, floors and ceilings" (
   compare(tracker, trial, seed)
 }
 
+test "it agrees through restarts" (seed: u32, window: SmallWindow, patience: SmallPatience) {
+  per_milles: List<Int> = [100, 500, 550, 800]
+  tracker = Tracker.new(Settings { levels: per_milles.map(level_of), window, patience })
+  trial = Trial { per_milles, window, patience, grain: :tenths, steps: 400, has_options: true }
+  compare(tracker, Trial { ..trial, restart_chance: each(0.01, 0.1) }, seed)
+}
+
 // The busiest series gets about 800 outcomes, so that the default window fills and moves on.
 const long_run = 2800
 
@@ -366,4 +408,12 @@ test "it agrees through a backlog, and as the steering comes back" {
   tracker = Tracker.new(Settings { levels: per_milles.map(level_of), window, patience })
   trial = Trial { per_milles, window, patience, grain: :tenths, steps: 5000, stall: 500 }
   expect compare(tracker, trial, each(long_seeds)).most_open > 300
+}
+
+test "it agrees when restarts fall in and around a backlog" {
+  per_milles: List<Int> = [300, 800, 900]
+  (window, patience) = each((19, 10), (60, 3))
+  tracker = Tracker.new(Settings { levels: per_milles.map(level_of), window, patience })
+  trial = Trial { per_milles, window, patience, grain: :tenths, steps: 5000, stall: 500 }
+  compare(tracker, Trial { ..trial, restart_chance: 0.004 }, each(long_seeds))
 }

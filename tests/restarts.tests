@@ -2,6 +2,7 @@
 import bytes
 import conformal { Refusal, Settings, Ticket, Tracker }
 import json
+import random
 import ./helpers { observe, ranges }
 
 const unbounded = "90%: unbounded to unbounded"
@@ -135,6 +136,20 @@ test "a second restart forgets what was learned since the first" {
   tracker.restart(1)
   expect_new_run(edit tracker)
   expect counts(tracker) == "430 issued, 1 open, 429 inside, 48 unbounded"
+}
+
+test "a group that owes no misses goes on from a restart just as a new one would" (seed: u32) {
+  settings = Settings { levels: [0.5, 0.9] }
+  var restarted = after_history(settings), fresh = Tracker.new(settings), rng = random.new(seed)
+  restarted.restart(1)
+  for _ in 0..300 {
+    (first, second) = (restarted.predict(16.0, 1), fresh.predict(16.0, 1))
+    expect first.intervals == second.intervals
+
+    actual = 16.0 + rng.normal()
+    restarted.report(first.ticket, actual)
+    fresh.report(second.ticket, actual)
+  }
 }
 
 test "a prediction that's open at a restart is judged as issued, and its error isn't kept" {
