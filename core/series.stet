@@ -399,7 +399,8 @@ pub spec fn Series.restarted_at(self) -> Size { @last_restart?.issued else 0 }
 spec fn Series.forgotten(self) -> Size { @last_restart?.forgotten else 0 }
 
 spec fn Series.open_from_before_restart(self) -> Int {
-  @open.count((number, _) => number < @restarted_at())
+  restart = @last_restart else return 0
+  @open.count((number, _) => number < restart.issued)
 }
 
 // How many of the predictions since the last restart have been judged.
