@@ -330,6 +330,20 @@ fn why_not_open(found: Series, number: Int) -> Refusal {
 // it owes, and what it knows of how late outcomes come. A prediction that's open is still judged,
 // counted and steered by, but its error isn't kept.
 pub fn Tracker.restart(edit self, horizon: Int, group: Str = "") fails Refusal {
+  spec key = SeriesKey { horizon, group }
+
+  claim succeeds == (old @series).has(key)
+  claim if fails { (fails :never_predicted) and identical(self, old self) }
+  claim if (old @series).get(key) is some(was) {
+    @series.get(key) is some(now) and now.has_restarted(was)
+  }
+
+  claim every other: SeriesKey {
+    other == key or identical(@series.get(other), (old @series).get(other))
+  }
+
+  claim @records() == (old self).records()
+
   edit found = @series.get(SeriesKey { horizon, group }) else fail :never_predicted
   found.restart()
 }

@@ -17,13 +17,14 @@ fn predict(edit tracker: Tracker, request: Request) -> Prediction {
   tracker.predict(forecast, horizon, group, scale, floor, ceiling)
 }
 
-pub type Call = predict(Request) | report(Ticket, F64) | withdraw(Ticket)
+pub type Call = predict(Request) | report(Ticket, F64) | withdraw(Ticket) | restart(Int, Text)
 
 fn make(edit tracker: Tracker, call: Call) {
   match call {
     :predict(request) => _ = predict(edit tracker, request)
     :report(ticket, actual) => tracker.report(ticket, actual)
     :withdraw(ticket) => tracker.withdraw(ticket)
+    :restart(horizon, group) => tracker.restart(horizon, group)
   }
 }
 

@@ -94,8 +94,10 @@ pub type Series {
   // The predictions that are judged or open fit on their own sides of the last restart.
   claim @restarted_at() <= @issued
   claim 0 <= @restarted_at() - @forgotten() - @open_from_before_restart() <= @withdrawn
+  claim every pub method except [restart] { @restarted_at() == (old self).restarted_at() }
 
   // No hit is still saved up from before it.
+  // allow(slow-guard): it looks at each open prediction once for each level.
   claim every track in @tracks {
     max(track.lower.balance, track.upper.balance)
       <= @most_outcomes_since_restart() * allowance(track.level)
@@ -342,6 +344,8 @@ pub fn Series.withdraw(edit self, number: Int) -> Bool {
 // Forgets the errors and the hits that were saved up. Predictions that are open stay open, but
 // their errors won't be kept.
 pub fn Series.restart(edit self) {
+  claim @has_restarted(old self)
+
   @last_restart = Restart { issued: @issued, forgotten: @judged() }
   @errors = Errors.new()
   @tracks = @tracks.map(track => track.restarted())
@@ -391,6 +395,24 @@ pub spec fn Series.has_learned_nothing(self, before: Series) -> Bool {
     and @recent_lateness() == before.recent_lateness()
     and @judged() == before.judged()
     and every track in @tracks { @patience_of(track) == before.patience_of(track) }
+}
+
+// Every prediction so far is from before the restart, and no error or saved-up hit is left. The
+// counts, the open predictions, the debts, the lateness and each level's patience are as they were.
+pub spec fn Series.has_restarted(self, before: Series) -> Bool {
+  @restarted_at() == before.issued
+    and @errors.size() == 0
+    and (@issued, @withdrawn, @most_open) == (before.issued, before.withdrawn, before.most_open)
+    and identical(@open, before.open)
+    and @recent_lateness() == before.recent_lateness()
+    and @tracks.size == before.tracks.size
+    and every at, was in before.tracks {
+      now = @tracks[at]
+      now.coverage() == was.coverage()
+        and now.lower.balance == min(was.lower.balance, 0)
+        and now.upper.balance == min(was.upper.balance, 0)
+        and @patience_of(now) == before.patience_of(was)
+    }
 }
 
 // Predictions with lower numbers than this were made before the last restart.
