@@ -127,6 +127,13 @@ pub type Tracker { settings: Settings, series: Map<SeriesKey, Series> }
   claim every key, found in @series { @settings.chooses(key.horizon, found.levels()) }
   claim every pub method { identical(@settings, old @settings) }
 
+  // A prediction that was made before a restart is never taken for one that was made since.
+  claim every pub method {
+    every key, was in old @series {
+      @series.get(key) is some(now) and now.restarted_at() >= was.restarted_at()
+    }
+  }
+
 // Saving a tracker keeps its open predictions too, so their tickets still work once it's loaded.
 pub Tracker is Json { is_saved = true }
 pub Tracker is Bytes
@@ -353,7 +360,7 @@ pub fn Tracker.open_prediction(self, ticket: Ticket) -> Prediction? {
   claim (result is not none) == (@issued_for(ticket) is not none)
   claim if result is some(prediction) and @issued_for(ticket) is some(kept) {
     prediction.ticket == ticket
-      and prediction.basis() == kept.basis()
+      and identical(prediction.basis(), kept.basis())
       and prediction.intervals == kept.intervals
   }
 
@@ -450,6 +457,10 @@ spec fn Settings.chooses(self, horizon: Int, levels: [Level]) -> Bool {
 }
 
 internal spec fn Tracker.series_of(self, ticket: Ticket) -> Series? { @series.get(ticket.key()) }
+
+internal spec fn Tracker.series_at(self, horizon: Int, group: Str) -> Series? {
+  @series.get(SeriesKey { horizon, group })
+}
 
 internal spec fn Tracker.has_issued(self, ticket: Ticket) -> Bool {
   @series.get(ticket.key()) is some(found) and 0 <= ticket.number < found.issued

@@ -1,6 +1,8 @@
 // Laws about several calls. This file is only here for its proofs, and users can't import it.
 import ./conformal { Finite, Prediction, Ticket, Tracker }
+import ./core/basis { Basis }
 import ./core/series { interval_is_confined }
+import ./core/track { is_supported }
 
 // The arguments of a call to `predict`.
 pub data Request {
@@ -107,4 +109,70 @@ pub fn loses_no_possible_outcome(tracker: Tracker, request: Request, actual: Fin
   }
 
   true
+}
+
+// Whatever is called after a restart, a prediction's limits only come from the errors of those that
+// were made since. Returns the last prediction, and the outcomes of those others.
+pub fn takes_no_limit_from_before_restart(
+  edit tracker: Tracker,
+  calls: [Call],
+  request: Request,
+) -> (Prediction, List<(Basis, Finite)>) {
+  claim if succeeds {
+    (last, outcomes) = result
+    tracker.series_at(request.horizon, request.group) is some(found)
+      and found.errors.are_from(outcomes)
+      and every each in last.intervals { is_supported(each, found.errors, last.basis()) }
+  }
+
+  issued_before = tracker.record(request.horizon, request.group)?.issued else 0
+  tracker.restart(request.horizon, request.group)
+
+  var new_outcomes = List<(Basis, Finite)>()
+  for call in calls {
+    invariant has_only_learned(tracker, request, issued_before, new_outcomes)
+
+    make_and_note(edit tracker, call, request, issued_before, edit new_outcomes)
+  }
+
+  (predict(edit tracker, request), new_outcomes)
+}
+
+// Makes a call. If it reports the outcome of a prediction that's in the request's horizon and
+// group, and isn't one of those that were issued before, this adds that to the outcomes.
+fn make_and_note(
+  edit tracker: Tracker,
+  call: Call,
+  request: Request,
+  issued_before: Int,
+  edit outcomes: List<(Basis, Finite)>,
+) {
+  proved require has_only_learned(tracker, request, issued_before, outcomes)
+  claim has_only_learned(tracker, request, issued_before, outcomes)
+
+  if call is :report(ticket, actual) {
+    found = tracker.open_prediction(ticket)
+    tracker.report(ticket, actual) catch _ { return }
+    if ticket.horizon == request.horizon
+        and ticket.group == request.group
+        and ticket.number >= issued_before {
+      Prediction { forecast, scale, floor, ceiling, .. } = found else panic("it was reported")
+      outcomes.push((Basis { forecast, scale, floor, ceiling }, actual))
+    }
+  } else {
+    make(edit tracker, call) catch _ { return }
+  }
+}
+
+// The request's horizon and group only holds errors of these outcomes, and won't keep that of any
+// prediction that was issued before.
+spec fn has_only_learned(
+  tracker: Tracker,
+  request: Request,
+  issued_before: Int,
+  outcomes: [(Basis, Finite)],
+) -> Bool {
+  tracker.series_at(request.horizon, request.group) is some(found)
+    and found.restarted_at() >= issued_before
+    and found.errors.are_from(outcomes)
 }

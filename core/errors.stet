@@ -192,6 +192,13 @@ pub spec fn Errors.has_added(
     and identical(@recent(), kept + [newest])
 }
 
+// Each error is that of one of these outcomes.
+pub spec fn Errors.are_from(self, outcomes: [(Basis, Finite)]) -> Bool {
+  every error in @recent() {
+    any outcome in outcomes { error.is_of(outcome.0, outcome.1) }
+  }
+}
+
 // The limit from the error that's this far from the bottom, if there is one.
 pub spec fn Errors.plus_lowest(self, basis: Basis, rank: Int) -> Finite? {
   error = @ascending.get(rank - 1) else return none
