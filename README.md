@@ -74,9 +74,22 @@ The error that's kept is `(actual - forecast) / scale`, by that prediction's own
 
 A scale has to be above 0, and one that's near 0 makes a small miss into a huge error. So if a forecast can be that small, use something like `max(forecast, 1.0)`. To check your choice, compare how often small and large forecasts are inside. If the large ones miss more, the scale should grow faster.
 
-**A horizon and group's scales all have to mean the same thing.** The errors that it already holds aren't converted, so an error of 5 minutes would be read as 5 times the forecast. Use a new group when you start giving scales, or change how you choose them.
+**A horizon and group's scales all have to mean the same thing.** The errors that it already holds aren't converted, so an error of 5 minutes would be read as 5 times the forecast. When you start giving scales, or change how you choose them, [restart](#restarting) the horizon and group, or use a new group.
 
 A limit that's below the floor or above the ceiling becomes it, so a range that's wholly outside is a single point. An unbounded side stays unbounded. The floor and the ceiling are themselves possible, and may be equal, and the forecast may lie outside them. An outcome that's outside them is refused, and its prediction stays open for you to correct or withdraw.
+
+## Restarting
+Restart a horizon and group when you know that its old errors no longer apply: the roadworks have ended, you have a better model, or you've begun to give scales. Otherwise those errors shape its ranges until they've left the window. Don't restart just for a run of misses, which the steering corrects by itself.
+
+```stet
+tracker.restart(horizon: 10, group: "route 7")
+```
+It forgets its errors and the hits that it had saved up, at every level. It keeps its record, its settings and what it knows of how late your outcomes come. You can restart at any time, and twice in a row is the same as once. Each horizon needs its own call.
+
+A restart can't be undone, and it has these costs.
+- **Each level is unbounded until it has enough new errors,** which is 19 for 90% and 199 for 99%. Those predictions count as inside, and as `unbounded`. The first ranges after them rest on few errors, so they're less steady.
+- **Predictions that are open give it no errors.** They're still judged as they were issued, counted and steered by. So if your outcomes come late, the ranges are unbounded for that much longer.
+- **Misses are still owed,** or restarting would be a way around the limit on them. A side that was ahead of its allowance is wider than a new group's until it has paid, and can stay unbounded after there are enough errors. A new group owes nothing.
 
 ## Calls
 | Call | What it does |
@@ -84,6 +97,7 @@ A limit that's below the floor or above the ceiling becomes it, so a range that'
 | `predict(forecast, horizon, group, scale, floor, ceiling)` | Returns a ticket, the forecast, scale, floor and ceiling, and an interval for each level, lowest level first. `at(0.9)` picks one. Its `lower` and `upper` are part of it, and `none` means unbounded. |
 | `report(ticket, actual)` | Judges the outcome as `:below`, `:inside` or `:above` at each level, and learns from it. Outcomes can come late, and in any order. |
 | `withdraw(ticket)` | Closes a prediction whose outcome will never be known. Close every prediction: one that's left open stays in memory. |
+| `restart(horizon, group)` | Has a horizon and group learn its ranges again, and keeps its record. |
 | `record(horizon, group)`, `records()` | Return the counts of predictions, and each level's coverage. Its `achieved()` is the share that fell inside. |
 | `open_tickets(horizon, group)`, `open_prediction(ticket)` | Find what's still waiting for its outcome. |
 
@@ -96,8 +110,9 @@ A call fails with the first of these reasons that applies.
 | `predict` | `:not_finite`, `:scale_not_positive`, `:floor_above_ceiling` |
 | `report` | `:not_finite`, `:unknown_ticket` or `:already_closed`, `:impossible_outcome` |
 | `withdraw` | `:unknown_ticket` or `:already_closed` |
+| `restart` | `:never_predicted`, if that horizon and group has never had a prediction |
 
-To survive a restart, save the Tracker and your tickets with `json.encode` or `bytes.encode`. Keep the whole ticket, which holds its forecast, scale, floor, ceiling and intervals as well as its number. An older save or another tracker may have a different prediction open at that number. Reporting or withdrawing the ticket there then fails with `:unknown_ticket`, and `open_prediction` finds nothing. If the number has been closed there, it fails with `:already_closed`. **Two predictions can't be told apart if they have the same horizon, group, number, forecast, scale, floor, ceiling, levels and limits,** so either one's ticket closes the other.
+To carry on after your program stops, save the Tracker and your tickets with `json.encode` or `bytes.encode`. Keep the whole ticket, which holds its forecast, scale, floor, ceiling and intervals as well as its number. An older save or another tracker may have a different prediction open at that number. Reporting or withdrawing the ticket there then fails with `:unknown_ticket`, and `open_prediction` finds nothing. If the number has been closed there, it fails with `:already_closed`. **Two predictions can't be told apart if they have the same horizon, group, number, forecast, scale, floor, ceiling, levels and limits,** so either one's ticket closes the other.
 
 Trackers and tickets that earlier versions of this package saved still work, with a scale of 1 and no floor or ceiling. Don't give those versions a newer save, since they may drop parts of it without saying so. The first version's tickets hold no forecast or intervals, so they work by number alone, for the predictions that it issued.
 
@@ -132,13 +147,15 @@ These hold of the Tracker's own calls, for any settings and data.
 - No tracker, whatever its settings or history, takes a ticket from `predict` for a prediction with a different forecast, scale, floor, ceiling, levels or limits. That goes for reporting, withdrawing and looking it up.
 - A report adds just its own verdict to each level's coverage, and every prediction is open, withdrawn or counted once. The records and the open predictions that you look up are the ones that the tracker holds.
 - Each prediction has an interval at every level that's chosen for its horizon, and at no other. A higher level's contains every lower level's, and none is empty. So a higher level's record never shows fewer outcomes inside.
-- A report keeps its outcome's error, by that prediction's own scale, and drops the oldest if the window is full. The error is rounded just far enough that, with the same forecast and scale, the outcome is inside the limits made from it. `predict` and `withdraw` leave the errors, the balances, the lag, the patience and the coverage alone.
+- A report keeps its outcome's error, by that prediction's own scale, and drops the oldest if the window is full, unless there has been a restart since that prediction. The error is rounded just far enough that, with the same forecast and scale, the outcome is inside the limits made from it. `predict` and `withdraw` leave the errors, the balances, the lag, the patience and the coverage alone.
 - Every limit is the forecast plus its scale times one of those errors, or else the floor or ceiling that this went past. The error is the one at the percentile that its side has steered to, or else a lower level's if that's wider. There are no limits while the errors are too few for the level. Otherwise a side is only unbounded if misses have steered it past the most extreme error, if its error or its limit is too large for a float, or if a lower level is unbounded there.
 - No limit is outside its floor or ceiling. Giving a prediction those never turns a possible outcome that would have been inside its range into a miss. That's about the one prediction, since later ones are steered by the intervals that you were given.
 - A report first settles each level's patience. An outcome that's on time never raises it. Lowering it shrinks saved-up hits in proportion, forgives no miss, and is only done if each side that owes misses has a limit among the errors held.
 - The report then lowers the balance of allowed misses on a side that it missed, and raises it on any other until the two sides meet. A hit on a single point raises it only as far as that side owes, and never adds to what's saved up. So among the same errors and at that patience, a side that was missed never moves inward, and one that wasn't never moves outward unless the sides have met.
 - At that patience, an outcome that's inside leaves neither side with a hit saved up beyond where they meet, and a miss never gives it one.
-- Whatever the data, each side's misses are at most `judged × (1 - level) / 2 + patience + 2 × most_open`, where `most_open` is the most predictions that have been open at once. That's a fixed margin only if you close your predictions.
+- Whatever the data, and however often you restart, each side's misses are at most `judged × (1 - level) / 2 + patience + 2 × most_open`, where `most_open` is the most predictions that have been open at once. That's a fixed margin only if you close your predictions.
+- A restart leaves no errors and no saved-up hits. It leaves every record as it was and in its place, along with the open predictions, the misses that are owed, the lag and the patience. It's refused exactly when the horizon and group has never had a prediction.
+- A prediction that's made after a restart never gets a limit from the error of one that was made before it, whatever is called in between.
 - A call changes no other horizon or group, and never the settings. A refused call changes nothing.
 
 The proofs cover calls that return. Indexes and overflow that aren't proved safe are checked at run time. They're about each level's percentile, and not the width of the next interval, which also depends on the error that was just added and the one that was dropped.
@@ -146,11 +163,12 @@ The proofs cover calls that return. Indexes and overflow that aren't proved safe
 ## What's checked when a tracker is loaded
 A saved tracker is refused unless all of these are true of it. Every call is proved to keep them true, and the rules above need nothing more, so they hold from then on for any tracker that loads.
 - Each horizon and group has the levels, the window and the patience that the settings give it.
-- It holds one error for each outcome, as far as the window has room.
-- Its open predictions have its levels, and their intervals are nested and not empty. They have no limits while the errors are too few. Each has a scale, floor and ceiling that `predict` would accept, and no limit outside that floor or ceiling.
+- It holds one error for each outcome, as far as the window has room, leaving out those that were predicted before its last restart.
+- Its open predictions have its levels, and their intervals are nested and not empty. They have no limits while the errors on their side of the last restart are too few. Each has a scale, floor and ceiling that `predict` would accept, and no limit outside that floor or ceiling.
 - Its counts add up, and agree from one level to the next. Its balances, its lag and its raised patience are within what those counts allow.
+- Its counts fit on each side of its last restart, and it has no more hits saved up than it could have had since.
 
-This finds contradictions, and not every edit. The outcomes aren't saved, so an error, a balance, a lag or an open prediction's scale or limit that's changed to another possible value will load, whether by an edit or by damage. There's no checksum.
+This finds contradictions, and not every edit. The outcomes aren't saved, so an error, a balance, a lag, a restart or an open prediction's scale or limit that's changed to another possible value will load, whether by an edit or by damage. There's no checksum.
 
 ## What's only tested
 - That coverage comes close to its level and doesn't just exceed it, on steady, biased, heavy-tailed, growing, stormy and slowly drifting errors. With many ties or a steep drift, it can stay well above its level.
@@ -159,7 +177,8 @@ This finds contradictions, and not every edit. The outcomes aren't saved, so an 
 - That over a whole run of outcomes that are on time, predictions which are withdrawn or left open change no other's intervals.
 - That rounding moves an error by at most one float at a scale of 1, and by at most four at any other.
 - That with the forecast as the scale, short and long trips are covered alike when their errors are in proportion.
+- That restarting twice is the same as once, and that a restarted group which owed nothing, and had nothing open or late, goes on as a new one would.
 - That a tracker which was saved loads again, and carries on as the original would, and that many levels don't make it slow to load. That a ticket can be saved, and that earlier versions' saves and tickets still work.
 - The defaults, the examples above, `achieved()`, and how an interval is printed.
 
-The whole tracker is also compared with a plain model, at levels from 10% to 99%, on whole numbers and fractions, with small windows and the default one, with scales, floors and ceilings, and through a backlog.
+The whole tracker is also compared with a plain model, at levels from 10% to 99%, on whole numbers and fractions, with small windows and the default one, with scales, floors and ceilings, and through a backlog and restarts.
