@@ -325,12 +325,14 @@ proof fn steering_moves_ranks(
   // Each side's rank follows its balance, and a hit only lowers a balance once the sides have met.
   prove every count: Size { now.has_moved_ranks_among(count, before, verdict, patience) } by {
     if now.lower.balance < before.lower.balance {
+      // A balance that has fallen can't have moved the lower side inward.
       rank_follows_balance(now.lower, before.lower, steering, count)
     } else {
       rank_follows_balance(before.lower, now.lower, steering, count)
     }
 
     if now.upper.balance < before.upper.balance {
+      // Nor can one have moved the upper side inward.
       rank_follows_balance(now.upper, before.upper, steering, count)
     } else {
       // This completes the argument: the upper side has the same two cases as the lower.
