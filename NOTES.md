@@ -2,7 +2,7 @@
 
 ## Open questions about the spec
 - **Should a restart forgive the misses that a side still owes?** Taken as no, though the ticket says "from the start". If it did, restarting again and again would let misses run ahead without limit, against rule 5. So a side that owes misses is wider than a new group's until it has paid, and can stay unbounded after there are enough new errors.
-- **Should a prediction that's open at a restart still steer when its outcome comes?** Taken as yes, by rules 4 and 5. Its error isn't kept, but its miss is owed, and its hit is saved up like any other, since it wasn't yet saved up at the restart. Withdraw it if it shouldn't count.
+- **Should a prediction that's open at a restart still steer when its outcome comes?** Taken as yes, by rules 4 and 5. Its error isn't kept, but its miss is owed, and its hit is saved up like any other, since it wasn't yet saved up at the restart. With 1,000 open when the errors fall to a third, the next 500 ranges at 90% cover about 87%. Withdraw it if it shouldn't count.
 
 ## Rules that must always hold
 1. An outcome is never judged against a forecast, scale, floor, ceiling or intervals other than those that came with its ticket, and is counted exactly once.

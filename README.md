@@ -88,7 +88,7 @@ It forgets its errors and the hits that it had saved up, at every level. It keep
 
 A restart can't be undone, and it has these costs.
 - **Each level is unbounded until it has enough new errors,** which is 19 for 90% and 199 for 99%. Those predictions count as inside, and as `unbounded`. The first ranges after them rest on few errors, so they're less steady.
-- **Predictions that are open give it no errors.** They're still judged as they were issued, counted and steered by. So if your outcomes come late, the ranges are unbounded for that much longer.
+- **Predictions that are open give it no errors.** So if your outcomes come late, the ranges are unbounded for that much longer. Those predictions are still judged as they were issued, counted and steered by, so their hits can narrow the new ranges and their misses can widen them.
 - **Misses are still owed,** or restarting would be a way around the limit on them. A side that was ahead of its allowance is wider than a new group's until it has paid, and can stay unbounded after there are enough errors. A new group owes nothing.
 
 ## Calls
