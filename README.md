@@ -142,23 +142,39 @@ Late outcomes would make the steering overshoot, so it's gentler while they last
 
 ## What's proved
 These hold of the Tracker's own calls, for any settings and data.
-- An outcome is judged against the intervals that `predict` returned for it, whatever is called in between. A report of a finite value succeeds exactly when its ticket matches an open prediction whose floor and ceiling allow it, and closes that for good. So an impossible outcome is never counted or learned from.
+
+**Predictions and records**
+- An outcome is judged against the intervals that `predict` returned for it, whatever is called in between.
+- A report succeeds exactly when its ticket matches an open prediction, and its value is finite and within that one's floor and ceiling. It closes the prediction for good. So no outcome is counted twice, and an impossible one is never counted or learned from.
 - `predict` is refused for just the reasons above, in that order.
-- No tracker, whatever its settings or history, takes a ticket from `predict` for a prediction with a different forecast, scale, floor, ceiling, levels or limits. That goes for reporting, withdrawing and looking it up.
+- No tracker takes a ticket from `predict` for a prediction with a different forecast, scale, floor, ceiling, levels or limits. That goes for reporting, withdrawing and looking it up.
 - A report adds just its own verdict to each level's coverage, and every prediction is open, withdrawn or counted once. The records and the open predictions that you look up are the ones that the tracker holds.
-- Each prediction has an interval at every level that's chosen for its horizon, and at no other. A higher level's contains every lower level's, and none is empty. So a higher level's record never shows fewer outcomes inside.
-- A report keeps its outcome's error, by that prediction's own scale, and drops the oldest if the window is full, unless there has been a restart since that prediction. The error is rounded just far enough that, with the same forecast and scale, the outcome is inside the limits made from it. `predict` and `withdraw` leave the errors, the balances, the lag, the patience and the coverage alone.
-- Every limit is the forecast plus its scale times one of those errors, or else the floor or ceiling that this went past. The error is the one at the percentile that its side has steered to, or else a lower level's if that's wider. There are no limits while the errors are too few for the level. Otherwise a side is only unbounded if misses have steered it past the most extreme error, if its error or its limit is too large for a float, or if a lower level is unbounded there.
-- No limit is outside its floor or ceiling. Giving a prediction those never turns a possible outcome that would have been inside its range into a miss. That's about the one prediction, since later ones are steered by the intervals that you were given.
-- A report first settles each level's patience. An outcome that's on time never raises it. Lowering it shrinks saved-up hits in proportion, forgives no miss, and is only done if each side that owes misses has a limit among the errors held.
-- The report then lowers the balance of allowed misses on a side that it missed, and raises it on any other until the two sides meet. A hit on a single point raises it only as far as that side owes, and never adds to what's saved up. So among the same errors and at that patience, a side that was missed never moves inward, and one that wasn't never moves outward unless the sides have met.
-- At that patience, an outcome that's inside leaves neither side with a hit saved up beyond where they meet, and a miss never gives it one.
-- Whatever the data, and however often you restart, each side's misses are at most `judged × (1 - level) / 2 + patience + 2 × most_open`, where `most_open` is the most predictions that have been open at once. That's a fixed margin only if you close your predictions.
-- A restart leaves no errors and no saved-up hits. It leaves every record as it was and in its place, along with the open predictions, the misses that are owed, the lag and the patience. It's refused exactly when the horizon and group has never had a prediction.
-- A prediction that's made after a restart never gets a limit from the error of one that was made before it, whatever is called in between.
+- `predict` and `withdraw` leave the errors, the steering and the coverage alone.
 - A call changes no other horizon or group, and never the settings. A refused call changes nothing.
 
-The proofs cover calls that return. Indexes and overflow that aren't proved safe are checked at run time. They're about each level's percentile, and not the width of the next interval, which also depends on the error that was just added and the one that was dropped.
+**Limits**
+- Each prediction has an interval at every level that's chosen for its horizon, and at no other. A higher level's contains every lower level's, and none is empty. So a higher level's record never shows fewer outcomes inside.
+- Unless its prediction was made before a restart, a report keeps its outcome's error, by that prediction's own scale, and drops the oldest if the window is full. Rounding never puts an outcome outside the limits made from its own error, forecast and scale.
+- Every limit is the forecast plus its scale times one of those errors, or else the floor or ceiling that this went past. The error is the one at the percentile that its side has steered to, or else a lower level's if that's wider.
+- There are no limits while the errors are too few for the level. Otherwise a side is only unbounded if misses have steered it past the most extreme error, if its error or its limit is too large for a float, or if a lower level is unbounded there.
+- No limit is outside its floor or ceiling. Giving a prediction those never turns a possible outcome that would have been inside its range into a miss. That's about the one prediction, since later ones are steered by the intervals that you were given.
+
+**Steering.** Each side of each level has a balance. Below 0, the side owes misses, and above 0, it has hits saved up.
+- A miss lowers its side's balance. A side that wasn't missed gains, until the two sides meet at the same percentile. No hit is saved up beyond that.
+- An outcome that's inside a range whose limits are exactly equal only pays off misses, and is never saved up.
+- With the same errors and the same patience, a side that was missed never moves inward. One that wasn't never moves outward, unless the sides have met.
+- An outcome that's on time never raises the patience. When the patience falls, saved-up hits shrink in proportion and no miss is forgiven. It only falls if each side that owes misses keeps a limit among the errors held.
+- Over its whole record, however often you restart, each side's misses are at most `judged × (1 - level) / 2 + patience + 2 × most_open`. The patience is the one that you chose, and `most_open` is the most predictions that have been open at once. So the margin is only fixed if you close your predictions.
+
+**Restarts**
+- A restart leaves no errors and no saved-up hits. It leaves every record as it was and in its place, along with the open predictions, the misses that are owed, the lag and the patience. It's refused exactly when the horizon and group has never had a prediction.
+- A prediction that's made after a restart never gets a limit from the error of one that was made before it, whatever is called in between. Those that were open still steer, so they do affect which of the new errors is used.
+
+**What the proofs leave out**
+- They don't say that the next range is wider after a miss. That also depends on the errors that were added and dropped, and on the patience. A late miss that raises the patience can tighten the side that it missed.
+- They don't say that coverage is near its level over any one stretch, or that ranges usually have limits. With 1,000 predictions open, the limit on misses allows each side some 2,000 extra.
+- They don't reach across saving and loading, which is only tested. Loading an older save reopens what was closed since, and undoes any restart since.
+- They cover calls that return. Indexes and overflow that aren't proved safe are checked at run time.
 
 ## What's checked when a tracker is loaded
 A saved tracker is refused unless all of these are true of it. Every call is proved to keep them true, and the rules above need nothing more, so they hold from then on for any tracker that loads.
