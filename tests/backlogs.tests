@@ -1,14 +1,8 @@
 // Outcomes that come late, and predictions whose outcomes never come.
-import conformal { Coverage, Settings, Ticket, Tracker }
+import conformal { Coverage, Settings, Tracker }
 import json
 import random
-import ./helpers { noise, observe, observe_noise }
-
-fn open_many(edit tracker: Tracker, count: Int) -> ignorable List<Ticket> {
-  var tickets = List<Ticket>()
-  for _ in 0..count { tickets.push(tracker.predict(0.0, horizon: 1).ticket) }
-  tickets
-}
+import ./helpers { noise, observe, observe_noise, open_many }
 
 // Opens this many predictions, and then reports them in order.
 fn stall(edit tracker: Tracker, edit rng: random.Rng, count: Int) {

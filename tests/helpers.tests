@@ -1,8 +1,17 @@
 // What the tests of long runs share. They all use horizon 1.
-import conformal { Prediction, Settings, Tracker, Verdict }
+import conformal { Prediction, Settings, Ticket, Tracker, Verdict }
 import random
 
 pub fn noise(edit rng: random.Rng) -> F64 { 2.0 * rng.normal() }
+
+// Runs through 0 to 499, in a scattered order.
+pub fn scattered(time: Int) -> F64 { F64(time * 37 % 500) }
+
+pub fn open_many(edit tracker: Tracker, count: Int) -> ignorable List<Ticket> {
+  var tickets = List<Ticket>()
+  for _ in 0..count { tickets.push(tracker.predict(0.0, horizon: 1).ticket) }
+  tickets
+}
 
 // Reports an outcome on time, and returns the lowest level's verdict.
 pub fn observe(edit tracker: Tracker, actual: F64, forecast: F64 = 0.0) -> ignorable Verdict {
