@@ -1,9 +1,9 @@
 // Predictions that are withdrawn or never closed make no difference to the others.
 import bytes
-import conformal { Ticket, Tracker, Verdict }
+import conformal { Settings, Ticket, Tracker, Verdict }
 import json
 import random
-import ./helpers { open_many, scattered }
+import ./helpers { noise, open_many, scattered }
 
 // Trackers that differ only in the predictions that they've abandoned.
 data Twins { trackers: List<Tracker> }
@@ -71,4 +71,59 @@ test "nor when some are left open each day, and some outcomes wait for its end" 
 
     for tickets in waiting { twins.report(tickets, deviation * rng.normal()) }
   }
+}
+
+type Burst = Int where 1 <= it <= 120
+type Pick = oldest | newest | any_one
+
+fn Pick.among(self, count: Int, edit rng: random.Rng) -> Int {
+  match self {
+    :oldest => 0
+    :newest => count - 1
+    :any_one => rng.below(count)
+  }
+}
+
+type Step =
+  | observe(Burst)
+  | leave_waiting(Burst)
+  | report_waiting(Burst, Pick)
+  | abandon(Burst)
+  | withdraw_abandoned(Burst)
+  | restart
+  | reload(Saving)
+
+type SmallWindow = Int where 5 <= it <= 60
+type SmallPatience = Int where 1 <= it <= 10
+
+// The second tracker gets the first one's calls, and abandons others in between.
+test "whenever they're made, and however late the outcomes come, no interval changes" (
+  seed: u32,
+  window: SmallWindow,
+  patience: SmallPatience,
+  steps: [Step; 16],
+) {
+  settings = Settings { levels: [0.2, 0.5, 0.9], window, patience }
+  var twins = Twins { trackers: [Tracker.new(settings), Tracker.new(settings)] }
+  var rng = random.new(seed), abandoned = List<Ticket>()
+  var waiting: List<List<Ticket>> = [twins.predict()]
+  for step in steps {
+    match step {
+      :observe(count) => for _ in 0..5 * count { twins.observe(noise(edit rng)) }
+      :leave_waiting(count) => for _ in 0..count { waiting.push(twins.predict()) }
+      :report_waiting(count, pick) => for _ in 0..min(count, waiting.size) {
+        twins.report(waiting.remove(pick.among(waiting.size, edit rng)), noise(edit rng))
+        twins.observe(noise(edit rng))
+      }
+      :abandon(count) => abandoned.append(open_many(edit twins.trackers[1], 5 * count))
+      :withdraw_abandoned(count) => for _ in 0..min(5 * count, abandoned.size) {
+        twins.trackers[1].withdraw(abandoned.swap_remove(rng.below(abandoned.size)))
+      }
+      :restart => for edit tracker in twins.trackers { tracker.restart(1) }
+      :reload(saving) => twins.reload(saving)
+    }
+  }
+
+  for tickets in waiting { twins.report(tickets, noise(edit rng)) }
+  for _ in 0..50 { twins.observe(noise(edit rng)) }
 }
