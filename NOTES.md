@@ -13,7 +13,7 @@
 6. What happens in one horizon or group never changes another.
 7. A call that's refused changes nothing.
 8. A tracker that I saved loads again. One that contradicts itself is refused, so loading is no way around these rules.
-9. While all my outcomes are on time, predictions that I withdraw or leave open change no other prediction's intervals.
+9. Predictions that I withdraw or never close change no other prediction's intervals, however late my outcomes come.
 10. Giving a prediction a floor or ceiling never turns a possible outcome that would have been inside its range into a miss.
 11. An impossible outcome is never counted or learned from.
 12. A prediction that's made after a restart never gets a limit from the error of one that was made before it.
@@ -32,6 +32,7 @@
 - Rule 5's number is `patience + 2 × most_open` on each side. `most_open` never falls.
 - Rule 4 is about one patience. Raising the patience draws a side back toward its starting percentile, and lowering it moves a side that's in debt outward.
 - A tracker that the first version saved starts with a lag of its `most_open`, so its next intervals are what they would have been. It didn't record when its open predictions were made, so their outcomes leave the lag as it is.
+- A tracker that was saved before crowds were counted keeps its lag and its patience, even if withdrawn predictions had raised them. Until it has counted a larger crowd, its lag can't pass the highest of that round.
 - A side may move past the median, but stops where it meets the other side. Hits beyond that point aren't saved up. From there, the other side's hits push it back toward the median, balance and all, so its next miss still counts in full. This is the one case in which a hit moves a side outward. A tracker that's loaded with hits saved up loses them at its next hit.
 - Where a lower level has steered wider than a higher one, the higher one is widened to match, even to unbounded, and is judged by the widened interval.
 - "Recent" goes by when outcomes were reported, and not by when they were predicted.

@@ -135,7 +135,8 @@ A prediction and its report take under a microsecond with three levels and the d
 
 ## Late outcomes
 Late outcomes would make the steering overshoot, so it's gentler while they last. An outcome is late by the number of others in its horizon and group that were reported while it was open. A prediction that's withdrawn or never closed has no outcome, and doesn't count.
-- **The lag is a running average of that lateness.** Each outcome moves it a hundredth of the way to its own, rounded up. It rises by at most a tenth of itself plus one, so stragglers hardly move it, and it never passes the record's `most_open`.
+- **The lag is a running average of that lateness.** Each outcome moves it a hundredth of the way to its own, rounded up. It rises by at most a tenth of itself plus one, so stragglers hardly move it.
+- **It never passes the largest crowd so far.** A crowd is the outcomes of the predictions that were open at one moment, so it's never more than the record's `most_open`. A new one is started once half of the outcomes since that moment are of later predictions.
 - **A level's patience rises with the lag,** to the one that you chose plus `lag × (1 - level)`.
 - **It comes down at the end of each round,** to what that round's highest lag calls for. A round ends with the first outcome that was predicted 200 or more outcomes into it.
 - **It comes down without a lurch.** Hits that were saved up shrink in proportion, so the range doesn't narrow. Misses are still owed in full, so it stops where a side that owes some could take half your chosen patience more and still have a limit. That side is wide until it has paid.
@@ -181,7 +182,7 @@ A saved tracker is refused unless all of these are true of it. Every call is pro
 - Each horizon and group has the levels, the window and the patience that the settings give it.
 - It holds one error for each outcome, as far as the window has room, leaving out those that were predicted before its last restart.
 - Its open predictions have its levels, and their intervals are nested and not empty. They have no limits while the errors on their side of the last restart are too few. Each has a scale, floor and ceiling that `predict` would accept, and no limit outside that floor or ceiling.
-- Its counts add up, and agree from one level to the next. Its balances, its lag and its raised patience are within what those counts allow.
+- Its counts add up, and agree from one level to the next. Its balances, its lag, its crowds and its raised patience are within what those counts allow.
 - Its counts fit on each side of its last restart, and it has no more hits saved up than it could have had since.
 
 This finds contradictions, and not every edit. The outcomes aren't saved, so an error, a balance, a lag, a restart or an open prediction's scale or limit that's changed to another possible value will load, whether by an edit or by damage. There's no checksum.
@@ -190,7 +191,7 @@ This finds contradictions, and not every edit. The outcomes aren't saved, so an 
 - That coverage comes close to its level and doesn't just exceed it, on steady, biased, heavy-tailed, growing, stormy and slowly drifting errors. With many ties or a steep drift, it can stay well above its level.
 - That after a miss, that side's next limit is no tighter, when one prediction is open at a time.
 - That the patience rises while outcomes are late and comes back after a backlog, and the coverage while it does.
-- That over a whole run of outcomes that are on time, predictions which are withdrawn or left open change no other's intervals.
+- That predictions which are withdrawn or never closed change no other's intervals, however late the outcomes come.
 - That rounding moves an error by at most one float at a scale of 1, and by at most four at any other.
 - That with the forecast as the scale, short and long trips are covered alike when their errors are in proportion.
 - That restarting twice is the same as once, and that a restarted group which owed nothing, and had nothing open or late, goes on as a new one would.

@@ -128,7 +128,14 @@ pub type Series {
   }
 
   claim if @lateness is some(lateness) {
-    lateness.peak <= @most_open and lateness.round_start <= @issued - @open.size - @withdrawn
+    lateness.most_together() <= @most_open
+      and lateness.round_start <= @issued - @open.size - @withdrawn
+  }
+
+  // A crowd was open all at once, along with the predictions that are still to join it.
+  claim if @lateness?.crowd is some(crowd) {
+    crowd.start < @issued - @open.size - @withdrawn
+      and crowd.size + @open_since(crowd.start) <= @most_open
   }
 
   claim every track in @tracks { track.last_patience <= @patience + @most_open }
@@ -283,7 +290,7 @@ pub fn Series.judge(edit self, number: Int, actual: Finite) -> List<Verdict>? {
   // If it isn't known how late this outcome is, it's taken to be like the others.
   late_by = if prediction.judged_before is some(then) { judged - then } else { before.lag }
   var lateness = before
-  round_peak = lateness.add(late_by, judged, @most_open)
+  round_peak = lateness.add(late_by, judged)
   @lateness = lateness
 
   var verdicts = List<Verdict>()
@@ -423,6 +430,11 @@ spec fn Series.forgotten(self) -> Size { @last_restart?.forgotten else 0 }
 spec fn Series.open_from_before_restart(self) -> Int {
   restart = @last_restart else return 0
   @open.count((number, _) => number < restart.issued)
+}
+
+// How many of the open predictions had been made when the outcome after this many was reported.
+spec fn Series.open_since(self, judged: Size) -> Int {
+  @open.count((_, prediction) => (prediction.judged_before else 0) <= judged)
 }
 
 // How many of the predictions since the last restart have been judged.

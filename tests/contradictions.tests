@@ -166,6 +166,22 @@ test "no outcome has been later, and no patience higher, than the counts allow" 
   expect not loads_with([(`"unbounded":4`, `"unbounded":4,"last_patience":12`)])
 }
 
+// Gives the series this crowd, and says that the open prediction was made after six outcomes.
+fn loads_with_crowd(start: Int, size: Int, largest: Int) -> Bool {
+  crowd = "\{\"start\":{start},\"size\":{size},\"largest\":{largest}}"
+  lateness = `"most_open":2,"lateness":{"lag":0,"round_start":0,"peak":0,"crowd":` + crowd + "}"
+  loads_with([(`"most_open":1`, lateness), (`"forecast":10`, `"forecast":10,"judged_before":6`)])
+}
+
+test "a crowd is no larger than the most that were open, with those that are still to join it" {
+  expect loads_with_crowd(start: 5, size: 2, largest: 2)
+  expect not loads_with_crowd(start: 5, size: 2, largest: each(1, 3))
+
+  expect loads_with_crowd(start: 6, size: 1, largest: 2)
+  expect not loads_with_crowd(start: 6, size: 2, largest: 2)
+  expect not loads_with_crowd(start: 7, size: 1, largest: 2)
+}
+
 // Adds fields to the open prediction.
 fn load_with_fields(fields: Str) -> Tracker {
   json.decode<Tracker>(saved.replace(`"forecast":10`, `"forecast":10,` + fields))

@@ -28,6 +28,10 @@ data Model {
   lags: List<Int> = [0],
   round_start: Int = 0,
 
+  // How many outcomes came before this crowd, and the size of the largest so far.
+  crowd_start: Int = 0,
+  largest_crowd: Int = 0,
+
   // How many predictions were made before the last restart.
   restarted_at: Int = 0,
 }
@@ -171,11 +175,20 @@ fn Model.eased(self, level: ModelLevel, wanted: Int) -> ModelLevel {
   level
 }
 
+fn Model.count_crowd(edit self, entry: Entry) {
+  since =
+    @outcomes[@crowd_start..].map(((past, _)) => past.outcomes_before) + [entry.outcomes_before]
+  members = since.count(outcomes_before => outcomes_before <= @crowd_start)
+  @largest_crowd = max(@largest_crowd, members)
+  if since.size - members >= members { @crowd_start = @outcomes.size }
+}
+
 fn Model.set_patience(edit self, entry: Entry) {
+  @count_crowd(entry)
   was = @lags[@outcomes.size]
   gap = @outcomes.size - entry.outcomes_before - was
   step = gap.sign() * ((gap.abs() + 99) / 100)
-  lag = min(was + min(step, was / 10 + 1), @most_open)
+  lag = min(was + min(step, was / 10 + 1), @largest_crowd)
   @lags.push(lag)
   for edit level in @levels {
     level.patience = max(level.patience, @patience + lag * (1000 - level.per_mille) / 1000)
