@@ -3,7 +3,7 @@ import bytes
 import conformal { Refusal, Settings, Ticket, Tracker }
 import json
 import random
-import ./helpers { observe, ranges }
+import ./helpers { observe, open_many, ranges }
 
 const unbounded = "90%: unbounded to unbounded"
 
@@ -180,6 +180,21 @@ test "misses are still owed, whether they're reported before a restart or after 
 
   for _ in 0..5 { observe(edit tracker, 40.0, forecast: 16.0) }
   expect next_ranges(tracker) == "90%: 31 to 49"
+}
+
+// These forecasts are 0.
+test "a hundred misses are still owed after a restart, and hits with no limit pay them off" {
+  var tracker = Tracker.new()
+  for time in 0..400 { observe(edit tracker, usual_outcome(time)) }
+  for ticket in open_many(edit tracker, 100) { tracker.report(ticket, 5.0) }
+  tracker.restart(1)
+
+  for count in 1..=2000 {
+    prediction = tracker.predict(0.0, 1)
+    if count == 500 { expect prediction.intervals[0].lower is none }
+    if count == 2000 { expect prediction.intervals[0].is_bounded() }
+    tracker.report(prediction.ticket, F64(3 + (count - 1) % 5))
+  }
 }
 
 // Each outcome is the highest yet, so every upper limit is missed.
