@@ -280,6 +280,19 @@ pub fn Tracker.report(edit self, ticket: Ticket, actual: F64) -> ignorable List<
       and every at, each in issued.intervals { now.has_steered(was, at, each, actual) }
   }
 
+  // Nor is one on a side that had no limit, or that of a prediction from before a restart.
+  claim if succeeds and (old self).issued_for(ticket) is some(issued) {
+    (old @series).get(ticket.key()) is some(was)
+      and @series.get(ticket.key()) is some(now)
+      and every at, each in issued.intervals {
+        now.tracks[at].has_saved_no_idle_hit(
+          was.tracks[at],
+          each,
+          ticket.number < was.restarted_at(),
+        )
+      }
+  }
+
   // An outcome that's on time never makes the steering gentler.
   claim if succeeds and (old self).issued_for(ticket) is some(issued) {
     (old @series).get(ticket.key()) is some(was)

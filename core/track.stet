@@ -130,6 +130,7 @@ pub fn Track.record(edit self, issued: Interval, actual: Finite, patience: Int) 
 
   claim @has_saved_up_nothing(old self, result, patience)
   claim @has_saved_no_point_hit(old self, issued, actual) and @last_patience == old @last_patience
+  claim @has_saved_no_idle_hit(old self, issued, is_before_restart: false)
   claim @lower.balance >= min(old @lower.balance, 0) - one_miss * one_if(issued.lower is not none)
   claim @upper.balance >= min(old @upper.balance, 0) - one_miss * one_if(issued.upper is not none)
 
@@ -302,6 +303,20 @@ pub spec fn Track.has_saved_no_point_hit(
 ) -> Bool {
   if issued.lower != actual or issued.upper != actual { return true }
   @lower.balance <= max(before.lower.balance, 0) and @upper.balance <= max(before.upper.balance, 0)
+}
+
+// A side has no more in hand for later misses if it had no limit, or if the prediction was made
+// before a restart.
+pub spec fn Track.has_saved_no_idle_hit(
+  self,
+  before: Track,
+  issued: Interval,
+  is_before_restart: Bool,
+) -> Bool {
+  (@lower.balance <= max(before.lower.balance, 0)
+      or (issued.lower is not none and not is_before_restart))
+    and (@upper.balance <= max(before.upper.balance, 0)
+      or (issued.upper is not none and not is_before_restart))
 }
 
 spec fn Track.has_hit_saved_up(self, patience: Int) -> Bool {
