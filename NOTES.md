@@ -1,8 +1,7 @@
 # Notes
 
 ## Open questions about the spec
-- **Should a restart forgive the misses that a side still owes?** Taken as no, though the ticket says "from the start". If it did, restarting again and again would let misses run ahead without limit, against rule 5. So a side that owes misses is wider than a new group's until it has paid, and can stay unbounded after there are enough new errors.
-- **Should a prediction that's open at a restart still steer when its outcome comes?** Taken as yes, by rules 4 and 5. Its error isn't kept, but its miss is owed, and its hit is saved up like any other, since it wasn't yet saved up at the restart. With 1,000 open when the errors fall to a third, the next 500 ranges at 90% cover about 87%. Withdraw it if it shouldn't count.
+None.
 
 ## Rules that must always hold
 1. An outcome is never judged against a forecast, scale, floor, ceiling or intervals other than those that came with its ticket, and is counted exactly once.
@@ -18,15 +17,17 @@
 11. An impossible outcome is never counted or learned from.
 12. A prediction that's made after a restart never gets a limit from the error of one that was made before it.
 13. A restart leaves every record as it was.
+14. A hit is never saved up if its side had no limit, or if its prediction was made before a restart.
 
 ## Other rules
 - A range needn't contain its forecast. Errors keep their sign, so if a forecast is always ten minutes early, its range is centered ten minutes later.
 - A range is never empty, so coverage can stay above its level, as it does when a forecast is always exactly right.
 - Misses are shared equally between the sides, and each is steered by its own. So a miss above widens the upper side, and counts as a hit for the lower.
 - Misses that were in flight are paid back in full. With 1,000 predictions open, one jump in the errors can leave a side unbounded for some 19,000 outcomes at 90%.
-- A range is a single point only if its limits are equal. One that rounding has left a float wide counts as any other. So does one that runs from unbounded up to its floor, or from its ceiling up to unbounded.
+- A range is a single point only if its limits are equal. One that rounding has left a float wide counts as any other. So does the side with a limit, in one that runs from unbounded up to its floor, or from its ceiling up to unbounded.
 - Only an outcome that's inside a single point is a hit on it. After a miss above one, the lower side earns its allowance as usual.
-- A quiet spell doesn't wipe out hits that were saved up on wider ranges, or those that the first version saved up on a single point.
+- After a miss above, the lower side's hit isn't saved up if it had no limit, or if the prediction was made before a restart.
+- A quiet spell doesn't wipe out hits that were saved up on wider ranges. A tracker that's loaded keeps those that an earlier version saved up on a single point, on a side with no limit or from before a restart.
 - The patience doesn't come back while that would make a side unbounded, so a level stays gentle while errors keep a side at the edge of losing its limit.
 - A ticket that has only a number works for the predictions that the first version issued, and for no others.
 - Rule 5's number is `patience + 2 × most_open` on each side. `most_open` never falls.

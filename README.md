@@ -88,7 +88,7 @@ It forgets its errors and the hits that it had saved up, at every level. It keep
 
 A restart can't be undone, and it has these costs.
 - **Each level is unbounded until it has enough new errors,** which is 19 for 90% and 199 for 99%. Those predictions count as inside, and as `unbounded`. The first ranges after them rest on few errors, so they're less steady.
-- **Predictions that are open give it no errors.** So if your outcomes come late, the ranges are unbounded for that much longer. Those predictions are still judged as they were issued, counted and steered by, so their hits can narrow the new ranges and their misses can widen them.
+- **Predictions that are open give it no errors.** So if your outcomes come late, the ranges are unbounded for that much longer. Those predictions are still judged as they were issued, and counted. Their misses are owed, and can widen the new ranges. Their hits pay off misses, and aren't saved up.
 - **Misses are still owed,** or restarting would be a way around the limit on them. A side that was ahead of its allowance is wider than a new group's until it has paid, and can stay unbounded after there are enough errors. A new group owes nothing.
 
 ## Calls
@@ -127,7 +127,7 @@ Trackers and tickets that earlier versions of this package saved still work, wit
 ## How it steers
 A limit is the forecast plus its scale times a percentile of the recent errors. At 90%, each side is allowed to miss 5% of the time, and starts at the 5th or 95th percentile. Its hits move it inward and its misses move it outward, so that it stays put if it misses at just that rate. Once its misses are `patience` ahead of its allowance, it's unbounded until hits bring it back.
 
-Coverage is a long-run average, and says nothing certain about any one prediction. Hits make up for later misses, so after a long run of them, ranges can stay too narrow for a while. But a hit on a range that's a single point only pays off earlier misses, and isn't saved up.
+Coverage is a long-run average, and says nothing certain about any one prediction. Hits make up for later misses, so after a long run of them, ranges can stay too narrow for a while. But some hits say nothing about how wide a side should be, so they only pay off its earlier misses, and aren't saved up. Those are a hit on a range that's a single point, on a side that was issued with no limit, or of a prediction that was made before a restart. So the unbounded ranges that a group starts with lift its record above its level, and later ones don't make up for them.
 
 An unbounded side can't miss, so read `unbounded` beside `achieved()`. If it's high, the window may be too small for the level, the patience may be too low, many open predictions may have missed together, or your errors may keep outgrowing the recent ones.
 
@@ -161,15 +161,15 @@ These hold of the Tracker's own calls, for any settings and data.
 - No limit is outside its floor or ceiling. Giving a prediction those never turns a possible outcome that would have been inside its range into a miss. That's about the one prediction, since later ones are steered by the intervals that you were given.
 
 **Steering.** Each side of each level has a balance. Below 0, the side owes misses, and above 0, it has hits saved up.
-- A miss lowers its side's balance. A side that wasn't missed gains, until the two sides meet at the same percentile. No hit is saved up beyond that.
-- An outcome that's inside a range whose limits are exactly equal only pays off misses, and is never saved up.
+- A miss lowers its side's balance. A side that wasn't missed gains, with the exceptions below, until the two sides meet at the same percentile. No hit is saved up beyond that.
+- An outcome that's inside a range whose limits are exactly equal only pays off misses, and is never saved up. The same goes for a hit on a side that was issued with no limit, and for either side's hit if the prediction was made before a restart.
 - With the same errors and the same patience, a side that was missed never moves inward. One that wasn't never moves outward, unless the sides have met.
 - An outcome that's on time never raises the patience. When the patience falls, saved-up hits shrink in proportion and no miss is forgiven. It only falls if each side that owes misses keeps a limit among the errors held.
 - Over its whole record, however often you restart, each side's misses are at most `judged × (1 - level) / 2 + patience + 2 × most_open`. The patience is the one that you chose, and `most_open` is the most predictions that have been open at once. So the margin is only fixed if you close your predictions.
 
 **Restarts**
 - A restart leaves no errors and no saved-up hits. It leaves every record as it was and in its place, along with the open predictions, the misses that are owed, the lag and the patience. It's refused exactly when the horizon and group has never had a prediction.
-- A prediction that's made after a restart never gets a limit from the error of one that was made before it, whatever is called in between. Those that were open still steer, so they do affect which of the new errors is used.
+- A prediction that's made after a restart never gets a limit from the error of one that was made before it, whatever is called in between. Those that were open can still add to the misses that are owed, or pay them off, so they do affect which of the new errors is used.
 
 **What the proofs leave out**
 - They don't say that the next range is wider after a miss. That also depends on the errors that were added and dropped, and on the patience. A late miss that raises the patience can tighten the side that it missed.
@@ -194,7 +194,7 @@ This finds contradictions, and not every edit. The outcomes aren't saved, so an 
 - That predictions which are withdrawn or never closed change no other's intervals, however late the outcomes come.
 - That rounding moves an error by at most one float at a scale of 1, and by at most four at any other.
 - That with the forecast as the scale, short and long trips are covered alike when their errors are in proportion.
-- That restarting twice is the same as once, and that a restarted group which owed nothing, and had nothing open or late, goes on as a new one would.
+- That restarting twice is the same as once, and that a restarted group which owed nothing, and had nothing open or late, goes on as a new one would while its outcomes are on time.
 - That a tracker which was saved loads again, and carries on as the original would, and that many levels don't make it slow to load. That a ticket can be saved, and that earlier versions' saves and tickets still work.
 - The defaults, the examples above, `achieved()`, and how an interval is printed.
 

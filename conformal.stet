@@ -277,7 +277,9 @@ pub fn Tracker.report(edit self, ticket: Ticket, actual: F64) -> ignorable List<
   claim if succeeds and (old self).issued_for(ticket) is some(issued) {
     (old @series).get(ticket.key()) is some(was)
       and @series.get(ticket.key()) is some(now)
-      and every at, each in issued.intervals { now.has_steered(was, at, each, actual) }
+      and every at, each in issued.intervals {
+        now.has_steered(was, at, each, actual, ticket.number < was.restarted_at())
+      }
   }
 
   // Nor is one on a side that had no limit, or that of a prediction from before a restart.
@@ -347,8 +349,8 @@ fn why_not_open(found: Series, number: Int) -> Refusal {
 
 // Has a horizon and group learn its ranges again, after a change that makes its old errors useless.
 // It forgets those errors and the hits that it had saved up. It keeps its record, the misses that
-// it owes, and what it knows of how late outcomes come. A prediction that's open is still judged,
-// counted and steered by, but its error isn't kept.
+// it owes, and what it knows of how late outcomes come. A prediction that's open is still judged
+// and counted, and its miss is owed, but its error isn't kept and its hit isn't saved up.
 pub fn Tracker.restart(edit self, horizon: Int, group: Str = "") fails Refusal {
   spec key = SeriesKey { horizon, group }
 

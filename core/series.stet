@@ -268,7 +268,9 @@ pub fn Series.judge(edit self, number: Int, actual: Finite) -> List<Verdict>? {
   }
 
   claim if (old @open).get(number) is some(prediction) {
-    every at, interval in prediction.intervals { @has_steered(old self, at, interval, actual) }
+    every at, interval in prediction.intervals {
+      @has_steered(old self, at, interval, actual, number < @restarted_at())
+    }
   }
 
   claim if (old @open).get(number) is some(prediction) {
@@ -293,6 +295,7 @@ pub fn Series.judge(edit self, number: Int, actual: Finite) -> List<Verdict>? {
   round_peak = lateness.add(late_by, judged)
   @lateness = lateness
 
+  is_before_restart = number < (@last_restart?.issued else 0)
   var verdicts = List<Verdict>()
   for at, interval in prediction.intervals {
     invariant verdicts.size == at and @tracks.size == old @tracks.size
@@ -312,7 +315,14 @@ pub fn Series.judge(edit self, number: Int, actual: Finite) -> List<Verdict>? {
       from = (old self).patience_of(was)
       least = raised_patience(was.level, @patience, lateness.lag)
       least <= @tracks[i].last_patience <= max(from, least)
-        and @tracks[i].has_learned(was, from, prediction.intervals[i], actual, @errors.size())
+        and @tracks[i].has_learned(
+          was,
+          from,
+          prediction.intervals[i],
+          actual,
+          @errors.size(),
+          is_before_restart,
+        )
     }
 
     edit track = @tracks[at]
@@ -324,10 +334,10 @@ pub fn Series.judge(edit self, number: Int, actual: Finite) -> List<Verdict>? {
     }
 
     track = track.with_patience(from: raised, to: patience)
-    verdicts.push(track.record(interval, actual, patience))
+    verdicts.push(track.record(interval, actual, patience, is_before_restart))
   }
 
-  if edit @last_restart is some(restart) and number < restart.issued {
+  if edit @last_restart is some(restart) and is_before_restart {
     restart.forgotten += 1
   } else {
     @errors.add(prediction.basis(), actual, @window)
@@ -376,12 +386,20 @@ pub spec fn Series.has_steered(
   at: Int,
   issued: Interval,
   actual: Finite,
+  is_before_restart: Bool,
 ) -> Bool {
   was = before.tracks.get(at) else return false
   now = @tracks.get(at) else return false
   @most_open == before.most_open
     and now.last_patience == @patience_of(now)
-    and now.has_learned(was, before.patience_of(was), issued, actual, before.errors.size())
+    and now.has_learned(
+      was,
+      before.patience_of(was),
+      issued,
+      actual,
+      before.errors.size(),
+      is_before_restart,
+    )
 }
 
 // No other outcome has been reported while this prediction was open.

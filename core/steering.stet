@@ -77,25 +77,27 @@ pub fn rank_without_crossing(rank: Size, opposite: Size, error_count: Size) -> S
   min(rank, max((error_count + 1) / 2, error_count + 1 - opposite))
 }
 
-pub fn Side.record(edit self, steering: Steering, is_miss: Bool, opposite: Side) {
+// An idle hit is one that says nothing about how wide this side should be. It only pays off debt.
+pub fn Side.record(
+  edit self,
+  steering: Steering,
+  is_miss: Bool,
+  opposite: Side,
+  is_idle: Bool = false,
+) {
   claim @misses == old @misses + if is_miss { 1 } else { 0 }
-  claim steering.moves(old self, self, is_miss, opposite)
+  claim steering.moves(old self, self, is_miss, opposite, is_idle)
 
   if is_miss {
     @misses += 1
     @balance += allowance(steering.level) - one_miss
+  } else if is_idle {
+    if @balance < 0 { @balance = min(@balance + allowance(steering.level), 0) }
   } else if @balance < steering.highest_balance(opposite) {
     // Once the sides have met, a hit can't narrow the interval. Saving those hits up would only
     // leave the side deaf to the next run of misses.
     @balance += allowance(steering.level)
   }
-}
-
-// Takes a hit on an interval that's a single point. It can't narrow that, so it only pays off debt.
-pub fn Side.pay_off(edit self, level: Level) {
-  claim @misses == old @misses and @balance == paid_off(old @balance, level)
-
-  if @balance < 0 { @balance = min(@balance + allowance(level), 0) }
 }
 
 // Past the median, a side is pushed back by the opposite side's hits. Its balance has to follow, or
@@ -195,9 +197,18 @@ pub spec fn eased_balance(balance: Int, from: Int, to: Int) -> Int {
 }
 
 // A miss costs one, and every outcome earns the allowance, until this side has met the opposite.
-pub spec fn Steering.moves(self, was: Side, now: Side, is_miss: Bool, opposite: Side) -> Bool {
+// An idle hit earns no more than the side owes.
+pub spec fn Steering.moves(
+  self,
+  was: Side,
+  now: Side,
+  is_miss: Bool,
+  opposite: Side,
+  is_idle: Bool,
+) -> Bool {
   earned = was.balance + allowance(@level)
   if is_miss { return now.balance == earned - one_miss }
+  if is_idle { return now.balance == paid_off(was.balance, @level) }
   now.balance == if @has_met(was.balance, opposite.balance) { was.balance } else { earned }
 }
 
@@ -206,16 +217,16 @@ pub spec fn paid_off(balance: Int, level: Level) -> Int {
   balance + min(allowance(level), max(-balance, 0))
 }
 
-// After a hit on both sides, this one has earned its allowance, or else stands where they meet. On
-// a single point, it earns no more than it owes.
+// After a hit on both sides, this one has earned its allowance, or else stands where they meet. If
+// the hit is idle, it earns no more than it owes.
 pub spec fn Steering.earns_or_meets(
   self,
   was: Side,
   now: Side,
   opposite: Side,
-  is_point: Bool,
+  is_idle: Bool,
 ) -> Bool {
-  earned = if is_point { paid_off(was.balance, @level) } else { was.balance + allowance(@level) }
+  earned = if is_idle { paid_off(was.balance, @level) } else { was.balance + allowance(@level) }
   now.balance == earned or (now.balance < earned and @has_met(now.balance, opposite.balance))
 }
 

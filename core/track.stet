@@ -119,31 +119,36 @@ pub fn Track.propose(self, errors: Errors, basis: Basis, patience: Int) -> Inter
 }
 
 // Judges an outcome against the interval that was issued for it, counts it, and steers by it.
-pub fn Track.record(edit self, issued: Interval, actual: Finite, patience: Int) -> Verdict {
+pub fn Track.record(
+  edit self,
+  issued: Interval,
+  actual: Finite,
+  patience: Int,
+  is_before_restart: Bool = false,
+) -> Verdict {
   require patience >= 1
   claim result == issued.judge(actual)
   claim counts_once((old self).coverage(), @coverage(), issued, actual)
-  claim @has_steered(old self, issued, result, patience)
+  claim @has_steered(old self, issued, result, patience, is_before_restart)
   claim @has_moved_ranks(old self, result, patience) by {
-    steering_moves_ranks(old self, self, issued, result, patience)
+    steering_moves_ranks(old self, self, issued, result, patience, is_before_restart)
   }
 
   claim @has_saved_up_nothing(old self, result, patience)
   claim @has_saved_no_point_hit(old self, issued, actual) and @last_patience == old @last_patience
-  claim @has_saved_no_idle_hit(old self, issued, is_before_restart: false)
+  claim @has_saved_no_idle_hit(old self, issued, is_before_restart)
   claim @lower.balance >= min(old @lower.balance, 0) - one_miss * one_if(issued.lower is not none)
   claim @upper.balance >= min(old @upper.balance, 0) - one_miss * one_if(issued.upper is not none)
 
   verdict = issued.judge(actual)
   steering = Steering { level: @level, patience }
-  if verdict == :inside and issued.is_point() {
-    @lower.pay_off(@level)
-    @upper.pay_off(@level)
-  } else {
-    (lower, upper) = (@lower, @upper)
-    @lower.record(steering, is_miss: verdict == :below, opposite: upper)
-    @upper.record(steering, is_miss: verdict == :above, opposite: lower)
-  }
+
+  // A hit is only a reason to narrow a side that had a limit, made from today's errors, with room
+  // inside it.
+  are_idle = is_before_restart or (verdict == :inside and issued.is_point())
+  (lower, upper) = (@lower, @upper)
+  @lower.record(steering, verdict == :below, upper, is_idle: are_idle or issued.lower is none)
+  @upper.record(steering, verdict == :above, lower, is_idle: are_idle or issued.upper is none)
 
   if verdict == :inside {
     @hits += 1
@@ -225,36 +230,42 @@ pub spec fn Track.has_learned(
   issued: Interval,
   actual: Finite,
   error_count: Size,
+  is_before_restart: Bool,
 ) -> Bool {
   if not (1 <= from <= Int.max_value()) or @last_patience < 1 { return false }
   start = before.with_patience(from, to: @last_patience)
   verdict = issued.judge(actual)
   (@last_patience >= from or before.can_bear_debts(@last_patience, error_count))
-    and @has_steered(start, issued, verdict, @last_patience)
+    and @has_steered(start, issued, verdict, @last_patience, is_before_restart)
     and @has_moved_ranks(start, verdict, @last_patience)
     and @has_saved_up_nothing(start, verdict, @last_patience)
     and @has_saved_no_point_hit(before, issued, actual)
+    and @has_saved_no_idle_hit(before, issued, is_before_restart)
 }
 
 // The side that was missed has paid for it, and a side that wasn't has earned its allowance, unless
-// the two have met. A hit on a single point has only paid off debt.
+// the two have met. A hit has only paid off debt if it was on a single point, on a side with no
+// limit or from before a restart.
 pub spec fn Track.has_steered(
   self,
   before: Track,
   issued: Interval,
   verdict: Verdict,
   patience: Int,
+  is_before_restart: Bool,
 ) -> Bool {
   if not (1 <= patience <= Int.max_value()) { return false }
   steering = Steering { level: @level, patience }
-  is_point = issued.lower is some(lower) and issued.upper == lower
+  is_on_point = verdict == :inside and issued.lower is some(lower) and issued.upper == lower
+  is_lower_idle = is_on_point or issued.lower is none or is_before_restart
+  is_upper_idle = is_on_point or issued.upper is none or is_before_restart
   @level == before.level
     and if verdict == :inside {
-      steering.earns_or_meets(before.lower, @lower, @upper, is_point)
-        and steering.earns_or_meets(before.upper, @upper, @lower, is_point)
+      steering.earns_or_meets(before.lower, @lower, @upper, is_lower_idle)
+        and steering.earns_or_meets(before.upper, @upper, @lower, is_upper_idle)
     } else {
-      steering.moves(before.lower, @lower, verdict == :below, before.upper)
-        and steering.moves(before.upper, @upper, verdict == :above, before.lower)
+      steering.moves(before.lower, @lower, verdict == :below, before.upper, is_lower_idle)
+        and steering.moves(before.upper, @upper, verdict == :above, before.lower, is_upper_idle)
     }
 }
 
@@ -331,8 +342,9 @@ proof fn steering_moves_ranks(
   issued: Interval,
   verdict: Verdict,
   patience: Int,
+  is_before_restart: Bool,
 ) {
-  require now.has_steered(before, issued, verdict, patience)
+  require now.has_steered(before, issued, verdict, patience, is_before_restart)
   claim now.has_moved_ranks(before, verdict, patience)
 
   steering = Steering { level: now.level, patience }

@@ -48,3 +48,25 @@ test "a hit on a single point pays off misses, and saves nothing up" {
   for _ in 0..each(1, 100) { _ = track.record(point, 5.0, 10) }
   expect (track.lower.balance, track.upper.balance) == (300_000, 0)
 }
+
+test "so does a hit on a side with no limit, while the other side saves its own" {
+  var track = Track.new(0.7)
+  expect track.record(Interval { level: 0.7, lower: none, upper: 5.0 }, 6.0, 10) == :above
+  expect (track.lower.balance, track.upper.balance) == (0, -1_700_000)
+
+  for _ in 0..10 {
+    _ = track.record(Interval { level: 0.7, lower: 1.0, upper: none }, 6.0, 10)
+  }
+
+  expect (track.lower.balance, track.upper.balance) == (3_000_000, 0)
+}
+
+test "and so does a hit from before a restart, even if the other side was missed" {
+  var track = Track.new(0.7)
+  issued = Interval { level: 0.7, lower: 1.0, upper: 5.0 }
+  expect track.record(issued, 6.0, 10, is_before_restart: true) == :above
+  expect (track.lower.balance, track.upper.balance) == (0, -1_700_000)
+
+  for _ in 0..10 { _ = track.record(issued, 3.0, 10, is_before_restart: true) }
+  expect (track.lower.balance, track.upper.balance) == (0, 0)
+}

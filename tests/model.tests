@@ -212,6 +212,15 @@ fn Model.report(edit self, entry: Entry, actual: F64) -> List<Verdict> {
       upper_balance = min(upper_balance, max(upper, 0))
     }
 
+    is_before_restart = entry.ticket.number < @restarted_at
+    if is_before_restart or entry.limits[at].lower is none {
+      lower_balance = min(lower_balance, max(lower, 0))
+    }
+
+    if is_before_restart or entry.limits[at].upper is none {
+      upper_balance = min(upper_balance, max(upper, 0))
+    }
+
     if verdict == :inside {
       lower_balance = @pushed_back(per_mille, lower_balance, upper_balance)
       upper_balance = @pushed_back(per_mille, upper_balance, lower_balance)

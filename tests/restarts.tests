@@ -163,8 +163,15 @@ test "a prediction that's open at a restart is judged as issued, and its error i
 
   expect tracker.report(missed.ticket, 1000.0) == [:above]
   expect tracker.report(missed.ticket, 1000.0) fails :already_closed
-  expect next_ranges(tracker) == "90%: 31 to 49"
   expect counts(tracker) == "422 issued, 1 open, 420 inside, 38 unbounded"
+
+  // The upper side owes that miss, so it needs two more errors for a limit.
+  for _ in 0..2 {
+    expect next_ranges(tracker) == "90%: 31 to unbounded"
+    observe(edit tracker, 40.0, forecast: 16.0)
+  }
+
+  expect next_ranges(tracker) == "90%: 31 to 49"
 }
 
 // A side that owes these three misses needs 24 errors for a limit, and not 19.

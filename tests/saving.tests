@@ -176,3 +176,23 @@ test "a tracker and a ticket from before there were scales still work" {
   expect tracker.report(ticket, 27.0) == [:above]
   expect "{tracker.predict(100.0, 1).intervals[0]}" == "50%: 99 to 107"
 }
+
+// The last version without crowds saved these, and would have given 74 to 333 next. Withdrawn
+// predictions had raised its patience, and its lower side had saved up hits from before a restart.
+const uncrowded_json: Str = embed "saved_before_crowds.json"
+const uncrowded_hex: Str = embed "saved_before_crowds.hex"
+
+test "a tracker keeps the hits and the patience that it was saved with" {
+  var tracker = each(
+    json.decode<Tracker>(uncrowded_json),
+    bytes.try_decode<Tracker>(from_hex(uncrowded_hex)) else panic("it loads"),
+  )
+
+  expect json.encode(tracker) == uncrowded_json.trim()
+  prediction = tracker.predict(0.0, 1)
+  expect "{prediction.intervals[0]}" == "50%: 74 to 333"
+
+  tracker.report(prediction.ticket, 100.0)
+  expect json.encode(tracker).contains(`"lower":{"balance":26500000,`)
+  expect json.encode(tracker).contains(`"last_patience":108}`)
+}

@@ -33,16 +33,18 @@ fn coverage_in(world: World, batch: Int) -> List<Coverage> {
   tracker.records()[0].coverage
 }
 
-fn gap(coverage: Coverage) -> F64 {
-  (coverage.achieved() else panic("outcomes were reported")) - F64(coverage.level)
+// The first batch has no limits, so it's all inside, and later misses don't make up for that.
+fn gap(coverage: Coverage, batch: Int = 1) -> F64 {
+  F64(coverage.inside - batch) / F64(coverage.judged() - batch) - F64(coverage.level)
 }
 
 fn unbounded_share(coverage: Coverage) -> F64 { F64(coverage.unbounded) / F64(coverage.judged()) }
 
 test "coverage reaches its level, and nearly all intervals have limits" {
   world = each(World.steady, :biased, :heavy_tailed, :whole_numbers)
-  for coverage in coverage_in(world, batch: each(1, 20)) {
-    expect gap(coverage).abs() < 0.005 and unbounded_share(coverage) < 0.04
+  batch = each(1, 20)
+  for coverage in coverage_in(world, batch) {
+    expect gap(coverage, batch).abs() < 0.005 and unbounded_share(coverage) < 0.04
   }
 }
 
@@ -64,14 +66,14 @@ test "an opponent who misses whenever there's a limit gains only a few misses" {
     tracker.report(prediction.ticket, (prediction.intervals[0].upper else 0.0) + 1.0)
   }
 
-  // The upper side is allowed 100.
-  expect tracker.records()[0].coverage[0].above == 110
+  // The upper side is allowed 99, for the outcomes after the first 19.
+  expect tracker.records()[0].coverage[0].above == 109
 }
 
 // Only the first batch should be unbounded, since there were no errors when it was issued.
 test "the steering doesn't overshoot when a thousand outcomes arrive at once" {
   for coverage in coverage_in(:steady, batch: 1000) {
-    expect coverage.unbounded == 1000 and gap(coverage).abs() < 0.02
+    expect coverage.unbounded == 1000 and gap(coverage, batch: 1000).abs() < 0.02
   }
 }
 
