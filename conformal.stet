@@ -295,6 +295,13 @@ pub fn Tracker.report(edit self, ticket: Ticket, actual: F64) -> ignorable List<
       }
   }
 
+  // With the same errors, a miss never moves the side that it missed inward, however late it is.
+  claim if succeeds {
+    (old @series).get(ticket.key()) is some(was)
+      and @series.get(ticket.key()) is some(now)
+      and every at, verdict in result { now.has_not_tightened(was, at, verdict) }
+  }
+
   // An outcome that's on time never makes the steering gentler.
   claim if succeeds and (old self).issued_for(ticket) is some(issued) {
     (old @series).get(ticket.key()) is some(was)

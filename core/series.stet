@@ -402,6 +402,14 @@ pub spec fn Series.has_steered(
     )
 }
 
+// If this level was missed, that side is no further in. It goes by the patience that predictions
+// were made with before, and the one that they're made with now.
+pub spec fn Series.has_not_tightened(self, before: Series, at: Int, verdict: Verdict) -> Bool {
+  was = before.tracks.get(at) else return false
+  now = @tracks.get(at) else return false
+  now.has_not_tightened(was, verdict, from: before.patience_of(was), to: @patience_of(now))
+}
+
 // No other outcome has been reported while this prediction was open.
 pub spec fn Series.is_on_time(self, prediction: Issued) -> Bool {
   prediction.judged_before == @judged()

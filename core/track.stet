@@ -294,6 +294,27 @@ spec fn Track.has_moved_ranks_among(
   }
 }
 
+// Whatever errors are held, a side that was missed hasn't moved inward, though the patience may
+// have changed.
+pub spec fn Track.has_not_tightened(
+  self,
+  before: Track,
+  verdict: Verdict,
+  from: Int,
+  to: Int,
+) -> Bool {
+  opaque
+  every count: Size {
+    match verdict {
+      :below => @rank_of(@lower, @upper, to, count)
+        <= before.rank_of(before.lower, before.upper, from, count)
+      :above => @rank_of(@upper, @lower, to, count)
+        <= before.rank_of(before.upper, before.lower, from, count)
+      :inside => true
+    }
+  }
+}
+
 // A hit leaves neither side with a hit saved up, and a miss doesn't give either of them one.
 pub spec fn Track.has_saved_up_nothing(
   self,
