@@ -18,6 +18,7 @@ None.
 12. A prediction that's made after a restart never gets a limit from the error of one that was made before it.
 13. A restart leaves every record as it was.
 14. A hit is never saved up if its side had no limit, or if its prediction was made before a restart.
+15. With the same errors, a miss never moves the side that it missed inward, however late it's reported.
 
 ## Other rules
 - A range needn't contain its forecast. Errors keep their sign, so if a forecast is always ten minutes early, its range is centered ten minutes later.
@@ -31,10 +32,11 @@ None.
 - The patience doesn't come back while that would make a side unbounded, so a level stays gentle while errors keep a side at the edge of losing its limit.
 - A ticket that has only a number works for the predictions that the first version issued, and for no others.
 - Rule 5's number is `patience + 2 × most_open` on each side. `most_open` never falls.
-- Rule 4 is about one patience. Raising the patience draws a side back toward its starting percentile, and lowering it moves a side that's in debt outward.
+- Rule 4 is about one patience. Raising the patience draws a side back toward its starting percentile, and lowering it moves a side that's in debt outward. So a late hit can move a side that has hits saved up outward, and a late miss may do no more than hold its side's percentile where it is.
+- A miss on a side that has met the other leaves that level's patience as it is. If it ends a round, the patience waits for the next to come down.
 - A tracker that the first version saved starts with a lag of its `most_open`, so its next intervals are what they would have been. It didn't record when its open predictions were made, so their outcomes leave the lag as it is.
 - A tracker that was saved before crowds were counted keeps its lag and its patience, even if withdrawn predictions had raised them. Until it has counted a larger crowd, its lag can't pass the highest of that round.
-- A side may move past the median, but stops where it meets the other side. Hits beyond that point aren't saved up. From there, the other side's hits push it back toward the median, balance and all, so its next miss still counts in full. This is the one case in which a hit moves a side outward. A tracker that's loaded with hits saved up loses them at its next hit.
+- A side may move past the median, but stops where it meets the other side. Hits beyond that point aren't saved up. From there, the other side's hits push it back toward the median, balance and all, so its next miss still counts in full. At one patience, this is the only case in which a hit moves a side outward. A tracker that's loaded with hits saved up loses them at its next hit.
 - Where a lower level has steered wider than a higher one, the higher one is widened to match, even to unbounded, and is judged by the widened interval.
 - "Recent" goes by when outcomes were reported, and not by when they were predicted.
 - A limit that's too large for a float is unbounded, even if there's a floor or ceiling. So is one whose scale times its error is too large, though adding the forecast would have brought it back.

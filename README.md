@@ -137,7 +137,7 @@ A prediction and its report take under a microsecond with three levels and the d
 Late outcomes would make the steering overshoot, so it's gentler while they last. An outcome is late by the number of others in its horizon and group that were reported while it was open. A prediction that's withdrawn or never closed has no outcome, and doesn't count.
 - **The lag is a running average of that lateness.** Each outcome moves it a hundredth of the way to its own, rounded up. It rises by at most a tenth of itself plus one, so stragglers hardly move it.
 - **It never passes the largest crowd so far.** A crowd is the outcomes of the predictions that were open at one moment, so it's never more than the record's `most_open`. A new one is started once half of the outcomes since that moment are of later predictions.
-- **A level's patience rises with the lag,** to the one that you chose plus `lag × (1 - level)`.
+- **A level's patience rises with the lag,** to the one that you chose plus `lag × (1 - level)`. Only a late outcome raises it. A miss raises it no further than leaves the missed side at least as far out as it was, and later ones that are late make up the rest.
 - **It comes down at the end of each round,** to what that round's highest lag calls for. A round ends with the first outcome that was predicted 200 or more outcomes into it.
 - **It comes down without a lurch.** Hits that were saved up shrink in proportion, so the range doesn't narrow. Misses are still owed in full, so it stops where a side that owes some could take half your chosen patience more and still have a limit. That side is wide until it has paid.
 
@@ -163,7 +163,7 @@ These hold of the Tracker's own calls, for any settings and data.
 **Steering.** Each side of each level has a balance. Below 0, the side owes misses, and above 0, it has hits saved up.
 - A miss lowers its side's balance. A side that wasn't missed gains, with the exceptions below, until the two sides meet at the same percentile. No hit is saved up beyond that.
 - An outcome that's inside a range whose limits are exactly equal only pays off misses, and is never saved up. The same goes for a hit on a side that was issued with no limit, and for either side's hit if the prediction was made before a restart.
-- With the same errors and the same patience, a side that was missed never moves inward. One that wasn't never moves outward, unless the sides have met.
+- With the same errors, a side that was missed never moves inward, however late the outcome is. With the same patience too, one that wasn't never moves outward, unless the sides have met.
 - An outcome that's on time never raises the patience. When the patience falls, saved-up hits shrink in proportion and no miss is forgiven. It only falls if each side that owes misses keeps a limit among the errors held.
 - Over its whole record, however often you restart, each side's misses are at most `judged × (1 - level) / 2 + patience + 2 × most_open`. The patience is the one that you chose, and `most_open` is the most predictions that have been open at once. So the margin is only fixed if you close your predictions.
 
@@ -172,7 +172,7 @@ These hold of the Tracker's own calls, for any settings and data.
 - A prediction that's made after a restart never gets a limit from the error of one that was made before it, whatever is called in between. Those that were open can still add to the misses that are owed, or pay them off, so they do affect which of the new errors is used.
 
 **What the proofs leave out**
-- They don't say that the next range is wider after a miss. That also depends on the errors that were added and dropped, and on the patience. A late miss that raises the patience can tighten the side that it missed.
+- They don't say that the next range is wider after a miss. That also depends on the errors that were added and dropped. And what's proved is each level's own percentile, before it's widened to contain a lower level's range.
 - They don't say that coverage is near its level over any one stretch, or that ranges usually have limits. With 1,000 predictions open, the limit on misses allows each side some 2,000 extra.
 - They don't reach across saving and loading, which is only tested. Loading an older save reopens what was closed since, and undoes any restart since.
 - They cover calls that return. Indexes and overflow that aren't proved safe are checked at run time.
@@ -189,7 +189,7 @@ This finds contradictions, and not every edit. The outcomes aren't saved, so an 
 
 ## What's only tested
 - That coverage comes close to its level and doesn't just exceed it, on steady, biased, heavy-tailed, growing, stormy and slowly drifting errors. With many ties or a steep drift, it can stay well above its level.
-- That after a miss, that side's next limit is no tighter, when one prediction is open at a time.
+- That after a miss, that side's next limit is no tighter at any level. That's tested with one prediction open at a time, and with late misses that are beyond every recent error.
 - That the patience rises while outcomes are late and comes back after a backlog, and the coverage while it does.
 - That predictions which are withdrawn or never closed change no other's intervals, however late the outcomes come.
 - That rounding moves an error by at most one float at a scale of 1, and by at most four at any other.

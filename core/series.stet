@@ -5,7 +5,7 @@ import ./basis { Basis, Scale, leave_room, stays_within }
 import ./errors { Errors, Window }
 import ./interval { Finite, Interval, Level, Verdict }
 import ./lateness { Lateness }
-import ./steering { Side, allowance, are_enough, one_miss, raised_patience }
+import ./steering { Side, allowance, are_enough, one_miss, patience_at, raised_patience }
 import ./track { Coverage, Track, choice_is_confined, counts_once, is_possible, is_supported }
 
 // Levels from the lowest to the highest, with none repeated.
@@ -273,6 +273,10 @@ pub fn Series.judge(edit self, number: Int, actual: Finite) -> List<Verdict>? {
     }
   }
 
+  claim if result is some(verdicts) {
+    every at, verdict in verdicts { @has_not_tightened(old self, at, verdict) }
+  }
+
   claim if (old @open).get(number) is some(prediction) {
     if number < @restarted_at() {
       identical(@errors, old @errors)
@@ -313,8 +317,14 @@ pub fn Series.judge(edit self, number: Int, actual: Finite) -> List<Verdict>? {
     invariant every i in 0..at {
       was = (old @tracks)[i]
       from = (old self).patience_of(was)
-      least = raised_patience(was.level, @patience, lateness.lag)
-      least <= @tracks[i].last_patience <= max(from, least)
+      most = if late_by == 0 {
+        from
+      } else {
+        max(from, raised_patience(was.level, @patience, lateness.lag))
+      }
+
+      @patience <= @tracks[i].last_patience <= most
+        and @tracks[i].has_not_tightened(was, verdicts[i], from, to: @tracks[i].last_patience)
         and @tracks[i].has_learned(
           was,
           from,
@@ -326,14 +336,21 @@ pub fn Series.judge(edit self, number: Int, actual: Finite) -> List<Verdict>? {
     }
 
     edit track = @tracks[at]
-    raised = track.patience(@patience, max(before.lag, lateness.lag))
-    patience = if round_peak is some(peak) {
+    from = track.patience(@patience, before.lag)
+    raised = if late_by == 0 {
+      from
+    } else {
+      max(from, patience_at(track.level, @patience, lateness.lag))
+    }
+
+    wanted = if round_peak is some(peak) {
       track.eased_patience(raised, @patience, peak, @errors.size())
     } else {
       raised
     }
 
-    track = track.with_patience(from: raised, to: patience)
+    patience = track.patience_after(interval.judge(actual), from, wanted)
+    track = track.with_patience(from, to: patience)
     verdicts.push(track.record(interval, actual, patience, is_before_restart))
   }
 
@@ -484,7 +501,7 @@ spec fn Series.most_errors_for(self, number: Int) -> Size {
 }
 
 spec fn Series.patience_of(self, track: Track) -> Int {
-  max(track.last_patience, raised_patience(track.level, @patience, @recent_lateness().lag))
+  track.patience_in_use(@patience, @recent_lateness().lag)
 }
 
 // How far the misses on one side can run ahead of its allowance.

@@ -139,6 +139,22 @@ pub fn Side.eased_patience(
   Int(needed.clamp(wanted, steering.patience))
 }
 
+// Returns how far the patience can go toward `wanted` as this side is missed. Debt counts for less
+// as the patience rises, which mustn't outweigh the miss.
+pub fn Side.patience_after_miss(self, steering: Steering, wanted: Int, opposite: Side) -> Int {
+  require wanted >= 1
+  claim result == steering.patience or result == wanted or steering.patience < result < wanted
+  claim result == steering.patience or steering.outweighs_change(self, opposite, result)
+
+  // Where the sides have met, it's the opposite one that holds this limit, and that mustn't move.
+  if @balance >= steering.highest_balance(opposite) { return steering.patience }
+  if @balance >= 0 { return wanted }
+
+  debt = -i128(@balance)
+  most = steering.patience * (debt + one_miss - allowance(steering.level)) / debt
+  Int(min(most, wanted))
+}
+
 // Hits that were saved up shrink along with the patience, or they'd pull the limit far inward. Debt
 // stays, since misses are paid back in full.
 pub fn Side.eased(self, from: Int, to: Int) -> Side {
@@ -210,6 +226,13 @@ pub spec fn Steering.moves(
   if is_miss { return now.balance == earned - one_miss }
   if is_idle { return now.balance == paid_off(was.balance, @level) }
   now.balance == if @has_met(was.balance, opposite.balance) { was.balance } else { earned }
+}
+
+// The side hasn't met the opposite one, and after a miss at the new patience, its balance is no
+// greater a share of that patience.
+pub spec fn Steering.outweighs_change(self, side: Side, opposite: Side, to: Int) -> Bool {
+  missed = eased_balance(side.balance, @patience, to) + allowance(@level) - one_miss
+  not @has_met(side.balance, opposite.balance) and missed * @patience <= side.balance * to
 }
 
 // The balance has gained its allowance, or its debt if that's less.

@@ -53,12 +53,12 @@ spec fn Track.is_accounted_for(self, side: Side) -> Bool {
 
 pub fn Track.new(level: Level) -> Track { Track { level } }
 
-// The patience that this level steers with. It rises with the lag, and stays up until it's eased.
+// The patience that this level steers with. The first version didn't save one, and went by the lag.
 pub fn Track.patience(self, chosen: Int, lag: Size) -> Int {
   require chosen >= 1
-  claim result == max(@last_patience, raised_patience(@level, chosen, lag))
+  claim result == @patience_in_use(chosen, lag)
 
-  max(@last_patience, patience_at(@level, chosen, lag))
+  if @last_patience == 0 { patience_at(@level, chosen, lag) } else { max(@last_patience, chosen) }
 }
 
 // Returns how far a patience can come down toward what this lag calls for. A side that's in debt
@@ -79,6 +79,18 @@ pub fn Track.eased_patience(self, from: Int, chosen: Int, lag: Size, error_count
     @lower.eased_patience(steering, wanted, spare, error_count),
     @upper.eased_patience(steering, wanted, spare, error_count),
   )
+}
+
+// Returns how far a patience can go toward `wanted`, with an outcome that has this verdict.
+pub fn Track.patience_after(self, verdict: Verdict, from: Int, wanted: Int) -> Int {
+  require from >= 1, wanted >= 1
+
+  steering = Steering { level: @level, patience: from }
+  match verdict {
+    :below => @lower.patience_after_miss(steering, wanted, opposite: @upper)
+    :above => @upper.patience_after_miss(steering, wanted, opposite: @lower)
+    :inside => wanted
+  }
 }
 
 // Returns this track as it stands once its patience has changed.
@@ -168,6 +180,14 @@ pub fn Track.coverage(self) -> Coverage {
     below: @lower.misses,
     above: @upper.misses,
     unbounded: @unbounded,
+  }
+}
+
+pub spec fn Track.patience_in_use(self, chosen: Int, lag: Size) -> Int {
+  if @last_patience == 0 {
+    raised_patience(@level, chosen, lag)
+  } else {
+    max(@last_patience, chosen)
   }
 }
 

@@ -183,26 +183,53 @@ fn Model.count_crowd(edit self, entry: Entry) {
   if since.size - members >= members { @crowd_start = @outcomes.size }
 }
 
-fn Model.set_patience(edit self, entry: Entry) {
+// Whether a miss would leave its side no further in, if the level's patience changed like this.
+fn Model.may_change(self, was: ModelLevel, now: ModelLevel, verdict: Verdict) -> Bool {
+  if verdict == :inside { return true }
+  (before, opposite, after) = if verdict == :below {
+    (was.lower_balance, was.upper_balance, now.lower_balance)
+  } else {
+    (was.upper_balance, was.lower_balance, now.upper_balance)
+  }
+
+  missed = @next_balance(was.per_mille, after, opposite, is_miss: true)
+  not @has_met(was.per_mille, before, opposite) and missed * was.patience <= before * now.patience
+}
+
+fn Model.set_patience(edit self, entry: Entry, verdicts: [Verdict]) {
   @count_crowd(entry)
   was = @lags[@outcomes.size]
   gap = @outcomes.size - entry.outcomes_before - was
   step = gap.sign() * ((gap.abs() + 99) / 100)
   lag = min(was + min(step, was / 10 + 1), @largest_crowd)
   @lags.push(lag)
-  for edit level in @levels {
-    level.patience = max(level.patience, @patience + lag * (1000 - level.per_mille) / 1000)
+  is_late = entry.outcomes_before < @outcomes.size
+  for at, verdict in verdicts {
+    level = @levels[at]
+    wanted = if is_late { @patience + lag * (1000 - level.per_mille) / 1000 } else { 0 }
+    for patience in reverse level.patience + 1..=wanted {
+      raised = ModelLevel { ..level, patience }
+      if @may_change(level, raised, verdict) {
+        @levels[at] = raised
+        break
+      }
+    }
   }
 
   if entry.outcomes_before < @round_start + 200 { return }
   peak = @lags[@round_start..].max() else panic("one was just added")
-  @levels = @levels.map(level => @eased(level, @patience + peak * (1000 - level.per_mille) / 1000))
+  for at, verdict in verdicts {
+    level = @levels[at]
+    eased = @eased(level, @patience + peak * (1000 - level.per_mille) / 1000)
+    if @may_change(level, eased, verdict) { @levels[at] = eased }
+  }
+
   @round_start = @outcomes.size + 1
 }
 
 fn Model.report(edit self, entry: Entry, actual: F64) -> List<Verdict> {
-  @set_patience(entry)
   verdicts = entry.limits.map(limits => verdict_of(limits, actual))
+  @set_patience(entry, verdicts)
   for at, verdict in verdicts {
     ModelLevel { per_mille, patience, lower_balance: lower, upper_balance: upper } = @levels[at]
     var lower_balance = @next_balance(per_mille, lower, upper, verdict == :below)
