@@ -5,8 +5,10 @@ import ./basis { Basis, Scale, leave_room, stays_within }
 import ./errors { Errors, Window }
 import ./interval { Finite, Interval, Level, Verdict }
 import ./lateness { Lateness }
-import ./steering { Side, allowance, are_enough, one_miss, patience_at, raised_patience }
-import ./track { Coverage, Track, choice_is_confined, counts_once, is_possible, is_supported }
+import ./steering { Side, allowance, are_enough, one_miss }
+import ./track {
+  Coverage, Occasion, Track, choice_is_confined, counts_once, is_possible, is_supported,
+}
 
 // Levels from the lowest to the highest, with none repeated.
 pub type Levels = List<Level>
@@ -300,64 +302,48 @@ pub fn Series.judge(edit self, number: Int, actual: Finite) -> List<Verdict>? {
   @lateness = lateness
 
   is_before_restart = number < (@last_restart?.issued else 0)
-  var verdicts = List<Verdict>()
-  for at, interval in prediction.intervals {
-    invariant verdicts.size == at and @tracks.size == old @tracks.size
-    invariant every i in at..@tracks.size { identical(@tracks[i], (old @tracks)[i]) }
-    invariant every i in 0..at {
-      verdicts[i] == prediction.intervals[i].judge(actual)
-        and counts_once(
-          (old @tracks)[i].coverage(),
-          @tracks[i].coverage(),
-          prediction.intervals[i],
-          actual,
-        )
-    }
-
-    invariant every i in 0..at {
-      was = (old @tracks)[i]
-      from = (old self).patience_of(was)
-      most = if late_by == 0 {
-        from
-      } else {
-        max(from, raised_patience(was.level, @patience, lateness.lag))
-      }
-
-      @patience <= @tracks[i].last_patience <= most
-        and @tracks[i].has_not_tightened(was, verdicts[i], from, to: @tracks[i].last_patience)
-        and @tracks[i].has_learned(
-          was,
-          from,
-          prediction.intervals[i],
-          actual,
-          @errors.size(),
-          is_before_restart,
-        )
-    }
-
-    edit track = @tracks[at]
-    from = track.patience(@patience, before.lag)
-    raised = if late_by == 0 {
-      from
-    } else {
-      max(from, patience_at(track.level, @patience, lateness.lag))
-    }
-
-    wanted = if round_peak is some(peak) {
-      track.eased_patience(raised, @patience, peak, @errors.size())
-    } else {
-      raised
-    }
-
-    patience = track.patience_after(interval.judge(actual), from, wanted)
-    track = track.with_patience(from, to: patience)
-    verdicts.push(track.record(interval, actual, patience, is_before_restart))
+  occasion = Occasion {
+    chosen: @patience,
+    last_lag: before.lag,
+    lag: if late_by == 0 { 0 } else { lateness.lag },
+    round_peak,
+    error_count: @errors.size(),
+    is_before_restart,
   }
 
+  verdicts = learn_at_each_level(edit @tracks, prediction.intervals, actual, occasion)
   if edit @last_restart is some(restart) and is_before_restart {
     restart.forgotten += 1
   } else {
     @errors.add(prediction.basis(), actual, @window)
+  }
+
+  verdicts
+}
+
+fn learn_at_each_level(
+  edit tracks: List<Track>,
+  intervals: [Interval],
+  actual: Finite,
+  occasion: Occasion,
+) -> List<Verdict> {
+  require intervals.size == tracks.size
+  claim result.size == intervals.size and tracks.size == intervals.size
+  claim every at, interval in intervals {
+    result[at] == interval.judge(actual)
+      and tracks[at].has_taken((old tracks)[at], interval, actual, occasion)
+  }
+
+  var verdicts = List<Verdict>()
+  for at, interval in intervals {
+    invariant verdicts.size == at and tracks.size == intervals.size
+    invariant every i in at..tracks.size { identical(tracks[i], (old tracks)[i]) }
+    invariant every i in 0..at {
+      verdicts[i] == intervals[i].judge(actual)
+        and tracks[i].has_taken((old tracks)[i], intervals[i], actual, occasion)
+    }
+
+    verdicts.push(tracks[at].learn(interval, actual, occasion))
   }
 
   verdicts

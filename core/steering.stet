@@ -279,6 +279,83 @@ pub proof fn rank_follows_balance(low: Side, high: Side, steering: Steering, err
     <= high.wanted_rank(steering.level, steering.patience, error_count)
 }
 
+// A side that hasn't met the opposite one has the rank that it wants, and wants no higher a rank
+// once its balance is a smaller share of the patience.
+pub proof fn outweighed_side_moves_out(
+  was: Side,
+  now: Side,
+  opposite: Side,
+  steering: Steering,
+  to: Int,
+) {
+  require to >= 1, steering.outweighs_change(was, opposite, to)
+  require now.balance
+    == eased_balance(was.balance, steering.patience, to) + allowance(steering.level) - one_miss
+  claim every count: Size {
+    rank = was.wanted_rank(steering.level, steering.patience, count)
+    now.wanted_rank(steering.level, to, count) <= rank
+      and (rank <= (count + 1) / 2
+        or rank + opposite.wanted_rank(steering.level, steering.patience, count) <= count + 1)
+  } by {
+    rank_follows_share(now, was, steering, to, count)
+    unmet_ranks_fit(was, opposite, steering, count)
+  }
+}
+
+proof fn rank_follows_share(low: Side, high: Side, steering: Steering, to: Int, error_count: Size) {
+  require to >= 1, low.balance * steering.patience <= high.balance * to
+  claim low.wanted_rank(steering.level, to, error_count)
+    <= high.wanted_rank(steering.level, steering.patience, error_count)
+
+  if low.wanted_rank(steering.level, to, error_count) == 0 { return }
+
+  start = (error_count + 1) * (1_000_000 - steering.level.units)
+  low_reserve = to * one_miss
+  high_reserve = steering.patience * one_miss
+  low_left = low_reserve + low.balance
+  high_left = high_reserve + high.balance
+  prove low_left * high_reserve <= high_left * low_reserve
+  prove high_left > 0
+  prove start * (low_left * high_reserve) <= start * (high_left * low_reserve)
+  quotient_follows_ratio(
+    start * low_left,
+    low_reserve * 2_000_000,
+    start * high_left,
+    high_reserve * 2_000_000,
+  )
+}
+
+proof fn quotient_follows_ratio(a: Int, b: Int, c: Int, d: Int) {
+  require a >= 0, b > 0, c >= 0, d > 0, a * d <= c * b
+  claim a / b <= c / d
+
+  prove (a / b) * b * d <= a * d
+  prove (a / b) * d <= c
+}
+
+proof fn unmet_ranks_fit(side: Side, opposite: Side, steering: Steering, error_count: Size) {
+  require not steering.has_met(side.balance, opposite.balance)
+  claim side.wanted_rank(steering.level, steering.patience, error_count) <= (error_count + 1) / 2
+    or side.wanted_rank(steering.level, steering.patience, error_count)
+        + opposite.wanted_rank(steering.level, steering.patience, error_count)
+      <= error_count + 1
+
+  places = error_count + 1
+  whole = steering.patience * one_miss * 2_000_000
+  own = places * steering.share(side.balance)
+  other = places * steering.share(opposite.balance)
+  prove side.wanted_rank(steering.level, steering.patience, error_count) <= own / whole
+  prove opposite.wanted_rank(steering.level, steering.patience, error_count) <= other / whole
+  if 2 * steering.share(side.balance) < whole {
+    prove 2 * own <= places * whole
+    prove 2 * (own / whole) <= places
+  } else {
+    prove steering.share(side.balance) + steering.share(opposite.balance) < whole
+    prove own + other <= places * whole
+    prove own / whole + other / whole <= places
+  }
+}
+
 // Sides that have met leave no room between their errors.
 pub proof fn met_ranks_touch(side: Side, opposite: Side, steering: Steering, error_count: Size) {
   claim if steering.has_met(side.balance, opposite.balance)

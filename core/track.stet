@@ -6,7 +6,8 @@ import ./errors { Errors, limits_are_in_order }
 import ./interval { Finite, Interval, Level, Verdict }
 import ./steering {
   Side, Steering, allowance, are_enough, eased_balance, meeting_holds_further_in, met_ranks_touch,
-  one_miss, patience_at, raised_patience, rank_follows_balance, rank_without_crossing,
+  one_miss, outweighed_side_moves_out, patience_at, raised_patience, rank_follows_balance,
+  rank_without_crossing,
 }
 
 // How the intervals at one level have done.
@@ -51,6 +52,22 @@ spec fn Track.is_accounted_for(self, side: Side) -> Bool {
   side.misses * allowance(@level) <= earned <= judged * allowance(@level)
 }
 
+// What a series knows as an outcome comes, which is the same for all of its levels.
+pub data Occasion {
+  // The patience in the settings.
+  chosen: Int,
+
+  // The lag before this outcome, and the one that the patience should rise with. That's 0 for an
+  // outcome that's on time.
+  last_lag: Size,
+  lag: Size,
+
+  // The round's highest lag, if this outcome ends it.
+  round_peak: Size?,
+  error_count: Size,
+  is_before_restart: Bool,
+} where chosen >= 1
+
 pub fn Track.new(level: Level) -> Track { Track { level } }
 
 // The patience that this level steers with. The first version didn't save one, and went by the lag.
@@ -81,9 +98,24 @@ pub fn Track.eased_patience(self, from: Int, chosen: Int, lag: Size, error_count
   )
 }
 
-// Returns how far a patience can go toward `wanted`, with an outcome that has this verdict.
-pub fn Track.patience_after(self, verdict: Verdict, from: Int, wanted: Int) -> Int {
-  require from >= 1, wanted >= 1
+// Returns the patience to steer by, from an outcome with this verdict on.
+fn Track.next_patience(self, from: Int, verdict: Verdict, occasion: Occasion) -> Int {
+  require from >= occasion.chosen
+  claim occasion.chosen
+    <= result
+    <= max(from, raised_patience(@level, occasion.chosen, occasion.lag))
+  claim if result < from { @can_bear_debts(result, occasion.error_count) }
+  claim @may_change_patience(verdict, from, to: result)
+
+  Occasion { chosen, lag, round_peak, error_count, .. } = occasion
+  raised = max(from, patience_at(@level, chosen, lag))
+  wanted = if round_peak is some(peak) {
+    @eased_patience(raised, chosen, peak, error_count)
+  } else {
+    raised
+  }
+
+  if wanted == from { return from }
 
   steering = Steering { level: @level, patience: from }
   match verdict {
@@ -128,6 +160,19 @@ pub fn Track.propose(self, errors: Errors, basis: Basis, patience: Int) -> Inter
     lower: errors.lower_limit(basis, lower_rank),
     upper: errors.upper_limit(basis, upper_rank),
   }
+}
+
+// Settles the patience, and then records the outcome.
+pub fn Track.learn(edit self, issued: Interval, actual: Finite, occasion: Occasion) -> Verdict {
+  claim result == issued.judge(actual) and @has_taken(old self, issued, actual, occasion)
+
+  spec before = self
+  from = @patience(occasion.chosen, occasion.last_lag)
+  patience = @next_patience(from, issued.judge(actual), occasion)
+  self = @with_patience(from, to: patience)
+  verdict = @record(issued, actual, patience, occasion.is_before_restart)
+  proof miss_never_tightens(before, self, issued, verdict, from, occasion.is_before_restart)
+  verdict
 }
 
 // Judges an outcome against the interval that was issued for it, counts it, and steers by it.
@@ -239,6 +284,35 @@ pub proof fn choice_is_confined(track: Track, errors: Errors, basis: Basis, pati
 pub spec fn Track.can_bear_debts(self, patience: Int, error_count: Size) -> Bool {
   (@lower.balance >= 0 or @lower.wanted_rank(@level, patience, error_count) > 0)
     and (@upper.balance >= 0 or @upper.wanted_rank(@level, patience, error_count) > 0)
+}
+
+// All that a series relies on when one of its levels takes an outcome.
+pub spec fn Track.has_taken(
+  self,
+  before: Track,
+  issued: Interval,
+  actual: Finite,
+  occasion: Occasion,
+) -> Bool {
+  Occasion { chosen, last_lag, lag, error_count, is_before_restart, .. } = occasion
+  from = before.patience_in_use(chosen, last_lag)
+  counts_once(before.coverage(), @coverage(), issued, actual)
+    and chosen <= @last_patience <= max(from, raised_patience(@level, chosen, lag))
+    and @has_learned(before, from, issued, actual, error_count, is_before_restart)
+    and @has_not_tightened(before, issued.judge(actual), from, to: @last_patience)
+    and @lower.balance >= min(before.lower.balance, 0) - one_miss * one_if(issued.lower is not none)
+    and @upper.balance >= min(before.upper.balance, 0) - one_miss * one_if(issued.upper is not none)
+}
+
+// A miss outweighs any change in the patience.
+spec fn Track.may_change_patience(self, verdict: Verdict, from: Int, to: Int) -> Bool {
+  if not (1 <= from <= Int.max_value()) { return false }
+  steering = Steering { level: @level, patience: from }
+  to == from or match verdict {
+    :below => steering.outweighs_change(@lower, @upper, to)
+    :above => steering.outweighs_change(@upper, @lower, to)
+    :inside => true
+  }
 }
 
 // Its patience has gone from `from` to `last_patience`, which took no limit away from a side in
@@ -409,6 +483,37 @@ proof fn steering_moves_ranks(
 
     met_ranks_touch(now.lower, now.upper, steering, count)
     met_ranks_touch(now.upper, now.lower, steering, count)
+  }
+}
+
+proof fn miss_never_tightens(
+  before: Track,
+  now: Track,
+  issued: Interval,
+  verdict: Verdict,
+  from: Int,
+  is_before_restart: Bool,
+) {
+  require 1 <= from <= Int.max_value(), now.last_patience >= 1
+  require before.may_change_patience(verdict, from, to: now.last_patience)
+  require now.has_steered(
+    before.with_patience(from, to: now.last_patience),
+    issued,
+    verdict,
+    now.last_patience,
+    is_before_restart,
+  )
+  claim now.has_not_tightened(before, verdict, from, to: now.last_patience)
+
+  to = now.last_patience
+  steering = Steering { level: now.level, patience: from }
+  if to == from {
+    steering_moves_ranks(before, now, issued, verdict, from, is_before_restart)
+    prove every count: Size { now.has_moved_ranks_among(count, before, verdict, from) }
+  } else if verdict == :below {
+    outweighed_side_moves_out(before.lower, now.lower, before.upper, steering, to)
+  } else if verdict == :above {
+    outweighed_side_moves_out(before.upper, now.upper, before.lower, steering, to)
   }
 }
 
