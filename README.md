@@ -124,12 +124,26 @@ Trackers and tickets that earlier versions of this package saved still work, wit
 | `window` | 500 | How many recent errors to keep. A level needs (1 + level) / (1 - level) of them, which is 19 for 90%, 199 for 99% and 1,999 for 99.9%. With fewer, it's unbounded. |
 | `patience` | 10 | From 1 to a billion. A lower number corrects faster, and a higher one gives steadier ranges. |
 
+**The window and the patience apply to every horizon and group of a tracker.** Only the levels can differ by horizon.
+
+### Forecasts that overlap
+If you forecast a day ahead every hour, 24 forecasts overlap. One surprise is in all of their errors, so neighbors miss together. With the default settings, over a third of those ranges can have an unbounded side, and a week ahead it's over 90%. The record still shows 90% inside.
+
+**If n forecasts overlap, choose a window of 100 × n and a patience of 5 × n,** or the default where that's higher. Here n is how far ahead you forecast, divided by the time between one forecast and the next of that horizon and group.
+
+| An hourly forecast for | n | `window` | `patience` |
+|-|-|-|-|
+| a day ahead | 24 | 2,400 | 120 |
+| a week ahead | 168 | 16,800 | 840 |
+
+If a tracker has several horizons, go by the one that overlaps most. The others then correct themselves just as slowly, so give them a tracker of their own if that matters.
+
 ## How it steers
 A limit is the forecast plus its scale times a percentile of the recent errors. At 90%, each side is allowed to miss 5% of the time, and starts at the 5th or 95th percentile. Its hits move it inward and its misses move it outward, so that it stays put if it misses at just that rate. Once its misses are `patience` ahead of its allowance, it's unbounded until hits bring it back.
 
 Coverage is a long-run average, and says nothing certain about any one prediction. Hits make up for later misses, so after a long run of them, ranges can stay too narrow for a while. But some hits say nothing about how wide a side should be, so they only pay off its earlier misses, and aren't saved up. Those are a hit on a range that's a single point, on a side that was issued with no limit, or of a prediction that was made before a restart. So the unbounded ranges that a group starts with lift its record above its level, and later ones don't make up for them.
 
-An unbounded side can't miss, so read `unbounded` beside `achieved()`. If it's high, the window may be too small for the level, the patience may be too low, many open predictions may have missed together, or your errors may keep outgrowing the recent ones.
+An unbounded side can't miss, so read `unbounded` beside `achieved()`. If it's high, the window may be too small for the level, the patience may be too low, many open predictions may have missed together, as when [forecasts overlap](#forecasts-that-overlap), or your errors may keep outgrowing the recent ones.
 
 A prediction and its report take under a microsecond with three levels and the default window. A report's time grows in proportion to the errors that are held, so filling a window of a million takes minutes.
 
@@ -190,6 +204,7 @@ This finds contradictions, and not every edit. The outcomes aren't saved, so an 
 ## What's only tested
 - That coverage comes close to its level and doesn't just exceed it, on steady, biased, heavy-tailed, growing, stormy and slowly drifting errors. With many ties or a steep drift, it can stay well above its level.
 - That after a miss, that side's next limit is no tighter at any level. That's tested with one prediction open at a time, and with late misses that are beyond every recent error.
+- That the rule for overlapping forecasts leaves under 1% of ranges unbounded, and coverage near its level. It's tried on a random walk, at 90% with up to 168 overlapping, and at 99% with up to 24.
 - That the patience rises while outcomes are late and comes back after a backlog, and the coverage while it does.
 - That predictions which are withdrawn or never closed change no other's intervals, however late the outcomes come.
 - That rounding moves an error by at most one float at a scale of 1, and by at most four at any other.

@@ -42,6 +42,7 @@ pub data Settings {
 
   // How many misses beyond its allowance make a side unbounded. A small number corrects quickly,
   // and a large one gives steadier intervals. It's raised for as long as outcomes come late.
+  // If n forecasts overlap, choose at least 5 * n, and a window of at least 100 * n.
   patience: Patience = 10,
 }
 
