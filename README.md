@@ -121,7 +121,7 @@ Trackers and tickets that earlier versions of this package saved still work, wit
 |-|-|-|
 | `levels` | `[0.9]` | The coverages to steer toward, above 0 and below 1, with up to six decimal places. For one that's read at run time, use `Fraction.read` and then `Level.of`. |
 | `levels_by_horizon` | empty | Other levels for particular horizons. |
-| `window` | 500 | How many recent errors to keep. A level needs (1 + level) / (1 - level) of them, which is 19 for 90%, 199 for 99% and 1,999 for 99.9%. With fewer, it's unbounded. |
+| `window` | 500 | How many of the most recently reported errors to keep. A level needs (1 + level) / (1 - level) of them, which is 19 for 90%, 199 for 99% and 1,999 for 99.9%. With fewer, it's unbounded. |
 | `patience` | 10 | From 1 to a billion. A lower number corrects faster, and a higher one gives steadier ranges. |
 
 **The window and the patience apply to every horizon and group of a tracker.** Only the levels can differ by horizon.
@@ -137,6 +137,9 @@ If you forecast a day ahead every hour, 24 forecasts overlap. One surprise is in
 | a week ahead | 168 | 16,800 | 840 |
 
 If a tracker has several horizons, go by the one that overlaps most. The others then correct themselves just as slowly, so give them a tracker of their own if that matters.
+
+### Outcomes that come in batches
+**"Recent" goes by when outcomes were reported,** and not by when they were predicted. **So the window has to hold at least a whole batch.** If you report 2,000 trips a day as they arrive, shortest first, the default window ends each day with just the slowest 500. Nearly every day then has an unbounded side, and the rest cover about 20%, though the record shows about 90% inside. A window of 2,000 cures that. Count the batch for each horizon and group, and go by the largest.
 
 ## How it steers
 A limit is the forecast plus its scale times a percentile of the recent errors. At 90%, each side is allowed to miss 5% of the time, and starts at the 5th or 95th percentile. Its hits move it inward and its misses move it outward, so that it stays put if it misses at just that rate. Once its misses are `patience` ahead of its allowance, it's unbounded until hits bring it back.
@@ -205,6 +208,7 @@ This finds contradictions, and not every edit. The outcomes aren't saved, so an 
 - That coverage comes close to its level and doesn't just exceed it, on steady, biased, heavy-tailed, growing, stormy and slowly drifting errors. With many ties or a steep drift, it can stay well above its level.
 - That after a miss, that side's next limit is no tighter at any level. That's tested with one prediction open at a time, and with late misses that are beyond every recent error.
 - That the rule for overlapping forecasts leaves under 1% of ranges unbounded, and coverage near its level. It's tried on a random walk, at 90% with up to 168 overlapping, and at 99% with up to 24.
+- That daily batches meet their level once they have limits, after a new group's first day or a restart, and that a window which holds a whole batch copes with one that's reported in order.
 - That the patience rises while outcomes are late and comes back after a backlog, and the coverage while it does.
 - That predictions which are withdrawn or never closed change no other's intervals, however late the outcomes come.
 - That rounding moves an error by at most one float at a scale of 1, and by at most four at any other.

@@ -38,6 +38,7 @@ pub data Settings {
 
   // How many recent errors each horizon and group keeps. A level needs at least
   // (1 + level) / (1 - level) of them to have any limits, which is 19 for 90% and 199 for 99%.
+  // They're the last to be reported, so this has to hold at least a whole batch of outcomes.
   window: Window = 500,
 
   // How many misses beyond its allowance make a side unbounded. A small number corrects quickly,
