@@ -335,16 +335,7 @@ fn learn_at_each_level(
   }
 
   var verdicts = List<Verdict>()
-  for at, interval in intervals {
-    invariant verdicts.size == at and tracks.size == intervals.size
-    invariant every i in at..tracks.size { identical(tracks[i], (old tracks)[i]) }
-    invariant every i in 0..at {
-      verdicts[i] == intervals[i].judge(actual)
-        and tracks[i].has_taken((old tracks)[i], intervals[i], actual, occasion)
-    }
-
-    verdicts.push(tracks[at].learn(interval, actual, occasion))
-  }
+  for at, interval in intervals { verdicts.push(tracks[at].learn(interval, actual, occasion)) }
 
   verdicts
 }

@@ -314,9 +314,6 @@ proof fn rank_follows_share(low: Side, high: Side, steering: Steering, to: Int, 
   high_reserve = steering.patience * one_miss
   low_left = low_reserve + low.balance
   high_left = high_reserve + high.balance
-  prove low_left * high_reserve <= high_left * low_reserve
-  prove high_left > 0
-  prove start * (low_left * high_reserve) <= start * (high_left * low_reserve)
   quotient_follows_ratio(
     start * low_left,
     low_reserve * 2_000_000,
@@ -330,7 +327,6 @@ proof fn quotient_follows_ratio(a: Int, b: Int, c: Int, d: Int) {
   claim a / b <= c / d
 
   prove (a / b) * b * d <= a * d
-  prove (a / b) * d <= c
 }
 
 proof fn unmet_ranks_fit(side: Side, opposite: Side, steering: Steering, error_count: Size) {
@@ -345,13 +341,12 @@ proof fn unmet_ranks_fit(side: Side, opposite: Side, steering: Steering, error_c
   own = places * steering.share(side.balance)
   other = places * steering.share(opposite.balance)
   prove side.wanted_rank(steering.level, steering.patience, error_count) <= own / whole
+
+  // The opposite side's rank is at most its share of the places too.
   prove opposite.wanted_rank(steering.level, steering.patience, error_count) <= other / whole
   if 2 * steering.share(side.balance) < whole {
-    prove 2 * own <= places * whole
     prove 2 * (own / whole) <= places
   } else {
-    prove steering.share(side.balance) + steering.share(opposite.balance) < whole
-    prove own + other <= places * whole
     prove own / whole + other / whole <= places
   }
 }

@@ -509,7 +509,6 @@ proof fn miss_never_tightens(
   steering = Steering { level: now.level, patience: from }
   if to == from {
     steering_moves_ranks(before, now, issued, verdict, from, is_before_restart)
-    prove every count: Size { now.has_moved_ranks_among(count, before, verdict, from) }
   } else if verdict == :below {
     outweighed_side_moves_out(before.lower, now.lower, before.upper, steering, to)
   } else if verdict == :above {
