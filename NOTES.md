@@ -36,7 +36,7 @@ None.
 - A miss on a side that has met the other leaves that level's patience as it is. If it ends a round, the patience waits for the next to come down.
 - A tracker that the first version saved starts with a lag of its `most_open`, so its next intervals are what they would have been. It didn't record when its open predictions were made, so their outcomes leave the lag as it is.
 - A tracker that was saved before crowds were counted keeps its lag and its patience, even if withdrawn predictions had raised them. Until it has counted a larger crowd, its lag can't pass the highest of that round.
-- A side may move past the median, but stops where it meets the other side. Hits beyond that point aren't saved up. From there, the other side's hits push it back toward the median, balance and all, so its next miss still counts in full. At one patience, this is the only case in which a hit moves a side outward. A tracker that's loaded with hits saved up loses them at its next hit.
+- A side may move past the median, but stops where it meets the other side. Hits beyond that point aren't saved up. From there, the other side's hits push it back toward the median, balance and all, so its next miss still counts in full. At one patience, this is the only case in which a hit moves a side outward. A tracker that's loaded with hits saved up beyond that point loses those at its next hit.
 - Where a lower level has steered wider than a higher one, the higher one is widened to match, even to unbounded, and is judged by the widened interval.
 - A limit that's too large for a float is unbounded, even if there's a floor or ceiling. So is one whose scale times its error is too large, though adding the forecast would have brought it back.
 - An error is kept at its true size if that fits in a float, even if actual − forecast doesn't. If it doesn't fit, it makes no limit, unless its scale and the new prediction's are both 1. Then its inner limit comes from the largest float.

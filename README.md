@@ -87,7 +87,7 @@ tracker.restart(horizon: 10, group: "route 7")
 It forgets its errors and the hits that it had saved up, at every level. It keeps its record, its settings and what it knows of how late your outcomes come. You can restart at any time, and twice in a row is the same as once. Each horizon needs its own call.
 
 A restart can't be undone, and it has these costs.
-- **Each level is unbounded until it has enough new errors,** which is 19 for 90% and 199 for 99%. Those predictions count as inside, and as `unbounded`. The first ranges after them rest on few errors, so they're less steady.
+- **Each level is unbounded until it has enough new errors,** which is 19 for 90% and 199 for 99%. Those predictions count as inside, and as `unbounded`. The first ranges after them rest on few errors, so they're less steady, and a miss can leave its side unbounded for a few more.
 - **Predictions that are open give it no errors.** So if your outcomes come late, the ranges are unbounded for that much longer. Those predictions are still judged as they were issued, and counted. Their misses are owed, and can widen the new ranges. Their hits pay off misses, and aren't saved up.
 - **Misses are still owed,** or restarting would be a way around the limit on them. A side that was ahead of its allowance is wider than a new group's until it has paid, and can stay unbounded after there are enough errors. A new group owes nothing.
 
@@ -114,7 +114,7 @@ A call fails with the first of these reasons that applies.
 
 To carry on after your program stops, save the Tracker and your tickets with `json.encode` or `bytes.encode`. Keep the whole ticket, which holds its forecast, scale, floor, ceiling and intervals as well as its number. An older save or another tracker may have a different prediction open at that number. Reporting or withdrawing the ticket there then fails with `:unknown_ticket`, and `open_prediction` finds nothing. If the number has been closed there, it fails with `:already_closed`. **Two predictions can't be told apart if they have the same horizon, group, number, forecast, scale, floor, ceiling, levels and limits,** so either one's ticket closes the other.
 
-Trackers and tickets that earlier versions of this package saved still work, with a scale of 1 and no floor or ceiling. Don't give those versions a newer save, since they may drop parts of it without saying so. The first version's tickets hold no forecast or intervals, so they work by number alone, for the predictions that it issued.
+Trackers and tickets that earlier versions of this package saved still work, with a scale of 1 and no floor or ceiling if they had none. A tracker keeps the hits and the patience that it was saved with. Don't give those versions a newer save, since they may drop parts of it without saying so. The first version's tickets hold no forecast or intervals, so they work by number alone, for the predictions that it issued.
 
 ## Settings
 | Setting | Default | What it is |
@@ -154,7 +154,7 @@ A prediction and its report take under a microsecond with three levels and the d
 Late outcomes would make the steering overshoot, so it's gentler while they last. An outcome is late by the number of others in its horizon and group that were reported while it was open. A prediction that's withdrawn or never closed has no outcome, and doesn't count.
 - **The lag is a running average of that lateness.** Each outcome moves it a hundredth of the way to its own, rounded up. It rises by at most a tenth of itself plus one, so stragglers hardly move it.
 - **It never passes the largest crowd so far.** A crowd is the outcomes of the predictions that were open at one moment, so it's never more than the record's `most_open`. A new one is started once half of the outcomes since that moment are of later predictions.
-- **A level's patience rises with the lag,** to the one that you chose plus `lag × (1 - level)`. Only a late outcome raises it. A miss raises it no further than leaves the missed side at least as far out as it was, and later ones that are late make up the rest.
+- **A level's patience rises with the lag,** to the one that you chose plus `lag × (1 - level)`. Only a late outcome raises it. A higher patience makes the misses that are owed count for less, so a miss never raises it so far that the missed side moves inward. Other late outcomes make up the rest.
 - **It comes down at the end of each round,** to what that round's highest lag calls for. A round ends with the first outcome that was predicted 200 or more outcomes into it.
 - **It comes down without a lurch.** Hits that were saved up shrink in proportion, so the range doesn't narrow. Misses are still owed in full, so it stops where a side that owes some could take half your chosen patience more and still have a limit. That side is wide until it has paid.
 
@@ -200,9 +200,9 @@ A saved tracker is refused unless all of these are true of it. Every call is pro
 - It holds one error for each outcome, as far as the window has room, leaving out those that were predicted before its last restart.
 - Its open predictions have its levels, and their intervals are nested and not empty. They have no limits while the errors on their side of the last restart are too few. Each has a scale, floor and ceiling that `predict` would accept, and no limit outside that floor or ceiling.
 - Its counts add up, and agree from one level to the next. Its balances, its lag, its crowds and its raised patience are within what those counts allow.
-- Its counts fit on each side of its last restart, and it has no more hits saved up than it could have had since.
+- Its counts fit on each side of its last restart, and it has no more hits saved up than there can have been outcomes since.
 
-This finds contradictions, and not every edit. The outcomes aren't saved, so an error, a balance, a lag, a restart or an open prediction's scale or limit that's changed to another possible value will load, whether by an edit or by damage. There's no checksum.
+This finds contradictions, and not every edit. The outcomes aren't saved, so an error, a balance, a lag, a crowd, a restart or an open prediction's scale or limit that's changed to another possible value will load, whether by an edit or by damage. There's no checksum.
 
 ## What's only tested
 - That coverage comes close to its level and doesn't just exceed it, on steady, biased, heavy-tailed, growing, stormy and slowly drifting errors. With many ties or a steep drift, it can stay well above its level.

@@ -4,7 +4,7 @@ import json { Json }
 import ./basis { Basis, Scale, leave_room, stays_within }
 import ./errors { Errors, Window }
 import ./interval { Finite, Interval, Level, Verdict }
-import ./lateness { Lateness }
+import ./lateness { Crowd, Lateness }
 import ./steering { Side, allowance, are_enough, one_miss }
 import ./track {
   Coverage, Occasion, Track, choice_is_confined, counts_once, is_possible, is_supported,
@@ -137,7 +137,7 @@ pub type Series {
   // A crowd was open all at once, along with the predictions that are still to join it.
   claim if @lateness?.crowd is some(crowd) {
     crowd.start < @issued - @open.size - @withdrawn
-      and crowd.size + @open_since(crowd.start) <= @most_open
+      and crowd.size + @still_to_join(crowd) <= @most_open
   }
 
   claim every track in @tracks { track.last_patience <= @patience + @most_open }
@@ -452,9 +452,9 @@ spec fn Series.open_from_before_restart(self) -> Int {
   @open.count((number, _) => number < restart.issued)
 }
 
-// How many of the open predictions had been made when the outcome after this many was reported.
-spec fn Series.open_since(self, judged: Size) -> Int {
-  @open.count((_, prediction) => (prediction.judged_before else 0) <= judged)
+// How many of the open predictions had been made by this crowd's start.
+spec fn Series.still_to_join(self, crowd: Crowd) -> Int {
+  @open.count((_, prediction) => (prediction.judged_before else 0) <= crowd.start)
 }
 
 // How many of the predictions since the last restart have been judged.

@@ -200,8 +200,8 @@ pub fn Track.record(
   verdict = issued.judge(actual)
   steering = Steering { level: @level, patience }
 
-  // A hit is only a reason to narrow a side that had a limit, made from today's errors, with room
-  // inside it.
+  // A hit says nothing about how wide a side should be if it had no limit, if that came from errors
+  // that a restart has forgotten, or if the interval can't be any narrower.
   are_idle = is_before_restart or (verdict == :inside and issued.is_point())
   (lower, upper) = (@lower, @upper)
   @lower.record(steering, verdict == :below, upper, is_idle: are_idle or issued.lower is none)
@@ -228,6 +228,8 @@ pub fn Track.coverage(self) -> Coverage {
   }
 }
 
+// The patience that its last outcome left it with, or the one that the lag calls for if that isn't
+// known.
 pub spec fn Track.patience_in_use(self, chosen: Int, lag: Size) -> Int {
   if @last_patience == 0 {
     raised_patience(@level, chosen, lag)
