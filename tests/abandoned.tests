@@ -1,9 +1,7 @@
 // Predictions that are withdrawn or never closed make no difference to the others.
-import bytes
 import conformal { Settings, Ticket, Tracker, Verdict }
-import json
 import random
-import ./helpers { noise, open_many, scattered }
+import ./helpers { Format, noise, open_many, reloaded, scattered }
 
 // Trackers that differ only in the predictions that they've abandoned.
 data Twins { trackers: List<Tracker> }
@@ -22,14 +20,11 @@ fn Twins.report(edit self, tickets: [Ticket], actual: F64) -> ignorable Verdict 
 
 fn Twins.observe(edit self, actual: F64) -> ignorable Verdict { @report(@predict(), actual) }
 
-type Saving = unsaved | as_json | as_bytes
-
-fn Twins.reload(edit self, saving: Saving) {
-  @trackers = @trackers.map(tracker => match saving {
-    :unsaved => tracker
-    :as_json => json.decode<Tracker>(json.encode(tracker))
-    :as_bytes => bytes.try_decode<Tracker>(bytes.encode(tracker)) else panic("it loads")
-  })
+// With no format, they aren't saved.
+fn Twins.reload(edit self, format: Format?) {
+  if format is some(chosen) {
+    @trackers = @trackers.map(tracker => reloaded(tracker, chosen))
+  }
 }
 
 test "they don't slow the steering when other outcomes come late, long afterward" {
@@ -37,19 +32,19 @@ test "they don't slow the steering when other outcomes come late, long afterward
   for ticket in open_many(edit withdrawing, 10_000) { withdrawing.withdraw(ticket) }
   open_many(edit leaking, 10_000)
 
-  saving = each(Saving.all)
+  format: Format? = each(none, :as_json, :as_bytes)
   var twins = Twins { trackers: [Tracker.new(), withdrawing, leaking] }
-  twins.reload(saving)
+  twins.reload(format)
   for time in 0..1000 { twins.observe(scattered(time)) }
 
-  twins.reload(saving)
+  twins.reload(format)
   waiting = List.filled_by(100, _ => twins.predict())
   for time in 0..10_000 { twins.observe(scattered(time)) }
 
-  twins.reload(saving)
+  twins.reload(format)
   for time, tickets in waiting { twins.report(tickets, scattered(time)) }
 
-  twins.reload(saving)
+  twins.reload(format)
   verdicts = List.filled_by(300, time => twins.observe(3.0 * scattered(time) - 500.0))
   expect verdicts.count(verdict => verdict == :inside) >= 235
 }
@@ -91,7 +86,7 @@ type Step =
   | abandon(Burst)
   | withdraw_abandoned(Burst)
   | restart
-  | reload(Saving)
+  | reload(Format?)
 
 type SmallWindow = Int where 5 <= it <= 60
 type SmallPatience = Int where 1 <= it <= 10
@@ -120,7 +115,7 @@ test "whenever they're made, and however late the outcomes come, no interval cha
         twins.trackers[1].withdraw(abandoned.swap_remove(rng.below(abandoned.size)))
       }
       :restart => for edit tracker in twins.trackers { tracker.restart(1) }
-      :reload(saving) => twins.reload(saving)
+      :reload(format) => twins.reload(format)
     }
   }
 

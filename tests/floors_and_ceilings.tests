@@ -1,8 +1,7 @@
 // A floor and a ceiling keep each range within what's possible.
 import bytes
-import conformal { Refusal, Settings, Ticket, Tracker }
-import json
-import ./helpers { after_scaled_history, ranges }
+import conformal { Refusal, Settings, Tracker }
+import ./helpers { Format, after_scaled_history, ranges, reloaded }
 
 test "a limit that's past the floor or the ceiling becomes it" {
   var tracker = after_scaled_history()
@@ -28,22 +27,14 @@ test "a side that's unbounded stays so" {
   expect ranges(trained.predict(huge, 1, scale: huge, ceiling: 5.0)) == "90%: 5 to unbounded"
 }
 
-test "an impossible outcome is refused after a restart, and can be corrected" {
+test "an impossible outcome is refused after a save is loaded, and can be corrected" {
   var original = after_scaled_history(Settings { levels: [0.5, 0.9] })
   issued = original.predict(1.0, 1, scale: 16.0, floor: 0.0, ceiling: 4.0)
   expect ranges(issued) == "50%: 1 to 3, 90%: 0 to 4"
   expect issued.scale == 16.0 and issued.floor == 0.0 and issued.ceiling == 4.0
 
-  var tracker = each(
-    json.decode<Tracker>(json.encode(original)),
-    bytes.try_decode<Tracker>(bytes.encode(original)) else panic("it loads"),
-  )
-
-  ticket = each(
-    json.decode<Ticket>(json.encode(issued.ticket)),
-    bytes.try_decode<Ticket>(bytes.encode(issued.ticket)) else panic("it loads"),
-  )
-
+  var tracker = reloaded(original, each(Format.all))
+  ticket = reloaded(issued.ticket, each(Format.all))
   expect tracker.open_prediction(ticket) == issued
   expect tracker.report(ticket, -1.0) fails :impossible_outcome
   expect tracker.report(ticket, 4.5) fails :impossible_outcome

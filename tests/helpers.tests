@@ -1,6 +1,18 @@
-// What the tests of long runs share. They all use horizon 1.
+// What the tests share. Unless a helper is told otherwise, it forecasts 0 at horizon 1.
+import bytes { Bytes }
 import conformal { Prediction, Settings, Ticket, Tracker, Verdict }
+import json { Json }
 import random
+
+pub type Format = as_json | as_bytes
+
+// Saves a tracker or a ticket, and loads it again.
+pub fn reloaded<T: Json + Bytes<bytes.Anywhere> + Owned>(value: T, format: Format) -> T {
+  match format {
+    :as_json => json.decode<T>(json.encode(value))
+    :as_bytes => bytes.try_decode<T>(bytes.encode(value)) else panic("what was saved loads")
+  }
+}
 
 pub fn noise(edit rng: random.Rng) -> F64 { 2.0 * rng.normal() }
 

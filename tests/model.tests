@@ -1,8 +1,8 @@
 // Compares the package with a plain model, which keeps a log of everything and works out each
 // answer from that. Its levels are in thousandths.
-import bytes
 import conformal { Coverage, Interval, Level, Record, Settings, Ticket, Tracker, Verdict }
 import random
+import ./helpers { reloaded }
 
 data Limits { lower: F64?, upper: F64? }
 data Given { forecast: F64, scale: F64 = 1.0, floor: F64? = none, ceiling: F64? = none }
@@ -341,10 +341,6 @@ fn draw_options(edit rng: random.Rng, forecast: F64) -> Given {
   }
 }
 
-fn reloaded(tracker: Tracker) -> Tracker {
-  bytes.try_decode<Tracker>(bytes.encode(tracker)) else panic("a saved tracker loads")
-}
-
 // The steps come from a seed, since a series needs more of them than a generated list has. Returns
 // the record of the busiest series.
 fn compare(take tracker: Tracker, trial: Trial, seed: u32) -> ignorable Record {
@@ -359,9 +355,9 @@ fn compare(take tracker: Tracker, trial: Trial, seed: u32) -> ignorable Record {
   for time in 0..steps {
     edit model = models[max(rng.below(6) - 3, 0)]
     if restart_chance is some(chance) and rng.chance(chance) and not model.issued.is_empty() {
-      tracker = reloaded(tracker)
+      tracker = reloaded(tracker, :as_bytes)
       tracker.restart(model.horizon, model.group)
-      tracker = reloaded(tracker)
+      tracker = reloaded(tracker, :as_bytes)
       model.restart()
     }
 

@@ -3,7 +3,7 @@ import bytes
 import conformal { Refusal, Settings, Ticket, Tracker }
 import json
 import random
-import ./helpers { observe, open_many, ranges }
+import ./helpers { Format, observe, open_many, ranges, reloaded }
 
 const unbounded = "90%: unbounded to unbounded"
 
@@ -39,13 +39,6 @@ fn counts(tracker: Tracker) -> Text {
   record = tracker.records()[0]
   (inside, without_limit) = (record.coverage[0].inside, record.coverage[0].unbounded)
   "{record.issued} issued, {record.open} open, {inside} inside, {without_limit} unbounded"
-}
-
-fn loaded_in_each_form(tracker: Tracker) -> Tracker {
-  each(
-    json.decode<Tracker>(json.encode(tracker)),
-    bytes.try_decode<Tracker>(bytes.encode(tracker)) else panic("a saved tracker loads"),
-  )
 }
 
 test "after a restart, ranges are learned again and the record carries on" {
@@ -123,7 +116,7 @@ test "restarting twice is the same as once, and survives saving" {
   twice.restart(1)
   expect json.encode(twice) == json.encode(once) and bytes.encode(twice) == bytes.encode(once)
 
-  var loaded = loaded_in_each_form(twice)
+  var loaded = reloaded(twice, each(Format.all))
   expect counts(loaded) == "400 issued, 0 open, 400 inside, 19 unbounded"
   expect_new_run(edit loaded)
   expect counts(loaded) == "420 issued, 1 open, 419 inside, 38 unbounded"
@@ -156,7 +149,7 @@ test "a prediction that's open at a restart is judged as issued, and its error i
   var tracker = after_history()
   (hit, missed) = (tracker.predict(16.0, 1), tracker.predict(16.0, 1))
   tracker.restart(1)
-  tracker = loaded_in_each_form(tracker)
+  tracker = reloaded(tracker, each(Format.all))
   expect tracker.open_prediction(hit.ticket) == hit and ranges(hit) == "90%: 12 to 20"
   expect tracker.report(hit.ticket, 12.0) == [:inside]
   expect_new_run(edit tracker)

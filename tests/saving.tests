@@ -3,6 +3,7 @@ import codec
 import conformal { Settings, Ticket, Tracker }
 import json
 import random
+import ./helpers { Format, reloaded }
 
 fn load_json(text: Str) -> Tracker? { json.try_decode<Tracker>(text) }
 
@@ -24,13 +25,7 @@ test "a tracker that was saved and loaded carries on just as the original does" 
       expect loaded.report(ticket, actual) == original.report(ticket, actual)
     }
 
-    copied = if time % 2 == 0 {
-      load_json(json.encode(loaded))
-    } else {
-      bytes.try_decode<Tracker>(bytes.encode(loaded))
-    }
-
-    loaded = copied else panic("a saved tracker loads")
+    loaded = reloaded(loaded, if time % 2 == 0 { :as_json } else { :as_bytes })
   }
 
   expect loaded.records() == original.records()
@@ -44,13 +39,13 @@ test "errors at the ends of the floats can be saved" {
     for actual in values { tracker.report(tracker.predict(forecast, 1).ticket, actual) }
   }
 
-  expect bytes.encode(json.decode<Tracker>(json.encode(tracker))) == bytes.encode(tracker)
+  expect bytes.encode(reloaded(tracker, :as_json)) == bytes.encode(tracker)
 }
 
 test "an error that's too large for a float can be saved" {
   var tracker = Tracker.new()
   tracker.report(tracker.predict(-1e308, 1).ticket, 1e308)
-  expect load_json(json.encode(tracker))?.records() == tracker.records()
+  expect reloaded(tracker, :as_json).records() == tracker.records()
 }
 
 type Series = first | second
@@ -85,8 +80,7 @@ test "whatever is called, the tracker loads as it was saved" (
     }
 
     expected = bytes.encode(tracker)
-    expect bytes.encode(json.decode<Tracker>(json.encode(tracker))) == expected
-    expect bytes.encode(bytes.try_decode<Tracker>(expected) else panic("it loads")) == expected
+    for format in Format.all { expect bytes.encode(reloaded(tracker, format)) == expected }
   }
 }
 
@@ -102,8 +96,8 @@ test "it loads with scales, floors and ceilings from the ends of the floats" (se
     ceiling = if rng.chance(0.5) { drawn.last() } else { none }
     prediction = tracker.predict(forecast, 1, "", scale, floor, ceiling)
 
-    loaded = json.decode<Tracker>(json.encode(tracker))
-    ticket = json.decode<Ticket>(json.encode(prediction.ticket))
+    loaded = reloaded(tracker, :as_json)
+    ticket = reloaded(prediction.ticket, :as_json)
     expect bytes.encode(loaded) == bytes.encode(tracker)
     expect loaded.open_prediction(ticket) == prediction
     tracker.report(ticket, drawn[1])
@@ -114,7 +108,7 @@ test "it loads with scales, floors and ceilings from the ends of the floats" (se
 // this.
 const saved: Str = embed "saved_tracker.json"
 
-test "tickets keep their state across a restart" {
+test "tickets keep their state when a save is loaded" {
   var tracker = load_json(saved) else panic("it's valid")
   expect tracker.report(Ticket { horizon: 5, group: "bus", number: 0 }, 12.0) fails :already_closed
   expect tracker.report(Ticket { horizon: 5, group: "bus", number: 1 }, 12.0) == [:inside]

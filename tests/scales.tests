@@ -3,7 +3,7 @@ import bytes
 import conformal { Settings, Ticket, Tracker }
 import json
 import random
-import ./helpers { after_scaled_history, ranges }
+import ./helpers { Format, after_scaled_history, ranges, reloaded }
 
 test "a range is as wide as its own scale makes it" {
   var tracker = after_scaled_history()
@@ -57,11 +57,7 @@ test "a scale has to be finite, and then above 0" {
 test "a scale is saved with its prediction and its ticket" {
   var tracker = after_scaled_history()
   issued = tracker.predict(80.0, 1, scale: 0.1)
-  var loaded = each(
-    json.decode<Tracker>(json.encode(tracker)),
-    bytes.try_decode<Tracker>(bytes.encode(tracker)) else panic("it loads"),
-  )
-
+  var loaded = reloaded(tracker, each(Format.all))
   ticket = json.encode(issued.ticket)
   expect issued.scale == 0.1 and loaded.open_prediction(json.decode<Ticket>(ticket)) == issued
 

@@ -2,7 +2,7 @@
 import bytes
 import conformal { Settings, Ticket, Tracker }
 import json
-import ./helpers { observe, ranges }
+import ./helpers { Format, observe, ranges, reloaded }
 
 fn expect_unknown(edit tracker: Tracker, ticket: Ticket) {
   before = bytes.encode(tracker)
@@ -42,13 +42,8 @@ test "trackers at different levels refuse each other's tickets" {
 test "a tracker accepts its own ticket, whether it was saved or listed" {
   var tracker = Tracker.new(Settings { levels: [each(0.9, 0.8)] })
   issued = tracker.predict(20.0, 1).ticket
-  ticket = each(
-    json.decode<Ticket>(json.encode(issued)),
-    bytes.try_decode<Ticket>(bytes.encode(issued)) else panic("a saved ticket loads"),
-    tracker.open_tickets(1)[0],
-  )
-
-  var loaded = json.decode<Tracker>(json.encode(tracker))
+  ticket = each(reloaded(issued, :as_json), reloaded(issued, :as_bytes), tracker.open_tickets(1)[0])
+  var loaded = reloaded(tracker, :as_json)
   expect ticket == issued and loaded.report(ticket, 21.0) == [:inside]
 }
 
@@ -111,8 +106,7 @@ test "any ticket can be saved" (forecast: F64, actual: F64) {
   }
 
   ticket = tracker.predict(forecast, 1).ticket catch _ { return }
-  expect json.decode<Ticket>(json.encode(ticket)) == ticket
-  expect bytes.try_decode<Ticket>(bytes.encode(ticket)) == ticket
+  for format in Format.all { expect reloaded(ticket, format) == ticket }
 }
 
 // The first version saved this with its prediction number 1 open.
@@ -125,7 +119,7 @@ fn first_version_ticket(number: Int) -> Ticket {
 test "the first version's tickets work by number, however often the tracker is saved" {
   var tracker = json.decode<Tracker>(first_version_save)
   _ = tracker.predict(10.0, 5, "bus")
-  tracker = json.decode<Tracker>(json.encode(tracker))
+  tracker = reloaded(tracker, :as_json)
 
   ticket = each(first_version_ticket(1), tracker.open_tickets(5, "bus")[0])
   expect tracker.open_prediction(ticket)?.forecast == 10.0
