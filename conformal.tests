@@ -1,13 +1,10 @@
-// Predicts 0, and reports each of these values in turn.
-fn Tracker.observe(edit self, actuals: [F64], horizon: Int = 1, group: Str = "") {
-  for actual in actuals { @report(@predict(0.0, horizon, group).ticket, actual) }
-}
+import ./tests/helpers { observe_each }
 
 test "an interval is the forecast plus its recent errors" {
   var tracker = Tracker.new(Settings { levels: [0.5] })
   expect tracker.predict(20.0, 1).intervals == [Interval { level: 0.5, lower: none, upper: none }]
 
-  tracker.observe([-1.0, 4.0, 2.0])
+  observe_each(edit tracker, [-1.0, 4.0, 2.0])
   prediction = tracker.predict(20.0, 1)
   expect prediction.intervals == [Interval { level: 0.5, lower: 19.0, upper: 24.0 }]
   expect tracker.report(prediction.ticket, 25.0) == [:above]
@@ -35,9 +32,9 @@ test "levels may be given in any order, and repeated" {
 
 test "each horizon and group has its own errors" {
   var tracker = Tracker.new(Settings { levels: [0.5] })
-  tracker.observe([1.0, 1.0, 1.0], 1, "bus")
-  tracker.observe([2.0, 2.0, 2.0], 2, "bus")
-  tracker.observe([3.0, 3.0, 3.0], 1, "tram")
+  observe_each(edit tracker, [1.0, 1.0, 1.0], 1, "bus")
+  observe_each(edit tracker, [2.0, 2.0, 2.0], 2, "bus")
+  observe_each(edit tracker, [3.0, 3.0, 3.0], 1, "tram")
   expect tracker.predict(0.0, 1, "bus").intervals[0].upper == 1.0
   expect tracker.predict(0.0, 2, "bus").intervals[0].upper == 2.0
   expect tracker.predict(0.0, 1, "tram").intervals[0].upper == 3.0
@@ -89,7 +86,7 @@ test "open predictions can be found again, as they were issued" {
   var tracker = Tracker.new(Settings { levels: [0.5] })
   expect tracker.open_tickets(1).is_empty()
 
-  tracker.observe([1.0, 2.0, 3.0])
+  observe_each(edit tracker, [1.0, 2.0, 3.0])
   first = tracker.predict(10.0, 1)
   second = tracker.predict(20.0, 1)
   third = tracker.predict(30.0, 1)

@@ -26,8 +26,30 @@ pub fn open_many(edit tracker: Tracker, count: Int) -> ignorable List<Ticket> {
 }
 
 // Reports an outcome on time, and returns the lowest level's verdict.
-pub fn observe(edit tracker: Tracker, actual: F64, forecast: F64 = 0.0) -> ignorable Verdict {
-  tracker.report(tracker.predict(forecast, horizon: 1).ticket, actual)[0]
+pub fn observe(
+  edit tracker: Tracker,
+  actual: F64,
+  forecast: F64 = 0.0,
+  horizon: Int = 1,
+  group: Str = "",
+) -> ignorable Verdict {
+  tracker.report(tracker.predict(forecast, horizon, group).ticket, actual)[0]
+}
+
+pub fn observe_each(edit tracker: Tracker, actuals: [F64], horizon: Int = 1, group: Str = "") {
+  for actual in actuals { observe(edit tracker, actual, 0.0, horizon, group) }
+}
+
+// Returns the prediction that comes next, and withdraws it.
+pub fn peek(
+  edit tracker: Tracker,
+  forecast: F64 = 0.0,
+  horizon: Int = 1,
+  group: Str = "",
+) -> Prediction {
+  prediction = tracker.predict(forecast, horizon, group)
+  tracker.withdraw(prediction.ticket)
+  prediction
 }
 
 // Reports noisy outcomes on time, and returns how many were inside.

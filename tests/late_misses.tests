@@ -1,14 +1,7 @@
 // A range widens after misses, however late they come.
 import conformal { Interval, Settings, Tracker }
 import random
-import ./helpers { noise, observe, observe_noise, open_many, scattered }
-
-// Makes a prediction, and withdraws it.
-fn peek(edit tracker: Tracker) -> List<Interval> {
-  prediction = tracker.predict(0.0, horizon: 1)
-  tracker.withdraw(prediction.ticket)
-  prediction.intervals
-}
+import ./helpers { noise, observe, observe_noise, open_many, peek, scattered }
 
 fn lower(interval: Interval) -> F64 { interval.lower else -F64.infinity() }
 
@@ -27,9 +20,9 @@ test "the upper limit never falls while late outcomes keep missing it" {
   for time in 0..3000 { observe(edit tracker, scattered(time)) }
 
   for ticket in waiting {
-    before = peek(edit tracker)[0]
+    before = peek(edit tracker).intervals[0]
     expect tracker.report(ticket, 1000.0) == [:above]
-    expect upper(peek(edit tracker)[0]) >= upper(before)
+    expect upper(peek(edit tracker).intervals[0]) >= upper(before)
   }
 }
 
@@ -60,9 +53,9 @@ test "however late a miss is, that side's next limit is no tighter at any level"
       }
 
       extreme += 1.0
-      before = peek(edit tracker)
+      before = peek(edit tracker).intervals
       verdicts = tracker.report(ticket, if rng.chance(above_chance) { extreme } else { -extreme })
-      for at, now in peek(edit tracker) {
+      for at, now in peek(edit tracker).intervals {
         if verdicts[at] == :below { expect lower(now) <= lower(before[at]) }
         if verdicts[at] == :above { expect upper(now) >= upper(before[at]) }
       }

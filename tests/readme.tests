@@ -1,13 +1,6 @@
 // Holds the package to the example and the numbers that README.md gives.
 import conformal { Interval, Level, Settings, Tracker }
-
-// Predicts 0 at horizon 1, and reports this value as many times as asked.
-fn observe(edit tracker: Tracker, actual: F64, times: Int) {
-  for _ in 0..times { tracker.report(tracker.predict(0.0, 1).ticket, actual) }
-}
-
-// What a forecast of 0 would be given. The tracker is a copy, so nothing is left open.
-fn next_interval(take tracker: Tracker) -> Interval { tracker.predict(0.0, 1).intervals[0] }
+import ./helpers { observe_each, peek }
 
 test "the example gives what's printed below it" {
   var tracker = Tracker.new(Settings { levels: [0.5, 0.9] })
@@ -47,12 +40,12 @@ test "the default is one level of 90%, a window of 500 and a patience of 10" {
 test "by default, an error is forgotten once there are 500 newer ones" {
   // With this much patience the steering stands still, and 500 errors make 99.6% use the highest.
   var tracker = Tracker.new(Settings { levels: [0.996], patience: 1_000_000_000 })
-  observe(edit tracker, 9.0, times: 1)
-  observe(edit tracker, 1.0, times: 499)
-  expect next_interval(tracker).upper == 9.0
+  observe_each(edit tracker, [9.0])
+  observe_each(edit tracker, List.filled(499, 1.0))
+  expect peek(edit tracker).intervals[0].upper == 9.0
 
-  observe(edit tracker, 1.0, times: 1)
-  expect next_interval(tracker).upper == 1.0
+  observe_each(edit tracker, [1.0])
+  expect peek(edit tracker).intervals[0].upper == 1.0
 }
 
 const errors_needed: List<(Level, Int)> = [(0.9, 19), (0.99, 199), (0.999, 1999)]
@@ -60,16 +53,16 @@ const errors_needed: List<(Level, Int)> = [(0.9, 19), (0.99, 199), (0.999, 1999)
 test "a level has limits as soon as it has the errors that it needs" {
   for (level, needed) in errors_needed {
     var tracker = Tracker.new(Settings { levels: [level], window: needed })
-    observe(edit tracker, 1.0, times: needed - 1)
-    expect next_interval(tracker) == Interval { level, lower: none, upper: none }
+    observe_each(edit tracker, List.filled(needed - 1, 1.0))
+    expect peek(edit tracker).intervals[0] == Interval { level, lower: none, upper: none }
 
-    observe(edit tracker, 1.0, times: 1)
-    expect next_interval(tracker) == Interval { level, lower: 1.0, upper: 1.0 }
+    observe_each(edit tracker, [1.0])
+    expect peek(edit tracker).intervals[0] == Interval { level, lower: 1.0, upper: 1.0 }
   }
 }
 
 test "the default window is too small for 99.9%, however many outcomes there are" {
   var tracker = Tracker.new(Settings { levels: [0.999] })
-  observe(edit tracker, 1.0, times: 3000)
-  expect next_interval(tracker) == Interval { level: 0.999, lower: none, upper: none }
+  observe_each(edit tracker, List.filled(3000, 1.0))
+  expect peek(edit tracker).intervals[0] == Interval { level: 0.999, lower: none, upper: none }
 }

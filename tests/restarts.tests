@@ -3,7 +3,7 @@ import bytes
 import conformal { Refusal, Settings, Ticket, Tracker }
 import json
 import random
-import ./helpers { Format, observe, open_many, ranges, reloaded }
+import ./helpers { Format, observe, open_many, peek, ranges, reloaded }
 
 const unbounded = "90%: unbounded to unbounded"
 
@@ -12,7 +12,7 @@ fn usual_outcome(time: Int) -> F64 { F64(12 + time % 5 * 2) }
 
 fn give_history(edit tracker: Tracker, horizon: Int = 1, group: Str = "") {
   for time in 0..400 {
-    tracker.report(tracker.predict(16.0, horizon, group).ticket, usual_outcome(time))
+    observe(edit tracker, usual_outcome(time), 16.0, horizon, group)
   }
 }
 
@@ -22,14 +22,12 @@ fn after_history(settings: Settings = Settings {}) -> Tracker {
   tracker
 }
 
-// The tracker is a copy, so nothing is left open.
-fn next_ranges(take tracker: Tracker) -> Text { ranges(tracker.predict(16.0, 1)) }
-
 // Outcomes of 31 to 49 are all unbounded, and then make the next range, which is left open.
 fn expect_new_run(edit tracker: Tracker) {
   for actual in 31..=49 {
-    expect next_ranges(tracker) == unbounded
-    observe(edit tracker, F64(actual), forecast: 16.0)
+    prediction = tracker.predict(16.0, 1)
+    expect ranges(prediction) == unbounded
+    tracker.report(prediction.ticket, F64(actual))
   }
 
   expect ranges(tracker.predict(16.0, 1)) == "90%: 31 to 49"
@@ -65,11 +63,11 @@ test "each level is unbounded until there are enough new errors for it" {
   var tracker = after_history(Settings { levels: [0.5, 0.9] })
   tracker.restart(1)
   for actual in [15.0, 19.0, 17.0] {
-    expect next_ranges(tracker) == "50%: unbounded to unbounded, {unbounded}"
+    expect ranges(peek(edit tracker, 16.0)) == "50%: unbounded to unbounded, {unbounded}"
     observe(edit tracker, actual, forecast: 16.0)
   }
 
-  expect next_ranges(tracker) == "50%: 15 to 19, {unbounded}"
+  expect ranges(peek(edit tracker, 16.0)) == "50%: 15 to 19, {unbounded}"
 }
 
 test "a restart changes no record, and no other horizon or group" {
@@ -160,11 +158,11 @@ test "a prediction that's open at a restart is judged as issued, and its error i
 
   // The upper side owes that miss, so it needs two more errors for a limit.
   for _ in 0..2 {
-    expect next_ranges(tracker) == "90%: 31 to unbounded"
+    expect ranges(peek(edit tracker, 16.0)) == "90%: 31 to unbounded"
     observe(edit tracker, 40.0, forecast: 16.0)
   }
 
-  expect next_ranges(tracker) == "90%: 31 to 49"
+  expect ranges(peek(edit tracker, 16.0)) == "90%: 31 to 49"
 }
 
 // A side that owes these three misses needs 24 errors for a limit, and not 19.
@@ -176,10 +174,10 @@ test "misses are still owed, whether they're reported before a restart or after 
   if each(true, false) { tracker.restart(1) }
 
   for actual in 31..=49 { observe(edit tracker, F64(actual), forecast: 16.0) }
-  expect next_ranges(tracker) == "90%: 31 to unbounded"
+  expect ranges(peek(edit tracker, 16.0)) == "90%: 31 to unbounded"
 
   for _ in 0..5 { observe(edit tracker, 40.0, forecast: 16.0) }
-  expect next_ranges(tracker) == "90%: 31 to 49"
+  expect ranges(peek(edit tracker, 16.0)) == "90%: 31 to 49"
 }
 
 // These forecasts are 0.
