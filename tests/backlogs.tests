@@ -3,6 +3,7 @@ import conformal { Coverage, Settings, Tracker }
 import json
 import random
 import ./helpers { noise, observe, observe_noise, open_many }
+import ./saves
 
 // Opens this many predictions, and then reports them in order.
 fn stall(edit tracker: Tracker, edit rng: random.Rng, count: Int) {
@@ -124,12 +125,8 @@ test "a backlog's misses are paid back without the side going unbounded" {
   expect misses_until_unbounded(tracker) <= 20
 }
 
-// The first version saved this just after a backlog of 3,000, with the upper side 61 misses in
-// debt. It would have given -3 to 3.5 next.
-const saved_backlog: Str = embed "saved_backlog.json"
-
 test "a tracker that the first version saved after a backlog carries on, and recovers" {
-  var tracker = json.decode<Tracker>(saved_backlog), leaking = json.decode<Tracker>(saved_backlog)
+  var tracker = json.decode<Tracker>(saves.backlog), leaking = json.decode<Tracker>(saves.backlog)
   open_many(edit leaking, 5000)
   expect "{leaking.predict(0.0, 1).intervals[0]}" == "90%: -3 to 3.5"
 

@@ -1,15 +1,12 @@
 // Edits a saved tracker so that it contradicts itself, and checks that it's refused.
 import conformal { Ticket, Tracker }
 import json
+import ./saves
 
-// Its levels are 50% and 60%, and its window is 5. Seven outcomes have been judged, and one
-// prediction is open, with 9 to 15 at both levels.
-const saved: Str = embed "saved_two_levels.json"
-
-// Replaces each of these texts. A refusal has to be for a broken rule, and not for a typo in a
-// test.
+// Replaces each of these texts in the save that has two levels. A refusal has to be for a broken
+// rule, and not for a typo in a test.
 fn loads_with(edits: [(Str, Str)]) -> Bool {
-  var text: Text = saved
+  var text: Text = saves.two_levels
   for (from, to) in edits {
     expect text.count(from) == 1
     text = text.replace(from, to)
@@ -24,7 +21,7 @@ fn loads_with(edits: [(Str, Str)]) -> Bool {
 }
 
 test "the tracker loads as it was saved" {
-  var tracker = json.decode<Tracker>(saved)
+  var tracker = json.decode<Tracker>(saves.two_levels)
   expect tracker.report(Ticket { horizon: 1, group: "", number: 7 }, 16.0) == [:above, :above]
 }
 
@@ -184,7 +181,7 @@ test "a crowd is no larger than the most that were open, with those that are sti
 
 // Adds fields to the open prediction.
 fn load_with_fields(fields: Str) -> Tracker {
-  json.decode<Tracker>(saved.replace(`"forecast":10`, `"forecast":10,` + fields))
+  json.decode<Tracker>(saves.two_levels.replace(`"forecast":10`, `"forecast":10,` + fields))
 }
 
 test "an open prediction's scale is finite and above 0" {
@@ -278,8 +275,30 @@ test "a prediction since a restart has no limits while the new errors are too fe
 
 test "the outcomes on either side of a restart were unbounded if they're too few" {
   before = each(3, 4)
-  for (count, loads) in [(`"unbounded":3}`, true), (`"unbounded":2}`, false)] {
+  for (count, is_possible) in [(`"unbounded":3}`, true), (`"unbounded":2}`, false)] {
     edits = [no_higher_limits, (`"unbounded":3}`, count), (`"unbounded":4}`, count)]
-    expect loads_restarted(before, before, 7 - before, edits) == loads
+    expect loads_restarted(before, before, 7 - before, edits) == is_possible
   }
+}
+
+fn loads(text: Str) -> Bool { json.try_decode<Tracker>(text) is not none }
+
+test "a saved tracker that contradicts itself is refused" {
+  saved = saves.first_version
+  expect not loads(saved.replace(`"issued":2`, `"issued":1`))
+  expect not loads(saved.replace(`"hits":1`, `"hits":2`))
+  expect not loads(saved.replace(`"balance":100000`, `"balance":900000`))
+  expect not loads(saved.replace(`[[2,2]]`, `[[2,1]]`))
+  expect not loads(saved.replace(`[[2,2]]`, `[[-1000,1000]]`))
+}
+
+test "a saved tracker that has a series or a prediction twice is refused" {
+  saved = saves.first_version
+  prediction = `[1,{"forecast":10,"intervals":[{"level":0.900000}]}]`
+  expect not loads(saved.replace(prediction, prediction + "," + prediction))
+
+  (start, rest) = saved.trim().cut_text(`"series":[`)
+  series = (rest else panic("it has a series")).trim_suffix("]}")
+  expect loads(start + `"series":[` + series + "]}")
+  expect not loads(start + `"series":[` + series + "," + series + "]}")
 }

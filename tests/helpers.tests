@@ -80,3 +80,12 @@ pub fn after_scaled_history(settings: Settings = Settings {}) -> Tracker {
 pub fn ranges(prediction: Prediction) -> Text {
   prediction.intervals.map(each => "{each}").join(", ")
 }
+
+// Every call refuses this ticket as unknown, and changes nothing.
+pub fn expect_unknown(edit tracker: Tracker, ticket: Ticket) {
+  before = bytes.encode(tracker)
+  expect tracker.report(ticket, 61.0) fails :unknown_ticket
+  expect tracker.withdraw(ticket) fails :unknown_ticket
+  expect tracker.open_prediction(ticket) is none
+  expect bytes.encode(tracker) == before
+}

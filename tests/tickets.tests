@@ -1,16 +1,7 @@
 // A ticket only works for the prediction that it came with.
-import bytes
 import conformal { Settings, Ticket, Tracker }
 import json
-import ./helpers { Format, observe, ranges, reloaded }
-
-fn expect_unknown(edit tracker: Tracker, ticket: Ticket) {
-  before = bytes.encode(tracker)
-  expect tracker.report(ticket, 61.0) fails :unknown_ticket
-  expect tracker.withdraw(ticket) fails :unknown_ticket
-  expect tracker.open_prediction(ticket) is none
-  expect bytes.encode(tracker) == before
-}
+import ./helpers { Format, expect_unknown, observe, ranges, reloaded }
 
 test "a ticket from after a save isn't taken for the prediction that gets its number" {
   var tracker = Tracker.new()
@@ -107,34 +98,4 @@ test "any ticket can be saved" (forecast: F64, actual: F64) {
 
   ticket = tracker.predict(forecast, 1).ticket catch _ { return }
   for format in Format.all { expect reloaded(ticket, format) == ticket }
-}
-
-// The first version saved this with its prediction number 1 open.
-const first_version_save: Str = embed "saved_tracker.json"
-
-fn first_version_ticket(number: Int) -> Ticket {
-  json.decode<Ticket>(`{"horizon":5,"group":"bus","number":` + "{number}}")
-}
-
-test "the first version's tickets work by number, however often the tracker is saved" {
-  var tracker = json.decode<Tracker>(first_version_save)
-  _ = tracker.predict(10.0, 5, "bus")
-  tracker = reloaded(tracker, :as_json)
-
-  ticket = each(first_version_ticket(1), tracker.open_tickets(5, "bus")[0])
-  expect tracker.open_prediction(ticket)?.forecast == 10.0
-  if each(true, false) { tracker.report(ticket, 12.0) } else { tracker.withdraw(ticket) }
-  expect tracker.report(first_version_ticket(1), 12.0) fails :already_closed
-}
-
-test "one that it issued after its last save isn't taken for a new prediction" {
-  var tracker = json.decode<Tracker>(first_version_save)
-  expect tracker.predict(10.0, 5, "bus").ticket.number == 2
-  expect_unknown(edit tracker, first_version_ticket(2))
-}
-
-test "a number alone doesn't match a prediction that has more than a forecast" {
-  more = each(`"scale":2`, `"floor":0`, `"ceiling":99`)
-  var tracker = json.decode<Tracker>(first_version_save.replace(`"forecast"`, more + `,"forecast"`))
-  expect_unknown(edit tracker, first_version_ticket(1))
 }
