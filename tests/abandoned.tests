@@ -1,39 +1,42 @@
 // Predictions that are withdrawn or never closed make no difference to the others.
-import conformal { Settings, Ticket, Tracker, Verdict }
+import conformal { Settings, Ticket, Tracker }
 import random
-import ./helpers { Format, noise, open_many, reloaded, scattered }
+import ./helpers { Format, misses_until_unbounded, noise, open_many, scattered }
+import ./twins { Twins }
 
-// Trackers that differ only in the predictions that they've abandoned.
-data Twins { trackers: List<Tracker> }
-
-// Makes a prediction in each, which has to get the same intervals, and returns their tickets.
-fn Twins.predict(edit self) -> List<Ticket> {
-  predictions = List.filled_by(@trackers.size, at => @trackers[at].predict(0.0, horizon: 1))
-  for prediction in predictions { expect prediction.intervals == predictions[0].intervals }
-  predictions.map(prediction => prediction.ticket)
+// A new tracker that has made this many predictions, and withdrawn them all.
+fn after_withdrawing(count: Int) -> Tracker {
+  var tracker = Tracker.new()
+  for ticket in open_many(edit tracker, count) { tracker.withdraw(ticket) }
+  tracker
 }
 
-// Returns the lowest level's verdict.
-fn Twins.report(edit self, tickets: [Ticket], actual: F64) -> ignorable Verdict {
-  List.filled_by(tickets.size, at => @trackers[at].report(tickets[at], actual))[0][0]
-}
-
-fn Twins.observe(edit self, actual: F64) -> ignorable Verdict { @report(@predict(), actual) }
-
-// With no format, they aren't saved.
-fn Twins.reload(edit self, format: Format?) {
-  if format is some(chosen) {
-    @trackers = @trackers.map(tracker => reloaded(tracker, chosen))
+test "predictions that are withdrawn or never closed change no other's intervals" {
+  var twins = Twins { trackers: [Tracker.new(), after_withdrawing(100_000), Tracker.new()] }
+  var rng = random.new(1)
+  for time in 0..20_000 {
+    open_many(edit twins.trackers[2], 9)
+    twins.observe(noise(edit rng) + F64(time) / 100.0)
   }
+
+  expect twins.trackers[1].records()[0].most_open == 100_000
+}
+
+test "one very late outcome doesn't make withdrawn predictions count" {
+  var twins = Twins { trackers: [Tracker.new(), after_withdrawing(5000)] }, rng = random.new(1)
+  waiting = twins.predict()
+  for _ in 0..5000 { twins.observe(noise(edit rng)) }
+
+  twins.report(waiting, 0.0)
+  expect misses_until_unbounded(twins.trackers[1]) == misses_until_unbounded(twins.trackers[0])
 }
 
 test "they don't slow the steering when other outcomes come late, long afterward" {
-  var withdrawing = Tracker.new(), leaking = Tracker.new()
-  for ticket in open_many(edit withdrawing, 10_000) { withdrawing.withdraw(ticket) }
+  var leaking = Tracker.new()
   open_many(edit leaking, 10_000)
 
   format: Format? = each(none, :as_json, :as_bytes)
-  var twins = Twins { trackers: [Tracker.new(), withdrawing, leaking] }
+  var twins = Twins { trackers: [Tracker.new(), after_withdrawing(10_000), leaking] }
   twins.reload(format)
   for time in 0..1000 { twins.observe(scattered(time)) }
 

@@ -1,9 +1,10 @@
-// Outcomes that come late, and predictions whose outcomes never come.
+// Outcomes that come late make the steering gentler, for as long as they last.
 import conformal { Coverage, Settings, Tracker }
 import json
 import random
-import ./helpers { noise, observe, observe_noise, open_many }
+import ./helpers { misses_until_unbounded, noise, observe, observe_noise, open_many, ranges }
 import ./saves
+import ./twins { Twins }
 
 // Opens this many predictions, and then reports them in order.
 fn stall(edit tracker: Tracker, edit rng: random.Rng, count: Int) {
@@ -11,26 +12,6 @@ fn stall(edit tracker: Tracker, edit rng: random.Rng, count: Int) {
 }
 
 fn coverage(tracker: Tracker) -> Coverage { tracker.records()[0].coverage[0] }
-
-test "predictions that are withdrawn or never closed change no other's intervals" {
-  var plain = Tracker.new(), withdrawing = Tracker.new(), leaking = Tracker.new()
-  for ticket in open_many(edit withdrawing, 100_000) { withdrawing.withdraw(ticket) }
-
-  var rng = random.new(1)
-  for time in 0..20_000 {
-    open_many(edit leaking, 9)
-    (first, second, third) =
-      (plain.predict(0.0, 1), withdrawing.predict(0.0, 1), leaking.predict(0.0, 1))
-    expect second.intervals == first.intervals and third.intervals == first.intervals
-
-    actual = noise(edit rng) + F64(time) / 100.0
-    plain.report(first.ticket, actual)
-    withdrawing.report(second.ticket, actual)
-    leaking.report(third.ticket, actual)
-  }
-
-  expect withdrawing.records()[0].most_open == 100_000
-}
 
 test "the steering comes back after a backlog, without lurching" {
   var tracker = Tracker.new(), rng = random.new(each(1..=5))
@@ -62,14 +43,6 @@ test "outcomes that are always late are steered gently" {
   expect coverage(tracker).unbounded - before.unbounded < 350
 }
 
-// How many misses in a row make the upper side of the lowest level unbounded. That's about its
-// patience, give or take the balance that it starts with.
-fn misses_until_unbounded(take tracker: Tracker) -> Int {
-  var misses = 0
-  while observe(edit tracker, 1000.0 + F64(misses)) == :above { misses += 1 }
-  misses
-}
-
 test "outcomes that are always a thousand late keep a patience of about 110" {
   var tracker = Tracker.new(), rng = random.new(1), open = open_many(edit tracker, 999)
   is_in_order = each(true, false)
@@ -96,22 +69,6 @@ test "a restart keeps the patience that late outcomes have raised" {
   expect misses_until_unbounded(tracker) <= 20
 }
 
-test "one very late outcome doesn't make withdrawn predictions count" {
-  var plain = Tracker.new(), withdrawing = Tracker.new(), rng = random.new(1)
-  for ticket in open_many(edit withdrawing, 5000) { withdrawing.withdraw(ticket) }
-
-  (first, second) = (plain.predict(0.0, 1), withdrawing.predict(0.0, 1))
-  for _ in 0..5000 {
-    actual = noise(edit rng)
-    observe(edit plain, actual)
-    observe(edit withdrawing, actual)
-  }
-
-  plain.report(first.ticket, 0.0)
-  withdrawing.report(second.ticket, 0.0)
-  expect misses_until_unbounded(withdrawing) == misses_until_unbounded(plain)
-}
-
 // About 12% of this backlog misses above, which leaves that side some 200 misses in debt.
 test "a backlog's misses are paid back without the side going unbounded" {
   var tracker = Tracker.new(), rng = random.new(each(1..=3))
@@ -126,22 +83,15 @@ test "a backlog's misses are paid back without the side going unbounded" {
 }
 
 test "a tracker that the first version saved after a backlog carries on, and recovers" {
-  var tracker = json.decode<Tracker>(saves.backlog), leaking = json.decode<Tracker>(saves.backlog)
-  open_many(edit leaking, 5000)
-  expect "{leaking.predict(0.0, 1).intervals[0]}" == "90%: -3 to 3.5"
+  var twins = Twins { trackers: List.filled(2, json.decode<Tracker>(saves.backlog)) }
+  open_many(edit twins.trackers[1], 5000)
+  expect ranges(twins.trackers[1].predict(0.0, 1)) == "90%: -3 to 3.5"
 
   var rng = random.new(1)
-  for _ in 0..4000 {
-    (first, second) = (tracker.predict(0.0, 1), leaking.predict(0.0, 1))
-    expect first.intervals == second.intervals
+  for _ in 0..4000 { twins.observe(noise(edit rng)) }
 
-    actual = noise(edit rng)
-    tracker.report(first.ticket, actual)
-    leaking.report(second.ticket, actual)
-  }
-
-  expect coverage(tracker).unbounded - 19 < 40
-  expect misses_until_unbounded(tracker) <= 20
+  expect coverage(twins.trackers[0]).unbounded - 19 < 40
+  expect misses_until_unbounded(twins.trackers[0]) <= 20
 }
 
 type Order = oldest_first | newest_first | shuffled

@@ -89,3 +89,11 @@ pub fn expect_unknown(edit tracker: Tracker, ticket: Ticket) {
   expect tracker.open_prediction(ticket) is none
   expect bytes.encode(tracker) == before
 }
+
+// How many misses in a row make the upper side of the lowest level unbounded. That's about its
+// patience, give or take the balance that it starts with.
+pub fn misses_until_unbounded(take tracker: Tracker) -> Int {
+  var misses = 0
+  while observe(edit tracker, 1000.0 + F64(misses)) == :above { misses += 1 }
+  misses
+}

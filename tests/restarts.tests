@@ -4,6 +4,7 @@ import conformal { Refusal, Settings, Ticket, Tracker }
 import json
 import random
 import ./helpers { Format, observe, open_many, peek, ranges, reloaded }
+import ./twins { Twins }
 
 const unbounded = "90%: unbounded to unbounded"
 
@@ -131,16 +132,11 @@ test "a second restart forgets what was learned since the first" {
 
 test "a group that owes no misses goes on from a restart just as a new one would" (seed: u32) {
   settings = Settings { levels: [0.5, 0.9] }
-  var restarted = after_history(settings), fresh = Tracker.new(settings), rng = random.new(seed)
-  restarted.restart(1)
-  for _ in 0..300 {
-    (first, second) = (restarted.predict(16.0, 1), fresh.predict(16.0, 1))
-    expect first.intervals == second.intervals
+  var twins = Twins { trackers: [after_history(settings), Tracker.new(settings)], forecast: 16.0 }
+  twins.trackers[0].restart(1)
 
-    actual = 16.0 + rng.normal()
-    restarted.report(first.ticket, actual)
-    fresh.report(second.ticket, actual)
-  }
+  var rng = random.new(seed)
+  for _ in 0..300 { twins.observe(16.0 + rng.normal()) }
 }
 
 test "a prediction that's open at a restart is judged as issued, and its error isn't kept" {
