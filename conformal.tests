@@ -1,4 +1,4 @@
-import ./tests/helpers { observe_each }
+import ./tests/helpers { observe_each, peek, ranges }
 
 test "an interval is the forecast plus its recent errors" {
   var tracker = Tracker.new(Settings { levels: [0.5] })
@@ -40,6 +40,18 @@ test "each horizon and group has its own errors" {
   expect tracker.predict(0.0, 1, "tram").intervals[0].upper == 3.0
   expect tracker.record(2, "tram") is none
   expect tracker.predict(0.0, 2, "tram").intervals[0].upper is none
+}
+
+test "groups are compared byte for byte, and a horizon can be 0 or below" {
+  (composed, decomposed) = ("\u{e9}", "e\u{301}")
+  var tracker = Tracker.new(Settings { levels: [0.5] })
+  observe_each(edit tracker, [1.0, 2.0, 3.0], 0, composed)
+  observe_each(edit tracker, [4.0, 5.0, 6.0], 0, decomposed)
+  observe_each(edit tracker, [7.0, 8.0, 9.0], -1, composed)
+  expect ranges(peek(edit tracker, 0.0, 0, composed)) == "50%: 1 to 3"
+  expect ranges(peek(edit tracker, 0.0, 0, decomposed)) == "50%: 4 to 6"
+  expect ranges(peek(edit tracker, 0.0, -1, composed)) == "50%: 7 to 9"
+  expect ranges(peek(edit tracker, 0.0, -1, decomposed)) == "50%: unbounded to unbounded"
 }
 
 test "an outcome can only be reported once" {

@@ -3,7 +3,7 @@ import bytes
 import conformal { Refusal, Settings, Ticket, Tracker }
 import json
 import random
-import ./helpers { Format, observe, open_many, peek, ranges, reloaded }
+import ./helpers { Format, observe, observe_each, open_many, peek, ranges, reloaded }
 import ./twins { Twins }
 
 const unbounded = "90%: unbounded to unbounded"
@@ -69,6 +69,17 @@ test "each level is unbounded until there are enough new errors for it" {
   }
 
   expect ranges(peek(edit tracker, 16.0)) == "50%: 15 to 19, {unbounded}"
+}
+
+// These forecasts are 0.
+test "a horizon keeps its own levels through a restart" {
+  var tracker = Tracker.new(Settings { levels_by_horizon: Map.of_pairs([(60, [0.5])]) })
+  observe_each(edit tracker, [1.0, 2.0, 3.0], horizon: 60)
+  tracker.restart(60)
+  expect ranges(peek(edit tracker, horizon: 60)) == "50%: unbounded to unbounded"
+
+  observe_each(edit tracker, [7.0, 8.0, 9.0], horizon: 60)
+  expect ranges(peek(edit tracker, horizon: 60)) == "50%: 7 to 9"
 }
 
 test "a restart changes no record, and no other horizon or group" {

@@ -30,6 +30,19 @@ test "trackers at different levels refuse each other's tickets" {
   expect_unknown(edit eighty, first)
 }
 
+test "a report is refused for its number first, then its ticket, and then its floor" {
+  var first = Tracker.new(), second = Tracker.new()
+  foreign = first.predict(5.0, 1, floor: 0.0).ticket
+  own = second.predict(6.0, 1, floor: 0.0).ticket
+  expect second.report(foreign, F64.nan()) fails :not_finite
+  expect second.report(foreign, -1.0) fails :unknown_ticket
+  expect second.report(own, -1.0) fails :impossible_outcome
+
+  second.withdraw(own)
+  expect second.report(own, F64.nan()) fails :not_finite
+  expect second.report(own, -1.0) fails :already_closed
+}
+
 test "a tracker accepts its own ticket, whether it was saved or listed" {
   var tracker = Tracker.new(Settings { levels: [each(0.9, 0.8)] })
   issued = tracker.predict(20.0, 1).ticket
