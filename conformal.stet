@@ -126,7 +126,7 @@ pub type Tracker { settings: Settings, series: Map<SeriesKey, Series> }
   }
 
   // allow(slow-guard): it only compares each series' levels, and a caller chooses just a few.
-  claim every key, found in @series { @settings.chooses(key.horizon, found.levels()) }
+  claim every key, found in @series { @settings.gives_levels(key.horizon, found.levels()) }
   claim every pub method { identical(@settings, old @settings) }
 
   // A prediction that was made before a restart is never taken for one that was made since.
@@ -183,7 +183,7 @@ pub fn Tracker.predict(
   }
 
   claim if succeeds {
-    @settings.chooses(horizon, result.intervals.map(each => each.level))
+    @settings.gives_levels(horizon, result.intervals.map(each => each.level))
   }
 
   claim if succeeds { series.are_nested(result.intervals) }
@@ -199,7 +199,7 @@ pub fn Tracker.predict(
   // Each limit comes from just the error that the steering asks for.
   claim if succeeds {
     @series.get(result.ticket.key()) is some(found)
-      and found.chooses(result.intervals, result.basis())
+      and found.would_issue(result.intervals, result.basis())
   }
 
   // The ticket is new, and the tracker holds just what the caller was given.
@@ -241,7 +241,7 @@ fn checked_basis(forecast: F64, scale: F64, floor: F64?, ceiling: F64?) -> Basis
 fn finite(value: F64) -> Finite fails Refusal { Finite.of(value) else fail :not_finite }
 
 fn Settings.new_series(self, horizon: Int) -> Series {
-  claim @chooses(horizon, result.levels())
+  claim @gives_levels(horizon, result.levels())
 
   var levels = (@levels_by_horizon.get(horizon) else @levels).sorted()
   levels.dedup()
@@ -474,13 +474,11 @@ internal spec fn Prediction.basis(self) -> Basis {
 }
 
 // These are all of the levels that the settings give this horizon, and no others.
-spec fn Settings.chooses(self, horizon: Int, levels: [Level]) -> Bool {
+spec fn Settings.gives_levels(self, horizon: Int, levels: [Level]) -> Bool {
   opaque
   chosen = @levels_by_horizon.get(horizon) else @levels
   (every level in levels { chosen.has(level) }) and every level in chosen { levels.has(level) }
 }
-
-internal spec fn Tracker.series_of(self, ticket: Ticket) -> Series? { @series.get(ticket.key()) }
 
 internal spec fn Tracker.series_at(self, horizon: Int, group: Str) -> Series? {
   @series.get(SeriesKey { horizon, group })

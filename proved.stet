@@ -99,8 +99,8 @@ pub fn loses_no_possible_outcome(tracker: Tracker, request: Request, actual: Fin
 
     was = free.intervals.get(at) else return false
     prove confined.basis().confines(was, now) by {
-      if first.series_of(confined.ticket) is some(one)
-          and second.series_of(free.ticket) is some(other) {
+      if first.series_at(request.horizon, request.group) is some(one)
+          and second.series_at(request.horizon, request.group) is some(other) {
         interval_is_confined(one, other, confined.basis(), confined.intervals, free.intervals, at)
       }
     }

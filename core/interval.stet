@@ -62,6 +62,8 @@ pub spec fn Interval.just_encloses(self, first: Interval, second: Interval) -> B
     and (@upper == first.upper or @upper == second.upper)
 }
 
+// No proof needs this. It checks `encloses` itself: the claims about nested intervals only compare
+// limits, and this shows that a higher level then contains every value that a lower one does.
 pub proof fn enclosing_loses_no_value(outer: Interval, inner: Interval, value: Finite) {
   require outer.encloses(inner), inner.contains(value)
   claim outer.contains(value)

@@ -174,7 +174,7 @@ pub fn Series.intervals(self, basis: Basis) -> List<Interval> {
   claim every i, interval in result { interval.level == @tracks[i].level }
   claim are_nested(result)
   claim every interval in result { is_supported(interval, @errors, basis) }
-  claim @chooses(result, basis)
+  claim @would_issue(result, basis)
   claim every i, interval in result { @may_issue(@tracks[i], interval) }
 
   lag = @recent_lateness().lag
@@ -192,7 +192,7 @@ pub fn Series.intervals(self, basis: Basis) -> List<Interval> {
 }
 
 // Each interval is its level's own choice, widened just enough to enclose the one before it.
-pub spec fn Series.chooses(self, intervals: [Interval], basis: Basis) -> Bool {
+pub spec fn Series.would_issue(self, intervals: [Interval], basis: Basis) -> Bool {
   intervals.size <= @tracks.size and every at, interval in intervals {
     track = @tracks[at]
     own = track.choice(@errors, basis, @patience_of(track))
@@ -211,7 +211,7 @@ pub proof fn interval_is_confined(
   at: Size,
 ) {
   require first.has_learned_nothing(second), at < confined.size, at < free.size
-  require first.chooses(confined, basis), second.chooses(free, basis.unconfined())
+  require first.would_issue(confined, basis), second.would_issue(free, basis.unconfined())
   claim basis.confines(free[at], confined[at])
 
   if at > 0 {
@@ -242,7 +242,7 @@ pub fn Series.issue(edit self, basis: Basis) -> (Int, List<Interval>) {
     and kept.judged_before == @judged()
   claim @keeps_others_open(old self, result.0)
   claim @has_learned_nothing(old self) and are_nested(result.1)
-  claim @chooses(result.1, basis)
+  claim @would_issue(result.1, basis)
   claim result.1.map(interval => interval.level) == @levels()
   claim every interval in result.1 { is_supported(interval, @errors, basis) }
 

@@ -1,7 +1,8 @@
 // Chooses the percentile of the errors that one side of an interval uses, from that side's misses.
 //
-// At a level of 90%, each side is allowed 0.05 misses for each outcome. Its balance is what it has
-// been allowed, less the misses that it has had, and the share of the errors that it leaves outside
+// At a level of 90%, each side is allowed 0.05 misses for each outcome. It keeps a balance, which
+// starts at 0, gains that allowance with each outcome, and loses one for each miss. Below 0 the
+// side is in debt, and above 0 it has hits saved up. The share of the errors that it leaves outside
 // its limit is
 //
 //     allowance * (1 + balance / patience)
@@ -9,6 +10,12 @@
 // That's the update of Gibbs and Candès (2021), with a step of allowance / patience. A step that
 // didn't shrink with the allowance would leave a 99% interval unbounded after every miss. Balances
 // are integers, so no rounding builds up however long a series runs.
+//
+// Debt is only ever paid off by the allowance, but there are four limits on saving up hits.
+// - An idle hit, which says nothing about how wide the side should be, isn't saved up (`record`).
+// - None is saved up past the point where the two sides meet (`record` and `give_way`).
+// - They shrink when the patience comes down (`eased`).
+// - A restart drops them (`restarted`).
 import bytes { Bytes }
 import json { Json }
 import ./interval { Level }

@@ -82,7 +82,8 @@ pub fn Terms.matches(
     and every at, interval in intervals { @intervals[at].matches(interval) }
 }
 
-// This keeps a ticket printable.
+// Terms print as their JSON. That lets this package's own code interpolate a ticket, but a program
+// that imports the package still can't, and prints one with `json.encode`.
 pub Terms is Shown {
   fn text(self) -> Text { json.encode(self) }
 }

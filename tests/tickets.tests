@@ -51,7 +51,7 @@ test "a tracker accepts its own ticket, whether it was saved or listed" {
   expect ticket == issued and loaded.report(ticket, 21.0) == [:inside]
 }
 
-test "a ticket can be printed" {
+test "inside this package, a ticket can be interpolated" {
   var tracker = Tracker.new()
   expect "{tracker.predict(20.0, 1).ticket}".contains("number: 0")
 }
