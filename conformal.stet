@@ -11,7 +11,7 @@ import ./core/basis { Basis }
 import ./core/errors
 import ./core/interval
 import ./core/series { Issued, Levels, Series }
-import ./core/terms
+import ./core/terms { are_terms_of, terms_of }
 import ./core/track
 
 pub type Coverage = track.Coverage
@@ -60,14 +60,25 @@ pub data Ticket {
 
 pub Ticket is Json, Bytes
 
+fn ticket_for(
+  horizon: Int,
+  group: Str,
+  number: Int,
+  given: Basis,
+  intervals: [Interval],
+) -> Ticket {
+  Ticket { horizon, group, number, terms: terms_of(given, intervals) }
+}
+
 // Whether the prediction that's open at this ticket's number is the one that it came with. A number
 // alone is only enough for the first version's predictions, whose tickets had nothing more.
 fn Ticket.matches(self, issued: Issued) -> Bool {
   own = @terms else return issued.is_from_first_version()
-  own.matches(issued.forecast, issued.intervals, issued.scale, issued.floor, issued.ceiling)
+  are_terms_of(own, issued.basis(), issued.intervals)
 }
 
 // The intervals go from the lowest level to the highest, and each contains those before it.
+// Callers read `prediction.forecast` and its neighbors, so those aren't wrapped in a Basis.
 pub data Prediction {
   ticket: Ticket,
   forecast: Finite,
@@ -82,6 +93,10 @@ pub Prediction is Json
 fn prediction_of(take ticket: Ticket, given: Basis, take intervals: List<Interval>) -> Prediction {
   Basis { forecast, scale, floor, ceiling } = given
   Prediction { ticket, forecast, scale, floor, ceiling, intervals }
+}
+
+internal spec fn Prediction.basis(self) -> Basis {
+  Basis { forecast: @forecast, scale: @scale, floor: @floor, ceiling: @ceiling }
 }
 
 // Returns the interval at a level, or none if that isn't one of the chosen levels.
@@ -215,8 +230,7 @@ pub fn Tracker.predict(
   }
 
   claim if succeeds {
-    result.ticket.terms is some(own)
-      and own.matches(result.forecast, result.intervals, result.scale, result.floor, result.ceiling)
+    result.ticket.terms is some(own) and are_terms_of(own, result.basis(), result.intervals)
   }
 
   claim if succeeds { @only_changed(old self, result.ticket) }
@@ -226,8 +240,7 @@ pub fn Tracker.predict(
   key = SeriesKey { horizon, group }
   edit found = @series.get_or_insert_by(key, () => @settings.new_series(horizon))
   (number, intervals) = found.issue(given)
-  own = Terms.new(given.forecast, intervals, given.scale, given.floor, given.ceiling)
-  prediction_of(Ticket { horizon, group, number, terms: own }, given, intervals)
+  prediction_of(ticket_for(horizon, group, number, given, intervals), given, intervals)
 }
 
 fn checked_basis(forecast: F64, scale: F64, floor: F64?, ceiling: F64?) -> Basis fails Refusal {
@@ -388,10 +401,14 @@ pub fn Tracker.open_prediction(self, ticket: Ticket) -> Prediction? {
       and prediction.intervals == kept.intervals
   }
 
+  issued = try @find_open(ticket)
+  prediction_of(ticket, issued.basis(), issued.intervals)
+}
+
+internal fn Tracker.find_open(self, ticket: Ticket) -> read Issued? {
   found = try @series.get(ticket.key())
   issued = try found.open.get(ticket.number)
-  if not ticket.matches(issued) { return none }
-  prediction_of(ticket, issued.basis(), issued.intervals)
+  if ticket.matches(issued) { issued } else { none }
 }
 
 // Returns the tickets of a horizon and group that are waiting for their outcomes, oldest first.
@@ -411,8 +428,7 @@ pub fn Tracker.open_tickets(self, horizon: Int, group: Str = "") -> List<Ticket>
   found = @series.get(SeriesKey { horizon, group }) else return []
   found.open.keys().sorted().map(number => {
     issued = found.open.get(number) else panic("it's one of the keys")
-    own = Terms.new(issued.forecast, issued.intervals, issued.scale, issued.floor, issued.ceiling)
-    Ticket { horizon, group, number, terms: own }
+    ticket_for(horizon, group, number, issued.basis(), issued.intervals)
   })
 }
 
@@ -468,10 +484,6 @@ fn record_of(key: SeriesKey, found: Series) -> Record {
 }
 
 // The claims above are written in terms of these definitions.
-
-internal spec fn Prediction.basis(self) -> Basis {
-  Basis { forecast: @forecast, scale: @scale, floor: @floor, ceiling: @ceiling }
-}
 
 // These are all of the levels that the settings give this horizon, and no others.
 spec fn Settings.gives_levels(self, horizon: Int, levels: [Level]) -> Bool {

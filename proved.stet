@@ -4,7 +4,8 @@ import ./core/basis { Basis }
 import ./core/series { interval_is_confined }
 import ./core/track { is_supported }
 
-// The arguments of a call to `predict`.
+// The arguments of a call to `predict`. They aren't a Basis, since the laws cover those that it
+// refuses too.
 pub data Request {
   forecast: F64,
   horizon: Int,
@@ -151,13 +152,12 @@ fn make_and_note(
   claim has_only_learned(tracker, request, issued_before, outcomes)
 
   if call is :report(ticket, actual) {
-    found = tracker.open_prediction(ticket)
+    given = tracker.find_open(ticket)?.basis()
     tracker.report(ticket, actual) catch _ { return }
     if ticket.horizon == request.horizon
         and ticket.group == request.group
         and ticket.number >= issued_before {
-      Prediction { forecast, scale, floor, ceiling, .. } = found else panic("it was reported")
-      outcomes.push((Basis { forecast, scale, floor, ceiling }, actual))
+      outcomes.push((given else panic("it was reported"), actual))
     }
   } else {
     make(edit tracker, call) catch _ { return }

@@ -4,6 +4,8 @@ import ./interval { Finite, Interval }
 // How large a prediction's error is expected to be, beside the others.
 pub type Scale = Finite where it > 0.0
 
+// The code passes these four around as one. Prediction, Issued and Terms are public or saved, so
+// each has a shape of its own, and converts next to where it's declared.
 pub data Basis {
   forecast: Finite,
   scale: Scale = 1.0,

@@ -16,7 +16,8 @@ pub type Levels = List<Level>
     every j in 0..i { it[j] < it[i] }
   }
 
-// What was issued for a prediction that's waiting for its outcome.
+// What was issued for a prediction that's waiting for its outcome. Saves have the fields of its
+// Basis side by side with the others, so it's held that way too. `new` and `basis` convert.
 pub data Issued {
   forecast: Finite,
   intervals: List<Interval>,
@@ -29,6 +30,11 @@ pub data Issued {
 } where leave_room(floor, ceiling)
 
 pub Issued is Json { omits_defaults = true }
+
+fn Issued.new(basis: Basis, take intervals: List<Interval>, judged_before: Size) -> Issued {
+  Basis { forecast, scale, floor, ceiling } = basis
+  Issued { forecast, intervals, judged_before, scale, floor, ceiling }
+}
 
 pub fn Issued.basis(self) -> Basis {
   Basis { forecast: @forecast, scale: @scale, floor: @floor, ceiling: @ceiling }
@@ -249,8 +255,7 @@ pub fn Series.issue(edit self, basis: Basis) -> (Int, List<Interval>) {
   number = @issued
   intervals = @intervals(basis)
   @lateness = @recent_lateness()  // This has to be settled before most_open rises.
-  Basis { forecast, scale, floor, ceiling } = basis
-  @open[number] = Issued { forecast, scale, floor, ceiling, intervals, judged_before: @judged() }
+  @open[number] = Issued.new(basis, intervals, judged_before: @judged())
   @issued += 1
   @most_open = max(@most_open, @open.size)
   (number, intervals)

@@ -2,8 +2,8 @@
 // predictions could share a hash.
 import bytes { Bytes }
 import json { Json }
-import ./basis { Scale }
-import ./interval { Finite, Interval, Level }
+import ./basis { Basis }
+import ./interval { Interval, Level }
 
 // A float that's held as its bits, so that a ticket can be the key of a Map.
 data Bits { bits: u64 }
@@ -36,7 +36,8 @@ fn IntervalBits.matches(self, interval: Interval) -> Bool {
     and @upper?.value() == interval.upper
 }
 
-// A scale of 1 is left out, as it is in the tickets from before there were scales.
+// This can't hold a Basis, since a key can't hold floats, and saved tickets have these fields side
+// by side. A scale of 1 is left out, as it is in the tickets from before there were scales.
 pub type Terms {
   forecast: Bits,
   intervals: List<IntervalBits>,
@@ -48,15 +49,11 @@ pub type Terms {
 pub Terms is Equal
 pub Terms is Json, Bytes
 
-pub fn Terms.new(
-  forecast: Finite,
-  intervals: [Interval],
-  scale: Scale = 1.0,
-  floor: Finite? = none,
-  ceiling: Finite? = none,
-) -> Terms {
-  claim result.matches(forecast, intervals, scale, floor, ceiling)
+// This and `are_terms_of` aren't methods, since callers can see Terms, and Basis is private.
+pub fn terms_of(basis: Basis, intervals: [Interval]) -> Terms {
+  claim are_terms_of(result, basis, intervals)
 
+  Basis { forecast, scale, floor, ceiling } = basis
   Terms {
     forecast: Bits.new(forecast),
     intervals: intervals.map(each => IntervalBits.new(each)),
@@ -66,20 +63,13 @@ pub fn Terms.new(
   }
 }
 
-pub fn Terms.matches(
-  self,
-  forecast: Finite,
-  intervals: [Interval],
-  scale: Scale = 1.0,
-  floor: Finite? = none,
-  ceiling: Finite? = none,
-) -> Bool {
-  @forecast.value() == forecast
-    and (@scale?.value() else 1.0) == scale
-    and @floor?.value() == floor
-    and @ceiling?.value() == ceiling
-    and @intervals.size == intervals.size
-    and every at, interval in intervals { @intervals[at].matches(interval) }
+pub fn are_terms_of(terms: Terms, basis: Basis, intervals: [Interval]) -> Bool {
+  terms.forecast.value() == basis.forecast
+    and (terms.scale?.value() else 1.0) == basis.scale
+    and terms.floor?.value() == basis.floor
+    and terms.ceiling?.value() == basis.ceiling
+    and terms.intervals.size == intervals.size
+    and every at, interval in intervals { terms.intervals[at].matches(interval) }
 }
 
 // Terms print as their JSON. That lets this package's own code interpolate a ticket, but a program
