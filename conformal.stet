@@ -10,6 +10,7 @@ import json { Json }
 import ./core/basis { Basis }
 import ./core/errors
 import ./core/interval
+import ./core/outcome { Outcome }
 import ./core/series { Issued, Levels, Series }
 import ./core/terms { are_terms_of, terms_of }
 import ./core/track
@@ -276,63 +277,21 @@ pub fn Tracker.report(edit self, ticket: Ticket, actual: F64) -> ignorable List<
   claim (fails :already_closed) == (actual.is_finite() and (old self).has_closed(ticket))
   claim (fails :impossible_outcome) == (actual.is_finite() and is_impossible)
 
-  // Each interval that was issued gets its verdict, and adds just that to its level's coverage.
-  claim if succeeds and (old self).issued_for(ticket) is some(issued) {
-    (old @series).get(ticket.key()) is some(was)
-      and @series.get(ticket.key()) is some(now)
-      and result.size == issued.intervals.size
-      and every at, each in issued.intervals {
-        result[at] == each.judge(actual)
-          and track.counts_once(was.tracks[at].coverage(), now.tracks[at].coverage(), each, actual)
-      }
-  }
-
-  // At each level, a miss moves that side's percentile outward, and a hit moves it inward.
-  // A hit on an interval that's a single point is never saved up against later misses.
-  claim if succeeds and (old self).issued_for(ticket) is some(issued) {
-    (old @series).get(ticket.key()) is some(was)
-      and @series.get(ticket.key()) is some(now)
-      and every at, each in issued.intervals {
-        now.has_steered(was, at, each, actual, ticket.number < was.restarted_at())
-      }
-  }
-
-  // Nor is one on a side that had no limit, or that of a prediction from before a restart.
-  claim if succeeds and (old self).issued_for(ticket) is some(issued) {
-    (old @series).get(ticket.key()) is some(was)
-      and @series.get(ticket.key()) is some(now)
-      and every at, each in issued.intervals {
-        now.tracks[at].has_saved_no_idle_hit(
-          was.tracks[at],
-          each,
-          ticket.number < was.restarted_at(),
-        )
-      }
-  }
-
-  // With the same errors, a miss never moves the side that it missed inward, however late it is.
+  // core/outcome.stet gives each of these rules.
   claim if succeeds {
-    (old @series).get(ticket.key()) is some(was)
-      and @series.get(ticket.key()) is some(now)
-      and every at, verdict in result { now.has_not_tightened(was, at, verdict) }
-  }
-
-  // An outcome that's on time never makes the steering gentler.
-  claim if succeeds and (old self).issued_for(ticket) is some(issued) {
-    (old @series).get(ticket.key()) is some(was)
-      and @series.get(ticket.key()) is some(now)
-      and if was.is_on_time(issued) { now.is_no_gentler(was) }
-  }
-
-  // Its error is kept, in place of the oldest if the window is full, unless there has been a
-  // restart since it was predicted.
-  claim if succeeds and (old self).issued_for(ticket) is some(issued) {
-    (old @series).get(ticket.key()) is some(was)
-      and @series.get(ticket.key()) is some(now)
-      and if ticket.number < was.restarted_at() {
-        identical(now.errors, was.errors)
-      } else {
-        now.errors.has_added(was.errors, issued.basis(), actual, @settings.window)
+    @outcome_since(old self, ticket, actual) is some(outcome)
+      and outcome.is_judged_as_issued(result)
+      and outcome.keeps_its_error()
+      and outcome.raises_patience_only_if_late()
+      and every step in outcome.steps() {
+        step.counts_once()
+          and step.settles_patience(outcome.was.errors.size())
+          and step.moves_balances()
+          and step.moves_ranks()
+          and step.never_tightens_missed_side()
+          and step.saves_no_idle_hit()
+          and step.saves_no_hit_past_meeting()
+          and step.adds_at_most_one_miss()
       }
   }
 
@@ -510,6 +469,15 @@ internal spec fn Tracker.open_at(self, ticket: Ticket) -> Issued? {
 spec fn Tracker.issued_for(self, ticket: Ticket) -> Issued? {
   issued = @open_at(ticket) else return none
   if ticket.matches(issued) { issued } else { none }
+}
+
+// A ticket's outcome, with its series as it was then and as it is now.
+spec fn Tracker.outcome_since(self, before: Tracker, ticket: Ticket, actual: F64) -> Outcome? {
+  was = before.series.get(ticket.key()) else return none
+  now = @series.get(ticket.key()) else return none
+  prediction = before.issued_for(ticket) else return none
+  value = Finite.of(actual) else return none
+  Outcome { was, now, number: ticket.number, prediction, actual: value }
 }
 
 internal fn Ticket.has_number_of(self, other: Ticket) -> Bool {

@@ -5,10 +5,9 @@ import ./basis { Basis, Scale, leave_room, stays_within }
 import ./errors { Errors, Window }
 import ./interval { Finite, Interval, Level, Verdict }
 import ./lateness { Crowd, Lateness }
+import ./outcome { Outcome }
 import ./steering { Side, allowance, are_enough, one_miss }
-import ./track {
-  Coverage, Occasion, Track, choice_is_confined, counts_once, is_possible, is_supported,
-}
+import ./track { Coverage, Occasion, Track, choice_is_confined, is_possible, is_supported }
 
 // Levels from the lowest to the highest, with none repeated.
 pub type Levels = List<Level>
@@ -268,32 +267,11 @@ pub fn Series.judge(edit self, number: Int, actual: Finite) -> List<Verdict>? {
   claim not @open.has(number) and @keeps_others_open(old self, number) and @issued == old @issued
   claim @levels() == (old self).levels()
   claim if result is some(verdicts) and (old @open).get(number) is some(prediction) {
-    verdicts.size == prediction.intervals.size and every at, interval in prediction.intervals {
-      verdicts[at] == interval.judge(actual)
-        and counts_once((old @tracks)[at].coverage(), @tracks[at].coverage(), interval, actual)
-    }
-  }
-
-  claim if (old @open).get(number) is some(prediction) {
-    every at, interval in prediction.intervals {
-      @has_steered(old self, at, interval, actual, number < @restarted_at())
-    }
-  }
-
-  claim if result is some(verdicts) {
-    every at, verdict in verdicts { @has_not_tightened(old self, at, verdict) }
-  }
-
-  claim if (old @open).get(number) is some(prediction) {
-    if number < @restarted_at() {
-      identical(@errors, old @errors)
-    } else {
-      @errors.has_added(old @errors, prediction.basis(), actual, @window)
-    }
-  }
-
-  claim if (old @open).get(number) is some(prediction) and (old self).is_on_time(prediction) {
-    @is_no_gentler(old self)
+    outcome = Outcome { was: old self, now: self, number, prediction, actual }
+    outcome.is_judged_as_issued(verdicts)
+      and outcome.keeps_its_error()
+      and outcome.raises_patience_only_if_late()
+      and every step in outcome.steps() { step.keeps_every_rule((old @errors).size()) }
   }
 
   judged = @judged()
@@ -335,8 +313,10 @@ fn learn_at_each_level(
   require intervals.size == tracks.size
   claim result.size == intervals.size and tracks.size == intervals.size
   claim every at, interval in intervals {
+    step = occasion.step((old tracks)[at], tracks[at], interval, actual)
     result[at] == interval.judge(actual)
-      and tracks[at].has_taken((old tracks)[at], interval, actual, occasion)
+      and occasion.allows_patience(step)
+      and step.keeps_every_rule(occasion.error_count)
   }
 
   var verdicts = List<Verdict>()
@@ -376,48 +356,6 @@ pub spec fn Series.keeps_others_open(self, before: Series, number: Int) -> Bool 
   every other: Int {
     other == number or identical(@open.get(other), before.open.get(other))
   }
-}
-
-// The level at this position has settled its patience, and then steered by its verdict.
-pub spec fn Series.has_steered(
-  self,
-  before: Series,
-  at: Int,
-  issued: Interval,
-  actual: Finite,
-  is_before_restart: Bool,
-) -> Bool {
-  was = before.tracks.get(at) else return false
-  now = @tracks.get(at) else return false
-  @most_open == before.most_open
-    and now.last_patience == @patience_of(now)
-    and now.has_learned(
-      was,
-      before.patience_of(was),
-      issued,
-      actual,
-      before.errors.size(),
-      is_before_restart,
-    )
-}
-
-// If this level was missed, that side is no further in. It goes by the patience that predictions
-// were made with before, and the one that they're made with now.
-pub spec fn Series.has_not_tightened(self, before: Series, at: Int, verdict: Verdict) -> Bool {
-  was = before.tracks.get(at) else return false
-  now = @tracks.get(at) else return false
-  now.has_not_tightened(was, verdict, from: before.patience_of(was), to: @patience_of(now))
-}
-
-// No other outcome has been reported while this prediction was open.
-pub spec fn Series.is_on_time(self, prediction: Issued) -> Bool {
-  prediction.judged_before == @judged()
-}
-
-// No level's patience is higher than it was.
-pub spec fn Series.is_no_gentler(self, before: Series) -> Bool {
-  @tracks.size == before.tracks.size
-    and every at, track in @tracks { @patience_of(track) <= before.patience_of(before.tracks[at]) }
 }
 
 // The errors, the steering and the coverage are all as they were, and so is each level's patience.
@@ -482,7 +420,7 @@ spec fn Series.most_errors_for(self, number: Int) -> Size {
   if number < @restarted_at() { min(@forgotten(), @window) } else { @errors.size() }
 }
 
-spec fn Series.patience_of(self, track: Track) -> Int {
+pub spec fn Series.patience_of(self, track: Track) -> Int {
   track.patience_in_use(@patience, @recent_lateness().lag)
 }
 

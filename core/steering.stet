@@ -112,7 +112,7 @@ pub fn Side.record(
 pub fn Side.give_way(edit self, steering: Steering, opposite: Side) {
   claim @misses == old @misses and min(old @balance, 0) <= @balance <= old @balance
   claim @balance == old @balance or steering.has_met(@balance, opposite.balance)
-  claim not steering.has_hit_saved_up(self, opposite)
+  claim not steering.is_past_meeting(self, opposite)
 
   @balance = Int(min(i128(@balance), steering.highest_balance(opposite)))
 }
@@ -262,7 +262,7 @@ pub spec fn Steering.earns_or_meets(
 
 // The side would have met the opposite one with a hit less. Its next miss would be spent on that
 // hit, and not on moving its limit.
-pub spec fn Steering.has_hit_saved_up(self, side: Side, opposite: Side) -> Bool {
+pub spec fn Steering.is_past_meeting(self, side: Side, opposite: Side) -> Bool {
   @has_met(side.balance - allowance(@level), opposite.balance)
 }
 

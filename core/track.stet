@@ -4,10 +4,10 @@ import json { Json }
 import ./basis { Basis }
 import ./errors { Errors, limits_are_in_order }
 import ./interval { Finite, Interval, Level, Verdict }
+import ./outcome { Step, miss_never_tightens, ranks_follow_balances }
 import ./steering {
-  Side, Steering, allowance, are_enough, eased_balance, meeting_holds_further_in, met_ranks_touch,
-  one_miss, outweighed_side_moves_out, patience_at, raised_patience, rank_follows_balance,
-  rank_without_crossing,
+  Side, Steering, allowance, are_enough, eased_balance, meeting_holds_further_in, one_miss,
+  patience_at, raised_patience, rank_without_crossing,
 }
 
 // How the intervals at one level have done.
@@ -164,14 +164,17 @@ pub fn Track.propose(self, errors: Errors, basis: Basis, patience: Int) -> Inter
 
 // Settles the patience, and then records the outcome.
 pub fn Track.learn(edit self, issued: Interval, actual: Finite, occasion: Occasion) -> Verdict {
-  claim result == issued.judge(actual) and @has_taken(old self, issued, actual, occasion)
+  claim result == issued.judge(actual)
+  claim occasion.allows_patience(occasion.step(old self, self, issued, actual))
+  claim occasion.step(old self, self, issued, actual).keeps_every_rule(occasion.error_count)
 
-  spec before = self
+  spec was = self
   from = @patience(occasion.chosen, occasion.last_lag)
   patience = @next_patience(from, issued.judge(actual), occasion)
   self = @with_patience(from, to: patience)
   verdict = @record(issued, actual, patience, occasion.is_before_restart)
-  proof miss_never_tightens(before, self, issued, verdict, from, occasion.is_before_restart)
+  proof ranks_follow_balances(occasion.step(was, self, issued, actual))
+  proof miss_never_tightens(occasion.step(was, self, issued, actual))
   verdict
 }
 
@@ -180,22 +183,28 @@ pub fn Track.record(
   edit self,
   issued: Interval,
   actual: Finite,
-  patience: Int,
+  patience: Size,
   is_before_restart: Bool = false,
 ) -> Verdict {
   require patience >= 1
-  claim result == issued.judge(actual)
-  claim counts_once((old self).coverage(), @coverage(), issued, actual)
-  claim @has_steered(old self, issued, result, patience, is_before_restart)
-  claim @has_moved_ranks(old self, result, patience) by {
-    steering_moves_ranks(old self, self, issued, result, patience, is_before_restart)
-  }
+  claim result == issued.judge(actual) and @last_patience == old @last_patience
+  claim {
+    step = Step {
+      was: old self,
+      now: self,
+      from: patience,
+      to: patience,
+      issued,
+      actual,
+      is_before_restart,
+    }
 
-  claim @has_saved_up_nothing(old self, result, patience)
-  claim @has_saved_no_point_hit(old self, issued, actual) and @last_patience == old @last_patience
-  claim @has_saved_no_idle_hit(old self, issued, is_before_restart)
-  claim @lower.balance >= min(old @lower.balance, 0) - one_miss * one_if(issued.lower is not none)
-  claim @upper.balance >= min(old @upper.balance, 0) - one_miss * one_if(issued.upper is not none)
+    step.counts_once()
+      and step.moves_balances()
+      and step.saves_no_idle_hit()
+      and step.saves_no_hit_past_meeting()
+      and step.adds_at_most_one_miss()
+  }
 
   verdict = issued.judge(actual)
   steering = Steering { level: @level, patience }
@@ -264,6 +273,11 @@ spec fn Track.rank_of(self, side: Side, opposite: Side, patience: Int, error_cou
   if wanted <= median or wanted <= room { wanted } else { max(median, room) }
 }
 
+// The ranks of the lower side and the upper.
+pub spec fn Track.ranks(self, patience: Int, error_count: Size) -> (Int, Int) {
+  (@rank_of(@lower, @upper, patience, error_count), @rank_of(@upper, @lower, patience, error_count))
+}
+
 // The interval whose limits come from the errors of those ranks.
 pub spec fn Track.choice(self, errors: Errors, basis: Basis, patience: Int) -> Interval {
   opaque
@@ -288,26 +302,8 @@ pub spec fn Track.can_bear_debts(self, patience: Int, error_count: Size) -> Bool
     and (@upper.balance >= 0 or @upper.wanted_rank(@level, patience, error_count) > 0)
 }
 
-// All that a series relies on when one of its levels takes an outcome.
-pub spec fn Track.has_taken(
-  self,
-  before: Track,
-  issued: Interval,
-  actual: Finite,
-  occasion: Occasion,
-) -> Bool {
-  Occasion { chosen, last_lag, lag, error_count, is_before_restart, .. } = occasion
-  from = before.patience_in_use(chosen, last_lag)
-  counts_once(before.coverage(), @coverage(), issued, actual)
-    and chosen <= @last_patience <= max(from, raised_patience(@level, chosen, lag))
-    and @has_learned(before, from, issued, actual, error_count, is_before_restart)
-    and @has_not_tightened(before, issued.judge(actual), from, to: @last_patience)
-    and @lower.balance >= min(before.lower.balance, 0) - one_miss * one_if(issued.lower is not none)
-    and @upper.balance >= min(before.upper.balance, 0) - one_miss * one_if(issued.upper is not none)
-}
-
 // A miss outweighs any change in the patience.
-spec fn Track.may_change_patience(self, verdict: Verdict, from: Int, to: Int) -> Bool {
+pub spec fn Track.may_change_patience(self, verdict: Verdict, from: Int, to: Int) -> Bool {
   if not (1 <= from <= Int.max_value()) { return false }
   steering = Steering { level: @level, patience: from }
   to == from or match verdict {
@@ -317,217 +313,21 @@ spec fn Track.may_change_patience(self, verdict: Verdict, from: Int, to: Int) ->
   }
 }
 
-// Its patience has gone from `from` to `last_patience`, which took no limit away from a side in
-// debt. Then it has steered by the outcome.
-pub spec fn Track.has_learned(
-  self,
-  before: Track,
-  from: Int,
-  issued: Interval,
-  actual: Finite,
-  error_count: Size,
-  is_before_restart: Bool,
-) -> Bool {
-  if not (1 <= from <= Int.max_value()) or @last_patience < 1 { return false }
-  start = before.with_patience(from, to: @last_patience)
-  verdict = issued.judge(actual)
-  (@last_patience >= from or before.can_bear_debts(@last_patience, error_count))
-    and @has_steered(start, issued, verdict, @last_patience, is_before_restart)
-    and @has_moved_ranks(start, verdict, @last_patience)
-    and @has_saved_up_nothing(start, verdict, @last_patience)
-    and @has_saved_no_point_hit(before, issued, actual)
-    and @has_saved_no_idle_hit(before, issued, is_before_restart)
-}
-
-// The side that was missed has paid for it, and a side that wasn't has earned its allowance, unless
-// the two have met. A hit has only paid off debt if it was on a single point, on a side with no
-// limit or from before a restart.
-pub spec fn Track.has_steered(
-  self,
-  before: Track,
-  issued: Interval,
-  verdict: Verdict,
-  patience: Int,
-  is_before_restart: Bool,
-) -> Bool {
-  if not (1 <= patience <= Int.max_value()) { return false }
-  steering = Steering { level: @level, patience }
-  is_on_point = verdict == :inside and issued.lower is some(lower) and issued.upper == lower
-  is_lower_idle = is_on_point or issued.lower is none or is_before_restart
-  is_upper_idle = is_on_point or issued.upper is none or is_before_restart
-  @level == before.level
-    and if verdict == :inside {
-      steering.earns_or_meets(before.lower, @lower, @upper, is_lower_idle)
-        and steering.earns_or_meets(before.upper, @upper, @lower, is_upper_idle)
-    } else {
-      steering.moves(before.lower, @lower, verdict == :below, before.upper, is_lower_idle)
-        and steering.moves(before.upper, @upper, verdict == :above, before.lower, is_upper_idle)
-    }
-}
-
-// The same, by its effect. Whatever errors are held, a side that was missed hasn't moved inward.
-// One that wasn't hasn't moved outward, unless the sides have met and the other is pushing it.
-pub spec fn Track.has_moved_ranks(self, before: Track, verdict: Verdict, patience: Int) -> Bool {
-  opaque
-  every count: Size { @has_moved_ranks_among(count, before, verdict, patience) }
-}
-
-spec fn Track.has_moved_ranks_among(
-  self,
-  count: Size,
-  before: Track,
-  verdict: Verdict,
-  patience: Int,
-) -> Bool {
-  lower_was = before.rank_of(before.lower, before.upper, patience, count)
-  upper_was = before.rank_of(before.upper, before.lower, patience, count)
-  lower = @rank_of(@lower, @upper, patience, count)
-  upper = @rank_of(@upper, @lower, patience, count)
-  match verdict {
-    :below => lower <= lower_was and upper >= upper_was
-    :above => upper <= upper_was and lower >= lower_was
-    :inside => (lower >= lower_was and upper >= upper_was) or lower + upper >= count
-  }
-}
-
-// Whatever errors are held, a side that was missed hasn't moved inward, though the patience may
-// have changed.
-pub spec fn Track.has_not_tightened(
-  self,
-  before: Track,
-  verdict: Verdict,
-  from: Int,
-  to: Int,
-) -> Bool {
-  opaque
-  every count: Size {
-    match verdict {
-      :below => @rank_of(@lower, @upper, to, count)
-        <= before.rank_of(before.lower, before.upper, from, count)
-      :above => @rank_of(@upper, @lower, to, count)
-        <= before.rank_of(before.upper, before.lower, from, count)
-      :inside => true
-    }
-  }
-}
-
-// A hit leaves neither side with a hit saved up, and a miss doesn't give either of them one.
-pub spec fn Track.has_saved_up_nothing(
-  self,
-  before: Track,
-  verdict: Verdict,
-  patience: Int,
-) -> Bool {
-  opaque
-  not @has_hit_saved_up(patience) or (verdict != :inside and before.has_hit_saved_up(patience))
-}
-
-// If the interval held this value and no other, neither side has more in hand for later misses.
-pub spec fn Track.has_saved_no_point_hit(
-  self,
-  before: Track,
-  issued: Interval,
-  actual: Finite,
-) -> Bool {
-  if issued.lower != actual or issued.upper != actual { return true }
-  @lower.balance <= max(before.lower.balance, 0) and @upper.balance <= max(before.upper.balance, 0)
-}
-
-// A side has no more in hand for later misses if it had no limit, or if the prediction was made
-// before a restart.
-pub spec fn Track.has_saved_no_idle_hit(
-  self,
-  before: Track,
-  issued: Interval,
-  is_before_restart: Bool,
-) -> Bool {
-  (@lower.balance <= max(before.lower.balance, 0)
-      or (issued.lower is not none and not is_before_restart))
-    and (@upper.balance <= max(before.upper.balance, 0)
-      or (issued.upper is not none and not is_before_restart))
-}
-
-spec fn Track.has_hit_saved_up(self, patience: Int) -> Bool {
-  if not (1 <= patience <= Int.max_value()) { return false }
-  steering = Steering { level: @level, patience }
-  steering.has_hit_saved_up(@lower, @upper) or steering.has_hit_saved_up(@upper, @lower)
-}
-
-proof fn steering_moves_ranks(
-  before: Track,
-  now: Track,
-  issued: Interval,
-  verdict: Verdict,
-  patience: Int,
-  is_before_restart: Bool,
-) {
-  require now.has_steered(before, issued, verdict, patience, is_before_restart)
-  claim now.has_moved_ranks(before, verdict, patience)
-
-  steering = Steering { level: now.level, patience }
-
-  // Each side's rank follows its balance, and a hit only lowers a balance once the sides have met.
-  prove every count: Size { now.has_moved_ranks_among(count, before, verdict, patience) } by {
-    if now.lower.balance < before.lower.balance {
-      // A balance that has fallen can't have moved the lower side inward.
-      rank_follows_balance(now.lower, before.lower, steering, count)
-    } else {
-      rank_follows_balance(before.lower, now.lower, steering, count)
-    }
-
-    if now.upper.balance < before.upper.balance {
-      // Nor can one have moved the upper side inward.
-      rank_follows_balance(now.upper, before.upper, steering, count)
-    } else {
-      // This completes the argument: the upper side has the same two cases as the lower.
-      rank_follows_balance(before.upper, now.upper, steering, count)
-    }
-
-    met_ranks_touch(now.lower, now.upper, steering, count)
-    met_ranks_touch(now.upper, now.lower, steering, count)
-  }
-}
-
-proof fn miss_never_tightens(
-  before: Track,
-  now: Track,
-  issued: Interval,
-  verdict: Verdict,
-  from: Int,
-  is_before_restart: Bool,
-) {
-  require 1 <= from <= Int.max_value(), now.last_patience >= 1
-  require before.may_change_patience(verdict, from, to: now.last_patience)
-  require now.has_steered(
-    before.with_patience(from, to: now.last_patience),
+// The step that took a track from `was` to `now` on this occasion.
+pub spec fn Occasion.step(self, was: Track, now: Track, issued: Interval, actual: Finite) -> Step {
+  from = was.patience_in_use(@chosen, @last_lag)
+  Step {
+    was,
+    now,
+    from,
+    to: now.last_patience,
     issued,
-    verdict,
-    now.last_patience,
-    is_before_restart,
-  )
-  claim now.has_not_tightened(before, verdict, from, to: now.last_patience)
-
-  to = now.last_patience
-  steering = Steering { level: now.level, patience: from }
-  if to == from {
-    steering_moves_ranks(before, now, issued, verdict, from, is_before_restart)
-  } else if verdict == :below {
-    outweighed_side_moves_out(before.lower, now.lower, before.upper, steering, to)
-  } else if verdict == :above {
-    outweighed_side_moves_out(before.upper, now.upper, before.lower, steering, to)
+    actual,
+    is_before_restart: @is_before_restart,
   }
 }
 
-// The coverage has gained just this one outcome.
-pub spec fn counts_once(was: Coverage, now: Coverage, issued: Interval, actual: Finite) -> Bool {
-  verdict = issued.judge(actual)
-  now.level == was.level
-    and now.inside == was.inside + one_if(verdict == :inside)
-    and now.below == was.below + one_if(verdict == :below)
-    and now.above == was.above + one_if(verdict == :above)
-    and now.unbounded == was.unbounded + one_if(issued.lower is none or issued.upper is none)
-}
-
-spec fn one_if(condition: Bool) -> Int {
-  if condition { 1 } else { 0 }
+// The new patience is at least the chosen one, and has risen no further than the lag calls for.
+pub spec fn Occasion.allows_patience(self, step: Step) -> Bool {
+  @chosen <= step.to <= max(step.from, raised_patience(step.now.level, @chosen, @lag))
 }
