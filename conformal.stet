@@ -10,6 +10,7 @@ import json { Json }
 import ./core/basis { Basis }
 import ./core/errors
 import ./core/interval
+import ./core/older_saves
 import ./core/outcome { Outcome }
 import ./core/series { Issued, Levels, Series }
 import ./core/terms { are_terms_of, terms_of }
@@ -55,7 +56,8 @@ pub data Ticket {
   group: Text,
   number: Int,
 
-  // The rest of the prediction that it came with. The first version's tickets don't have this.
+  // The rest of the prediction that it came with. Only the oldest saved tickets lack this, as
+  // core/older_saves.stet explains.
   terms: Terms? = none,
 }
 
@@ -71,10 +73,9 @@ fn ticket_for(
   Ticket { horizon, group, number, terms: terms_of(given, intervals) }
 }
 
-// Whether the prediction that's open at this ticket's number is the one that it came with. A number
-// alone is only enough for the first version's predictions, whose tickets had nothing more.
+// Whether the prediction that's open at this ticket's number is the one that it came with.
 fn Ticket.matches(self, issued: Issued) -> Bool {
-  own = @terms else return issued.is_from_first_version()
+  own = @terms else return older_saves.is_from_first_version(issued)
   are_terms_of(own, issued.basis(), issued.intervals)
 }
 

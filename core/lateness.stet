@@ -3,6 +3,7 @@
 // prediction that's withdrawn or never closed can't affect it.
 import bytes { Bytes }
 import json { Json }
+import ./older_saves
 
 // A round ends with the first outcome that was predicted at least this far into it. Going by the
 // prediction keeps a batch in one round, so that its first outcomes aren't taken for a recovery.
@@ -38,7 +39,7 @@ pub type Lateness {
   pub readonly round_start: Size,
   pub readonly peak: Size,
 
-  // There's none before the first outcome, or in a save from before crowds were counted.
+  // There's none before the first outcome, or in an older save.
   pub readonly crowd: Crowd? = none,
 }
   claim @lag <= @peak
@@ -49,18 +50,18 @@ pub fn Lateness.new(lag: Size, judged: Size) -> Lateness {
   Lateness { lag, round_start: judged, peak: lag }
 }
 
-// A number of predictions that are known to have been open at once. The peak only adds to this in a
-// save from before crowds were counted.
-pub fn Lateness.most_together(self) -> Size { max(@crowd?.largest else 0, @peak) }
+fn Lateness.largest_crowd(self) -> Size { @crowd?.largest else 0 }
+
+// The limit on misses goes by how many predictions were open at once, so the lag mustn't pass a
+// number that are known to have been.
+pub fn Lateness.lag_limit(self) -> Size { max(@largest_crowd(), older_saves.assumed_crowd(self)) }
 
 // Counts an outcome that comes after `judged` others. If it ends a round, this returns that round's
 // peak.
 pub fn Lateness.add(edit self, late_by: Size, judged: Size) -> Size? {
   claim @lag <= max(old @lag, late_by)
   claim @lag <= max(@crowd?.largest else 0, old @peak)
-  claim if old @lag < min(late_by, @most_together()) {
-    old @lag < @lag <= old @lag + old @lag / 10 + 1
-  }
+  claim if old @lag < min(late_by, @lag_limit()) { old @lag < @lag <= old @lag + old @lag / 10 + 1 }
 
   claim if late_by < old @lag { late_by <= @lag < old @lag }
   claim (result is not none) == (judged - late_by >= old @round_start + round_length)
@@ -72,9 +73,8 @@ pub fn Lateness.add(edit self, late_by: Size, judged: Size) -> Size? {
 
   @crowd = (@crowd else Crowd { start: judged }).after(judged - late_by, judged)
 
-  // The lag rises by about a tenth at most, so that a few stragglers hardly move it. The limit on
-  // misses goes by how many predictions were open at once, so it mustn't pass that.
-  most = @most_together()
+  // The lag rises by about a tenth at most, so that a few stragglers hardly move it.
+  most = @lag_limit()
   step = (late_by - @lag).abs().ceil_div(100)
   @lag = if late_by < @lag { @lag - step } else { min(@lag + min(step, @lag / 10 + 1), most) }
 

@@ -37,7 +37,8 @@ test "a round doesn't end in the middle of a batch" {
 fn largest_crowd(count: Int, late_by: fn(Int) -> Int) -> Size {
   var lateness = Lateness.new(lag: 0, judged: 0)
   for judged in 0..count { _ = lateness.add(late_by(judged), judged) }
-  lateness.most_together()
+  expect lateness.lag_limit() == lateness.largest_crowd()
+  lateness.largest_crowd()
 }
 
 test "a crowd is as large as the number of predictions that were open together" {

@@ -5,8 +5,9 @@ import ./basis { Basis, Scale, leave_room, stays_within }
 import ./errors { Errors, Window }
 import ./interval { Finite, Interval, Level, Verdict }
 import ./lateness { Crowd, Lateness }
+import ./older_saves
 import ./outcome { Outcome }
-import ./steering { Side, allowance, are_enough, one_miss }
+import ./steering { Side, allowance, are_enough, one_miss, raised_patience }
 import ./track { Coverage, Occasion, Track, choice_is_confined, is_possible, is_supported }
 
 // Levels from the lowest to the highest, with none repeated.
@@ -21,7 +22,7 @@ pub data Issued {
   forecast: Finite,
   intervals: List<Interval>,
 
-  // How many outcomes had been judged by then. The first version didn't save this.
+  // How many outcomes had been judged by then. Only an older save leaves this out.
   judged_before: Size? = none,
   scale: Scale = 1.0,
   floor: Finite? = none,
@@ -39,10 +40,8 @@ pub fn Issued.basis(self) -> Basis {
   Basis { forecast: @forecast, scale: @scale, floor: @floor, ceiling: @ceiling }
 }
 
-// The first version took nothing but a forecast.
-pub fn Issued.is_from_first_version(self) -> Bool {
-  @judged_before is none and @basis() == Basis { forecast: @forecast }
-}
+// How many other outcomes were reported while it was open, if its own comes after `judged` of them.
+fn Issued.late_by(self, judged: Size) -> Int? { judged - try @judged_before }
 
 data Restart {
   // How many predictions were made before it.
@@ -50,6 +49,17 @@ data Restart {
 
   // How many of those have been judged, before it or since. None of their errors is held.
   forgotten: Size,
+}
+
+// Returns whether the prediction with this number was made before the restart, if there has been
+// one. If so, its outcome is counted as forgotten.
+fn count_if_before(edit last_restart: Restart?, number: Int) -> Bool {
+  if edit last_restart is some(restart) and number < restart.issued {
+    restart.forgotten += 1
+    return true
+  }
+
+  false
 }
 
 pub type Series {
@@ -66,7 +76,7 @@ pub type Series {
   // The most predictions that have been open at once.
   pub readonly most_open: Size = 0,
 
-  // The first version didn't save this, so read it with `recent_lateness`.
+  // Every series starts with one. Only an older save has none.
   lateness: Lateness? = none,
   last_restart: Restart? = none,
 } where patience >= 1
@@ -135,8 +145,7 @@ pub type Series {
   }
 
   claim if @lateness is some(lateness) {
-    lateness.most_together() <= @most_open
-      and lateness.round_start <= @issued - @open.size - @withdrawn
+    lateness.lag_limit() <= @most_open and lateness.round_start <= @issued - @open.size - @withdrawn
   }
 
   // A crowd was open all at once, along with the predictions that are still to join it.
@@ -160,15 +169,32 @@ pub fn Series.new(levels: Levels, window: Window, patience: Int) -> Series {
   require patience >= 1
   claim result.issued == 0 and result.most_open == 0 and result.levels() == levels
 
-  Series { window, patience, errors: Errors.new(), tracks: levels.map(level => Track.new(level)) }
+  Series {
+    window,
+    patience,
+    errors: Errors.new(),
+    tracks: levels.map(level => Track.new(level)),
+    lateness: Lateness.new(lag: 0, judged: 0),
+  }
 }
 
 pub fn Series.judged(self) -> Size { @issued - @open.size - @withdrawn }
 
-// A series that the first version saved carries on from the lag that it was steering by. One that's
-// new has had nothing open, so it starts with none.
-pub fn Series.recent_lateness(self) -> Lateness {
-  @lateness else Lateness.new(lag: @most_open, judged: @judged())
+pub fn Series.lateness_or_assumed(self) -> Lateness {
+  @lateness else older_saves.assumed_lateness(@most_open, @judged())
+}
+
+// Gives an older save the lateness that's assumed for it, which then no longer follows `most_open`.
+fn Series.fill_in_lateness(edit self) {
+  if @lateness is none { @lateness = @lateness_or_assumed() }
+}
+
+// The patience that a level steers with, while its series has this lag.
+fn patience_in_use(track: Track, chosen: Int, lag: Size) -> Int {
+  require chosen >= 1
+  claim result == expected_patience(track, chosen, lag)
+
+  older_saves.assumed_patience(track, chosen, lag) else track.patience(chosen)
 }
 
 // Returns an interval for each level. Levels are steered separately, so a lower one can choose a
@@ -182,14 +208,14 @@ pub fn Series.intervals(self, basis: Basis) -> List<Interval> {
   claim @would_issue(result, basis)
   claim every i, interval in result { @may_issue(@tracks[i], interval) }
 
-  lag = @recent_lateness().lag
+  lag = @lateness_or_assumed().lag
   var intervals = List<Interval>()
   for at, track in @tracks {
     invariant intervals.size == at and are_nested(intervals)
     invariant every i, interval in intervals { interval.level == @tracks[i].level }
     invariant every interval in intervals { is_supported(interval, @errors, basis) }
 
-    own = track.propose(@errors, basis, track.patience(@patience, lag))
+    own = track.propose(@errors, basis, patience_in_use(track, @patience, lag))
     intervals.push(if intervals.last() is some(inner) { own.widened_around(inner) } else { own })
   }
 
@@ -251,9 +277,9 @@ pub fn Series.issue(edit self, basis: Basis) -> (Int, List<Interval>) {
   claim result.1.map(interval => interval.level) == @levels()
   claim every interval in result.1 { is_supported(interval, @errors, basis) }
 
+  @fill_in_lateness()
   number = @issued
   intervals = @intervals(basis)
-  @lateness = @recent_lateness()  // This has to be settled before most_open rises.
   @open[number] = Issued.new(basis, intervals, judged_before: @judged())
   @issued += 1
   @most_open = max(@most_open, @open.size)
@@ -274,38 +300,49 @@ pub fn Series.judge(edit self, number: Int, actual: Finite) -> List<Verdict>? {
       and every step in outcome.steps() { step.keeps_every_rule((old @errors).size()) }
   }
 
+  spec most_outcomes = @most_outcomes_since_restart()
   judged = @judged()
-  before = @recent_lateness()
+  before = @lateness_or_assumed()
   prediction = try @open.swap_remove(number)
 
-  // If it isn't known how late this outcome is, it's taken to be like the others.
-  late_by = if prediction.judged_before is some(then) { judged - then } else { before.lag }
   var lateness = before
+  late_by = prediction.late_by(judged) else older_saves.assumed_late_by(before)
   round_peak = lateness.add(late_by, judged)
   @lateness = lateness
 
-  is_before_restart = number < (@last_restart?.issued else 0)
+  is_before_restart = count_if_before(edit @last_restart, number)
   occasion = Occasion {
     chosen: @patience,
-    last_lag: before.lag,
-    lag: if late_by == 0 { 0 } else { lateness.lag },
+    timing: if late_by == 0 { :on_time } else { :late(lateness.lag) },
     round_peak,
     error_count: @errors.size(),
     is_before_restart,
   }
 
-  verdicts = learn_at_each_level(edit @tracks, prediction.intervals, actual, occasion)
-  if edit @last_restart is some(restart) and is_before_restart {
-    restart.forgotten += 1
-  } else {
-    @errors.add(prediction.basis(), actual, @window)
+  verdicts = learn_at_each_level(edit @tracks, before.lag, prediction.intervals, actual, occasion)
+  if not is_before_restart { @errors.add(prediction.basis(), actual, @window) }
+
+  // Neither lag is more than `most_open`, so neither has raised a patience by more.
+  prove max(before.lag, lateness.lag) <= @most_open
+  prove every track in @tracks {
+    raised_patience(track.level, @patience, max(before.lag, lateness.lag)) <= @patience + @most_open
+  }
+
+  // Each side has gained one allowance at most, and there has been one more outcome to earn it.
+  prove @learned_from() + @most_open - @open_from_before_restart() == most_outcomes + 1
+  prove most_outcomes >= 0
+  prove every track in @tracks {
+    max(track.lower.balance, track.upper.balance)
+      <= most_outcomes * allowance(track.level) + allowance(track.level)
   }
 
   verdicts
 }
 
+// The lag is the one from before this outcome.
 fn learn_at_each_level(
   edit tracks: List<Track>,
+  lag: Size,
   intervals: [Interval],
   actual: Finite,
   occasion: Occasion,
@@ -313,14 +350,18 @@ fn learn_at_each_level(
   require intervals.size == tracks.size
   claim result.size == intervals.size and tracks.size == intervals.size
   claim every at, interval in intervals {
-    step = occasion.step((old tracks)[at], tracks[at], interval, actual)
+    (was, now) = ((old tracks)[at], tracks[at])
+    from = expected_patience(was, occasion.chosen, lag)
     result[at] == interval.judge(actual)
-      and occasion.allows_patience(step)
-      and step.keeps_every_rule(occasion.error_count)
+      and occasion.allows_patience(now.level, from, to: now.last_patience)
+      and occasion.step(was, now, from, interval, actual).keeps_every_rule(occasion.error_count)
   }
 
   var verdicts = List<Verdict>()
-  for at, interval in intervals { verdicts.push(tracks[at].learn(interval, actual, occasion)) }
+  for at, interval in intervals {
+    from = patience_in_use(tracks[at], occasion.chosen, lag)
+    verdicts.push(tracks[at].learn(from, interval, actual, occasion))
+  }
 
   verdicts
 }
@@ -362,7 +403,7 @@ pub spec fn Series.keeps_others_open(self, before: Series, number: Int) -> Bool 
 pub spec fn Series.has_learned_nothing(self, before: Series) -> Bool {
   identical(@errors, before.errors)
     and identical(@tracks, before.tracks)
-    and @recent_lateness() == before.recent_lateness()
+    and @lateness_or_assumed() == before.lateness_or_assumed()
     and @judged() == before.judged()
     and every track in @tracks { @patience_of(track) == before.patience_of(track) }
 }
@@ -374,7 +415,7 @@ pub spec fn Series.has_restarted(self, before: Series) -> Bool {
     and @errors.size() == 0
     and (@issued, @withdrawn, @most_open) == (before.issued, before.withdrawn, before.most_open)
     and identical(@open, before.open)
-    and @recent_lateness() == before.recent_lateness()
+    and @lateness_or_assumed() == before.lateness_or_assumed()
     and @tracks.size == before.tracks.size
     and every at, was in before.tracks {
       now = @tracks[at]
@@ -421,7 +462,13 @@ spec fn Series.most_errors_for(self, number: Int) -> Size {
 }
 
 pub spec fn Series.patience_of(self, track: Track) -> Int {
-  track.patience_in_use(@patience, @recent_lateness().lag)
+  expected_patience(track, @patience, @lateness_or_assumed().lag)
+}
+
+// The patience that a level's last outcome left it with, or else the one that the lag calls for.
+spec fn expected_patience(track: Track, chosen: Int, lag: Size) -> Int {
+  if track.last_patience > 0 { return max(track.last_patience, chosen) }
+  raised_patience(track.level, chosen, lag)
 }
 
 // How far the misses on one side can run ahead of its allowance.

@@ -36,7 +36,7 @@ pub type Track {
   pub readonly hits: Size = 0,
   pub readonly unbounded: Size = 0,
 
-  // The patience that its last outcome left it with, or 0 if that isn't known.
+  // The patience that its last outcome left it with, or 0 until an outcome has set one.
   pub readonly last_patience: Size = 0,
 }
   claim @is_accounted_for(@lower) and @is_accounted_for(@upper)
@@ -52,15 +52,15 @@ spec fn Track.is_accounted_for(self, side: Side) -> Bool {
   side.misses * allowance(@level) <= earned <= judged * allowance(@level)
 }
 
+// An outcome is late if others were reported while its prediction was open. The lag counts this
+// one.
+pub type Timing = on_time | late(lag: Size)
+
 // What a series knows as an outcome comes, which is the same for all of its levels.
 pub data Occasion {
   // The patience in the settings.
   chosen: Int,
-
-  // The lag before this outcome, and the one that the patience should rise with. That's 0 for an
-  // outcome that's on time.
-  last_lag: Size,
-  lag: Size,
+  timing: Timing,
 
   // The round's highest lag, if this outcome ends it.
   round_peak: Size?,
@@ -70,13 +70,8 @@ pub data Occasion {
 
 pub fn Track.new(level: Level) -> Track { Track { level } }
 
-// The patience that this level steers with. The first version didn't save one, and went by the lag.
-pub fn Track.patience(self, chosen: Int, lag: Size) -> Int {
-  require chosen >= 1
-  claim result == @patience_in_use(chosen, lag)
-
-  if @last_patience == 0 { patience_at(@level, chosen, lag) } else { max(@last_patience, chosen) }
-}
+// The patience that this level steers with. It starts as the chosen one.
+pub fn Track.patience(self, chosen: Int) -> Int { max(@last_patience, chosen) }
 
 // Returns how far a patience can come down toward what this lag calls for. A side that's in debt
 // keeps half of the chosen patience between it and losing its limit.
@@ -98,17 +93,20 @@ pub fn Track.eased_patience(self, from: Int, chosen: Int, lag: Size, error_count
   )
 }
 
-// Returns the patience to steer by, from an outcome with this verdict on.
+// Returns the patience to steer by, from an outcome with this verdict on. A late outcome raises it
+// with the lag, the end of a round brings it down, and neither may outweigh a miss.
 fn Track.next_patience(self, from: Int, verdict: Verdict, occasion: Occasion) -> Int {
   require from >= occasion.chosen
-  claim occasion.chosen
-    <= result
-    <= max(from, raised_patience(@level, occasion.chosen, occasion.lag))
+  claim occasion.allows_patience(@level, from, to: result)
   claim if result < from { @can_bear_debts(result, occasion.error_count) }
   claim @may_change_patience(verdict, from, to: result)
 
-  Occasion { chosen, lag, round_peak, error_count, .. } = occasion
-  raised = max(from, patience_at(@level, chosen, lag))
+  Occasion { chosen, timing, round_peak, error_count, .. } = occasion
+  raised = match timing {
+    :on_time => from
+    :late(lag) => max(from, patience_at(@level, chosen, lag))
+  }
+
   wanted = if round_peak is some(peak) {
     @eased_patience(raised, chosen, peak, error_count)
   } else {
@@ -162,19 +160,25 @@ pub fn Track.propose(self, errors: Errors, basis: Basis, patience: Int) -> Inter
   }
 }
 
-// Settles the patience, and then records the outcome.
-pub fn Track.learn(edit self, issued: Interval, actual: Finite, occasion: Occasion) -> Verdict {
+// Settles the patience, which was `from`, and then records the outcome.
+pub fn Track.learn(
+  edit self,
+  from: Int,
+  issued: Interval,
+  actual: Finite,
+  occasion: Occasion,
+) -> Verdict {
+  require from >= occasion.chosen
   claim result == issued.judge(actual)
-  claim occasion.allows_patience(occasion.step(old self, self, issued, actual))
-  claim occasion.step(old self, self, issued, actual).keeps_every_rule(occasion.error_count)
+    and occasion.allows_patience(@level, from, to: @last_patience)
+  claim occasion.step(old self, self, from, issued, actual).keeps_every_rule(occasion.error_count)
 
   spec was = self
-  from = @patience(occasion.chosen, occasion.last_lag)
   patience = @next_patience(from, issued.judge(actual), occasion)
   self = @with_patience(from, to: patience)
   verdict = @record(issued, actual, patience, occasion.is_before_restart)
-  proof ranks_follow_balances(occasion.step(was, self, issued, actual))
-  proof miss_never_tightens(occasion.step(was, self, issued, actual))
+  proof ranks_follow_balances(occasion.step(was, self, from, issued, actual))
+  proof miss_never_tightens(occasion.step(was, self, from, issued, actual))
   verdict
 }
 
@@ -234,16 +238,6 @@ pub fn Track.coverage(self) -> Coverage {
     below: @lower.misses,
     above: @upper.misses,
     unbounded: @unbounded,
-  }
-}
-
-// The patience that its last outcome left it with, or the one that the lag calls for if that isn't
-// known.
-pub spec fn Track.patience_in_use(self, chosen: Int, lag: Size) -> Int {
-  if @last_patience == 0 {
-    raised_patience(@level, chosen, lag)
-  } else {
-    max(@last_patience, chosen)
   }
 }
 
@@ -314,8 +308,14 @@ pub spec fn Track.may_change_patience(self, verdict: Verdict, from: Int, to: Int
 }
 
 // The step that took a track from `was` to `now` on this occasion.
-pub spec fn Occasion.step(self, was: Track, now: Track, issued: Interval, actual: Finite) -> Step {
-  from = was.patience_in_use(@chosen, @last_lag)
+pub spec fn Occasion.step(
+  self,
+  was: Track,
+  now: Track,
+  from: Int,
+  issued: Interval,
+  actual: Finite,
+) -> Step {
   Step {
     was,
     now,
@@ -327,7 +327,9 @@ pub spec fn Occasion.step(self, was: Track, now: Track, issued: Interval, actual
   }
 }
 
-// The new patience is at least the chosen one, and has risen no further than the lag calls for.
-pub spec fn Occasion.allows_patience(self, step: Step) -> Bool {
-  @chosen <= step.to <= max(step.from, raised_patience(step.now.level, @chosen, @lag))
+// The new patience is at least the chosen one. It only rises for a late outcome, and no further
+// than the lag calls for.
+pub spec fn Occasion.allows_patience(self, level: Level, from: Int, to: Int) -> Bool {
+  to >= @chosen
+    and (to <= from or (@timing is :late(lag) and to <= raised_patience(level, @chosen, lag)))
 }
