@@ -14,6 +14,20 @@ test "a level that's read at run time is a fraction above 0 and below 1" {
   for text in ["0.9999999", "90%"] { expect Fraction.read(text) is none }
 }
 
+test "eight errors support a 50% range, but not a 90% one" {
+  var tracker = Tracker.new(Settings { levels: [0.5, 0.9] })
+  for minutes in [21.0, 19.0, 24.0, 22.0, 20.0, 27.0, 21.0, 23.0] {
+    tracker.report(tracker.predict(20.0, horizon: 10, group: "route 7").ticket, minutes)
+  }
+
+  prediction = tracker.predict(30.0, horizon: 10, group: "route 7")
+  expect prediction.intervals.map(each => "{each}")
+    == ["50%: 30 to 34", "90%: unbounded to unbounded"]
+  expect tracker.report(prediction.ticket, 36.0) == [:above, :inside]
+  expect tracker.records()[0].coverage.map(each => (each.inside, each.judged(), each.unbounded))
+    == [(7, 9, 3), (9, 9, 9)]
+}
+
 fn range_after_two_outcomes(level: Level, window: Int) -> Text {
   var tracker = Tracker.new(Settings { levels: [level], window })
   observe_each(edit tracker, [1.0, 3.0])

@@ -1,19 +1,29 @@
-// Holds the package to the example and the numbers that README.md gives.
-import conformal { Interval, Level, Settings, Tracker }
+// Holds the package to the examples and the numbers that README.md gives.
+import conformal { Interval, Level, Settings, Ticket, Tracker }
+import json
 import ./helpers { observe_each, peek }
 
-test "the example gives what's printed below it" {
-  var tracker = Tracker.new(Settings { levels: [0.5, 0.9] })
-  for minutes in [21.0, 19.0, 24.0, 22.0, 20.0, 27.0, 21.0, 23.0] {
-    tracker.report(tracker.predict(20.0, horizon: 10, group: "route 7").ticket, minutes)
+test "the first example gives what's printed below it" {
+  var tracker = Tracker.new()
+  for trip in 0..100 {
+    past = tracker.predict(20.0, horizon: 10, group: "route 7")
+    tracker.report(past.ticket, F64(18 + trip % 10))
   }
 
   prediction = tracker.predict(30.0, horizon: 10, group: "route 7")
-  expect prediction.intervals.map(each => "{each}")
-    == ["50%: 30 to 34", "90%: unbounded to unbounded"]
-  expect tracker.report(prediction.ticket, 36.0) == [:above, :inside]
-  expect tracker.records()[0].coverage.map(each => (each.inside, each.judged(), each.unbounded))
-    == [(7, 9, 3), (9, 9, 9)]
+  expect "{prediction.intervals[0]}" == "90%: 28 to 37"
+  expect "{tracker.report(prediction.ticket, 36.0)[0]}" == "inside"
+  expect tracker.records()[0].coverage[0].unbounded == 19
+}
+
+test "so does the example of saving and loading" {
+  var tracker = Tracker.new()
+  prediction = tracker.predict(30.0, horizon: 10)
+  var loaded = json.decode<Tracker>(json.encode(tracker))
+  loaded.report(json.decode<Ticket>(json.encode(prediction.ticket)), 36.0)
+  expect json.encode(loaded.records()[0])
+    == `{"horizon":10,"group":"","issued":1,"withdrawn":0,"open":0,"most_open":1,`
+      + `"coverage":[{"level":0.900000,"inside":1,"below":0,"above":0,"unbounded":1}]}`
 }
 
 test "so does the example with scales" {
