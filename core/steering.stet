@@ -347,6 +347,8 @@ proof fn unmet_ranks_fit(side: Side, opposite: Side, steering: Steering, error_c
   whole = steering.patience * one_miss * 2_000_000
   own = places * steering.share(side.balance)
   other = places * steering.share(opposite.balance)
+
+  // This side's rank is at most its share of the places.
   prove side.wanted_rank(steering.level, steering.patience, error_count) <= own / whole
 
   // The opposite side's rank is at most its share of the places too.
